@@ -1,0 +1,83 @@
+// Arithmetic on remainders. A remainder is a polynomial over bits, modulo the check polynomial, so
+// adding two of them is an exclusive or.
+part proofs/remainders
+
+import ./polynomial { Polynomial }
+
+// One tick of a CRC's shift register, which multiplies by x.
+pub inline fn times_x(polynomial: Polynomial, remainder: u64) -> u64 {
+  top = u64(1) << (polynomial.width - 1)
+  if remainder & top == 0 { remainder <<% 1 } else { ((remainder ^ top) <<% 1) ^ polynomial.taps }
+}
+
+pub fn multiply(polynomial: Polynomial, a: u64, b: u64) -> u64 {
+  claim result == product(polynomial, a, b)
+
+  var sum: u64 = 0, rest = a, term = b
+  while rest != 0 {
+    invariant sum ^ product(polynomial, rest, term) == product(polynomial, a, b)
+
+    sum ^= if rest & 1 == 1 { term } else { 0 }
+    term = times_x(polynomial, term)
+    rest >>= 1
+  }
+
+  sum
+}
+
+// Returns the remainder of x^exponent. That's how a flip changes the check, when it's that many
+// bits from the end of the frame.
+pub fn power_of_x(polynomial: Polynomial, exponent: Int) -> u64 {
+  require exponent >= 0
+  claim result == ticked(polynomial, 1, exponent)
+
+  if exponent == 0 { return 1 }
+  root = power_of_x(polynomial, exponent / 2)
+  proof powers_multiply(polynomial, exponent / 2, exponent / 2)
+  square = multiply(polynomial, root, root)
+  if exponent % 2 == 1 { times_x(polynomial, square) } else { square }
+}
+
+// What the shift register holds after this many ticks with no input.
+pub spec fn ticked(polynomial: Polynomial, start: u64, ticks: Int) -> u64 {
+  if ticks <= 0 { start } else { times_x(polynomial, ticked(polynomial, start, ticks - 1)) }
+}
+
+// Long multiplication, a bit of `a` at a time.
+pub spec fn product(polynomial: Polynomial, a: u64, b: u64) -> u64 {
+  if a == 0 { return 0 }
+  (if a & 1 == 1 { b } else { 0 }) ^ product(polynomial, a >> 1, times_x(polynomial, b))
+}
+
+// The check that a receiver makes. It shifts in the frame's bits, the message's and then the
+// check's, and accepts or rejects the frame by what's left in the register.
+pub spec fn remainder_of(polynomial: Polynomial, frame: [Bool]) -> u64 {
+  last = frame.last() else return 0
+  shifted_in(polynomial, remainder_of(polynomial, frame[..frame.size - 1]), last)
+}
+
+pub spec fn shifted_in(polynomial: Polynomial, register: u64, bit: Bool) -> u64 {
+  times_x(polynomial, register) ^ (if bit { 1 } else { 0 })
+}
+
+// A flip changes the check by an amount that depends only on where it is.
+pub proof fn effect_of_a_flip(polynomial: Polynomial, frame: [Bool], at: Int) {
+  require 0 <= at < frame.size
+  claim remainder_of(polynomial, frame.with_item_at(at, not frame[at]))
+    == remainder_of(polynomial, frame) ^ ticked(polynomial, 1, frame.size - 1 - at)
+
+  damaged = frame.with_item_at(at, not frame[at])
+  last = frame.size - 1
+  before = remainder_of(polynomial, frame[..last])
+  prove remainder_of(polynomial, frame) == shifted_in(polynomial, before, frame[last])
+  if at < last {
+    change = ticked(polynomial, 1, last - 1 - at)
+    effect_of_a_flip(polynomial, frame[..last], at)
+    prove damaged[..last] == frame[..last].with_item_at(at, not frame[..last][at])
+    prove remainder_of(polynomial, damaged) == shifted_in(polynomial, before ^ change, frame[last])
+    prove ticked(polynomial, 1, last - at) == times_x(polynomial, change)
+    changes_are_carried(polynomial, before, change, frame[last])
+  } else {
+    prove damaged[..last] == frame[..last]
+  }
+}

@@ -1,0 +1,22 @@
+import ./polynomial { Width }
+import ./samples { ccitt, drawn, ethernet }
+
+// The catalog's check value for CRC-16/XMODEM.
+test "the register computes a real CRC" {
+  var register: u64 = 0
+  for byte in concat(["123456789", [0, 0]]) {
+    for bit in reverse 0..8 { register = times_x(ccitt, register) ^ u64((byte >> bit) & 1) }
+  }
+
+  expect register == 0x31C3
+}
+
+test "the first power that's reduced is the polynomial's own taps" (width: Width, seed: u64) {
+  polynomial = drawn(width, seed)
+  expect power_of_x(polynomial, width) == polynomial.taps
+}
+
+test "powers repeat at the published periods" {
+  expect power_of_x(ccitt, 32_767) == 1
+  expect power_of_x(ethernet, (1 << 32) - 1) == 1
+}
