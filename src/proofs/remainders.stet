@@ -5,7 +5,7 @@ spec fn fits(polynomial: Polynomial, remainder: u64) -> Bool {
   remainder >> (polynomial.width - 1) <= 1
 }
 
-proof fn ticks_are_linear(polynomial: Polynomial, a: u64, b: u64) {
+pub proof fn ticks_are_linear(polynomial: Polynomial, a: u64, b: u64) {
   claim times_x(polynomial, a ^ b) == times_x(polynomial, a) ^ times_x(polynomial, b) by bits
 }
 

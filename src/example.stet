@@ -1,0 +1,90 @@
+// A set of flips that a check doesn't notice. The searches only propose one. This module tests it,
+// and nothing else can make an Example.
+part proofs/example
+
+import ./polynomial { Polynomial }
+import ./remainders { power_of_x, remainder_of, ticked, times_x }
+
+// A frame is a message followed by its check. Its bits are numbered from 0, in the order that
+// they're sent. The length is that of the shortest message whose frame holds all the flips.
+pub type Example {
+  pub readonly polynomial: Polynomial,
+  pub readonly length: Int,
+  pub readonly positions: List<Int>,
+}
+  claim @length >= 1 and cancels(@polynomial, @positions, @length + @polynomial.width)
+
+pub fn Example.flips(self) -> Int { @positions.size }
+
+// Returns none unless these are different bits, in order, whose flips the check doesn't notice.
+pub fn Example.checked(polynomial: Polynomial, positions: [Int]) -> Example? {
+  claim (result is not none)
+    == (positions.last() is some(last)
+      and last >= polynomial.width
+      and cancels(polynomial, positions, last + 1))
+  claim if result is some(example) {
+    example.polynomial == polynomial and example.positions == positions
+  }
+
+  last = try positions.last()
+  if last < polynomial.width { return none }
+  if positions.any(position => position < 0 or position > last) { return none }
+  for i in 1..positions.size {
+    if positions[i - 1] >= positions[i] { return none }
+  }
+
+  var change: u64 = 0
+  for i, position in positions {
+    invariant change == change_by(polynomial, positions[..i], last + 1)
+
+    change ^= power_of_x(polynomial, last - position)
+  }
+
+  if change != 0 { return none }
+  Example { polynomial, length: last - polynomial.width + 1, positions }
+}
+
+// Takes a multiple of the polynomial, as the powers of x in it. The highest power is sent first.
+pub fn Example.from_powers(polynomial: Polynomial, powers: [Int]) -> Example {
+  top = powers.max() else panic("a search proposed no flips")
+  positions = powers.map(power => top - power).sorted()
+  Example.checked(polynomial, positions) else panic("a search proposed flips that are noticed")
+}
+
+// Whatever the frame holds, and however much longer than the example it is, the receiver's check
+// comes out the same with the flips as without them.
+pub proof fn goes_unnoticed(example: Example, frame: [Bool]) {
+  require frame.size >= example.length + example.polynomial.width
+  claim remainder_of(example.polynomial, flipped(frame, example.positions))
+    == remainder_of(example.polynomial, frame)
+
+  still_cancels(
+    example.polynomial,
+    example.positions,
+    example.length + example.polynomial.width,
+    frame.size,
+  )
+  changes_add_up(example.polynomial, frame, example.positions)
+}
+
+pub spec fn flipped(frame: [Bool], positions: [Int]) -> [Bool] {
+  claim result.size == frame.size
+
+  at = positions.last() else return frame
+  before = flipped(frame, positions[..positions.size - 1])
+  if 0 <= at < before.size { before.with_item_at(at, not before[at]) } else { before }
+}
+
+// There's at least one flip, each is on its own bit of the frame, and their changes cancel out.
+pub spec fn cancels(polynomial: Polynomial, positions: [Int], frame_size: Int) -> Bool {
+  positions.size > 0
+    and (every position in positions { 0 <= position < frame_size })
+    and (every i in 1..positions.size { positions[i - 1] < positions[i] })
+    and change_by(polynomial, positions, frame_size) == 0
+}
+
+pub spec fn change_by(polynomial: Polynomial, positions: [Int], frame_size: Int) -> u64 {
+  at = positions.last() else return 0
+  change_by(polynomial, positions[..positions.size - 1], frame_size)
+    ^ ticked(polynomial, 1, frame_size - 1 - at)
+}

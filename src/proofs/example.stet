@@ -1,0 +1,40 @@
+// Why flips whose changes cancel out go unnoticed in any frame that holds them.
+part of example
+
+proof fn changes_add_up(polynomial: Polynomial, frame: [Bool], positions: [Int]) {
+  require every position in positions { 0 <= position < frame.size }
+  claim remainder_of(polynomial, flipped(frame, positions))
+    == remainder_of(polynomial, frame) ^ change_by(polynomial, positions, frame.size)
+
+  if positions.last() is some(at) {
+    earlier = positions[..positions.size - 1]
+    changes_add_up(polynomial, frame, earlier)
+    remainders.effect_of_a_flip(polynomial, flipped(frame, earlier), at)
+  }
+}
+
+proof fn one_bit_longer(polynomial: Polynomial, positions: [Int], frame_size: Int) {
+  require every position in positions { position < frame_size }
+  claim change_by(polynomial, positions, frame_size + 1)
+    == times_x(polynomial, change_by(polynomial, positions, frame_size))
+
+  if positions.last() is some(at) {
+    earlier = positions[..positions.size - 1]
+    one_bit_longer(polynomial, earlier, frame_size)
+    remainders.ticks_are_linear(
+      polynomial,
+      change_by(polynomial, earlier, frame_size),
+      ticked(polynomial, 1, frame_size - 1 - at),
+    )
+  }
+}
+
+proof fn still_cancels(polynomial: Polynomial, positions: [Int], shorter: Int, longer: Int) {
+  require shorter <= longer, cancels(polynomial, positions, shorter)
+  claim change_by(polynomial, positions, longer) == 0
+
+  if shorter < longer {
+    still_cancels(polynomial, positions, shorter, longer - 1)
+    one_bit_longer(polynomial, positions, longer - 1)
+  }
+}
