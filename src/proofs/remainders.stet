@@ -64,3 +64,50 @@ proof fn powers_multiply(polynomial: Polynomial, m: Int, n: Int) {
     product_ticks(polynomial, ticked(polynomial, 1, m), ticked(polynomial, 1, n - 1))
   }
 }
+
+pub proof fn powers_are_not_zero(polynomial: Polynomial, n: Int) {
+  claim ticked(polynomial, 1, n) != 0
+
+  if n > 0 {
+    powers_are_not_zero(polynomial, n - 1)
+    powers_fit(polynomial, n - 1)
+  }
+}
+
+// Whether an odd number of bits are set.
+pub spec fn is_odd(bits: u64) -> Bool { bits.count_ones() % 2 == 1 }
+
+pub proof fn parities_add(a: u64, b: u64) {
+  claim is_odd(a ^ b) == (is_odd(a) != is_odd(b)) by bits
+}
+
+proof fn shift_keeps_parity(bits: u64) {
+  require bits >> 63 == 0
+  claim is_odd(bits <<% 1) == is_odd(bits) by bits
+}
+
+proof fn tick_keeps_parity(polynomial: Polynomial, remainder: u64) {
+  require is_odd(polynomial.taps), fits(polynomial, remainder)
+  claim is_odd(times_x(polynomial, remainder)) == is_odd(remainder)
+
+  top = u64(1) << (polynomial.width - 1)
+  if remainder & top == 0 {
+    shift_keeps_parity(remainder)
+  } else {
+    prove is_odd(top) by bits
+    parities_add(remainder, top)
+    shift_keeps_parity(remainder ^ top)
+    parities_add((remainder ^ top) <<% 1, polynomial.taps)
+  }
+}
+
+pub proof fn powers_are_odd(polynomial: Polynomial, n: Int) {
+  require is_odd(polynomial.taps)
+  claim is_odd(ticked(polynomial, 1, n))
+
+  if n > 0 {
+    powers_are_odd(polynomial, n - 1)
+    powers_fit(polynomial, n - 1)
+    tick_keeps_parity(polynomial, ticked(polynomial, 1, n - 1))
+  }
+}

@@ -1,0 +1,40 @@
+// Examines a polynomial one flip count at a time, from the fewest up.
+import ./example { Example }
+import ./polynomial { Polynomial }
+import ./profile { Finding, Length, Profile }
+import ./short_messages
+
+pub fn survey(polynomial: Polynomial, longest: Length) -> Profile {
+  tried = min(short_messages.worthwhile_length(polynomial), longest)
+  short_examples = short_messages.examples(polynomial, tried)
+
+  // Where fewer flips aren't certain to be caught, catching more is no protection. So each count is
+  // only examined as far as all those before it were cleared.
+  var findings = List<Finding>(), relevant: Int = longest
+  for flips in 1..polynomial.term_count() {
+    finding = if short_examples.get(flips) is some(example) {
+      Finding.of(example)
+    } else if is_always_caught(polynomial, flips) {
+      Finding { cleared: longest }
+    } else {
+      Finding { cleared: tried }
+    }
+
+    relevant = min(relevant, finding.cleared)
+    findings.push(finding)
+  }
+
+  Profile { findings, itself: short_examples[polynomial.term_count()] }
+}
+
+// Some counts need no search. A polynomial with an even number of terms includes a parity check.
+pub fn is_always_caught(polynomial: Polynomial, flips: Int) -> Bool {
+  flips == 1 or (flips % 2 == 1 and polynomial.term_count() % 2 == 0)
+}
+
+pub proof fn skipped_counts_have_no_example(found: Example) {
+  claim not is_always_caught(found.polynomial, found.flips())
+
+  example.needs_two_flips(found)
+  example.keeps_parity(found)
+}
