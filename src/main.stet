@@ -1,15 +1,19 @@
-// crcpick POLYNOMIAL...
+// crcpick --lengths LENGTH[:SHARE],... POLYNOMIAL...
 import cli
 import io
 import system
 import ./polynomial { Polynomial }
+import ./report
+import ./survey { survey }
+import ./traffic { Messages }
 
 // Measures how many flipped bits a CRC always catches, and ranks candidate polynomials.
 data Options {
   candidates: Candidates,  // as in 16:0x1021, koopman:0x8810 or x^16+x^12+x^5+1
+  lengths: Text,  // in bits, or bytes with B, and each one's share of the traffic: 100,64B:9
 }
 
-Options is cli.Cli { candidates as "POLYNOMIAL" }
+Options is cli.Cli { candidates as "POLYNOMIAL", lengths as "-l --lengths LIST" }
 
 type Candidates = List<Text> where it.size > 0
 type BadArgument { argument: Text, problem: Text }
@@ -18,14 +22,21 @@ fn parse_candidate(argument: Str) -> Polynomial {
   Polynomial.parse(argument) catch e { fail BadArgument { argument, problem: e.message } }
 }
 
+fn parse_messages(argument: Str) -> Messages {
+  Messages.parse(argument) catch e { fail BadArgument { argument, problem: e.message } }
+}
+
 fn run(options: Options) {
-  for candidate in options.candidates.map(argument => parse_candidate(argument)) {
-    Console.print("{candidate.name()}  {candidate.formula()}")
+  candidates = options.candidates.map(argument => parse_candidate(argument))
+  sent = options.lengths.split(',').list().map(argument => parse_messages(argument))
+  longest = traffic.longest(sent)
+  for candidate in candidates {
+    Console.print(report.protection_table(survey(candidate, longest), longest))
   }
 }
 
 fn main() -> u8 {
-  options = cli.read<Options>("crcpick") catch e { return cli.report(e) }
+  options = cli.read<Options>("crcpick", reject_repeats: true) catch e { return cli.report(e) }
   run(options) catch e {
     return io.report(2, system.unquoted_line("crcpick: \"{e.argument}\": {e.problem}"))
   }

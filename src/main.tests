@@ -7,15 +7,26 @@ fn refusal(message: Str) -> CommandResult {
   CommandResult { exit_code: 2, stderr: "crcpick: {message}\n" }
 }
 
-test "it names each candidate" with scenarios {
+test "it prints where each candidate's protection drops" with scenarios {
+  stdout = """
+    4:0xF  x^4+x^3+x^2+x+1
+    message bits  always caught  unknown  unnoticed  example
+    1             4              -        5          0 1 2 3 4
+    2-3           1              -        2          0 5
+
+
+    """
   with_tool(() => {
-    expect run_command("koopman:0x83") == CommandResult { stdout: "8:0x07  x^8+x^2+x+1\n" }
+    expect run_command("-l 3 koopman:0xF") == CommandResult { stdout }
   })
 }
 
 test "a bad argument is refused before anything is printed" with scenarios {
   with_tool(() => {
-    expect run_command("8:0x07 0x1021")
+    expect run_command("-l 8 8:0x07 0x1021")
       == refusal(`"0x1021": write it as 16:0x1021, koopman:0x8810 or x^16+x^12+x^5+1`)
+    expect run_command("-l 8,9:0 8:0x07")
+      == refusal(`"9:0": a share is a whole number from 1 to 2^63-1, as in 64B:90`)
+    expect run_command(each("8:0x07", "-l 8", "-l 8 -l 9 8:0x07", "-l 8, 8:0x07")).exit_code == 2
   })
 }
