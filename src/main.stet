@@ -1,6 +1,7 @@
-// crcpick --lengths LENGTH[:SHARE],... POLYNOMIAL...
+// crcpick --lengths LENGTH[:SHARE],... [--memory SIZE] POLYNOMIAL...
 import cli
 import io
+import settings
 import system
 import ./polynomial { Polynomial }
 import ./report
@@ -11,9 +12,12 @@ import ./traffic { Messages }
 data Options {
   candidates: Candidates,  // as in 16:0x1021, koopman:0x8810 or x^16+x^12+x^5+1
   lengths: Text,  // in bits, or bytes with B, and each one's share of the traffic: 100,64B:9
+  memory: Text = "64M",  // the cap on the search's tables
 }
 
-Options is cli.Cli { candidates as "POLYNOMIAL", lengths as "-l --lengths LIST" }
+Options is cli.Cli {
+  candidates as "POLYNOMIAL", lengths as "-l --lengths LIST", memory as "-m --memory SIZE"
+}
 
 type Candidates = List<Text> where it.size > 0
 type BadArgument { argument: Text, problem: Text }
@@ -26,12 +30,18 @@ fn parse_messages(argument: Str) -> Messages {
   Messages.parse(argument) catch e { fail BadArgument { argument, problem: e.message } }
 }
 
+fn parse_memory(argument: Str) -> Int {
+  problem = "a memory cap is a size in bytes, as in 4096, 500K, 64M or 2G"
+  settings.SizeBase.binary.parse_size(argument) else fail BadArgument { argument, problem }
+}
+
 fn run(options: Options) {
   candidates = options.candidates.map(argument => parse_candidate(argument))
   sent = options.lengths.split(',').list().map(argument => parse_messages(argument))
+  memory = parse_memory(options.memory)
   longest = traffic.longest(sent)
   for candidate in candidates {
-    Console.print(report.protection_table(survey(candidate, longest), longest))
+    Console.print(report.protection_table(survey(candidate, longest, memory), longest))
   }
 }
 

@@ -21,12 +21,22 @@ test "it prints where each candidate's protection drops" with scenarios {
   })
 }
 
+test "the memory cap decides how far it looks" with scenarios {
+  with_tool(() => {
+    expect run_command("-l 5000B 16:0x1021").stdout.contains("32752-40000   1              -  ")
+    expect run_command("-l 5000B -m 1600 16:0x1021").stdout
+      .contains("9986-40000    1              2-3")
+  })
+}
+
 test "a bad argument is refused before anything is printed" with scenarios {
   with_tool(() => {
     expect run_command("-l 8 8:0x07 0x1021")
       == refusal(`"0x1021": write it as 16:0x1021, koopman:0x8810 or x^16+x^12+x^5+1`)
     expect run_command("-l 8,9:0 8:0x07")
       == refusal(`"9:0": a share is a whole number from 1 to 2^63-1, as in 64B:90`)
+    expect run_command("-l 8 -m lots 8:0x07")
+      == refusal(`"lots": a memory cap is a size in bytes, as in 4096, 500K, 64M or 2G`)
     expect run_command(each("8:0x07", "-l 8", "-l 8 -l 9 8:0x07", "-l 8, 8:0x07")).exit_code == 2
   })
 }

@@ -3,8 +3,10 @@ import ./example { Example }
 import ./polynomial { Polynomial }
 import ./profile { Finding, Length, Profile }
 import ./short_messages
+import ./two_flips
 
-pub fn survey(polynomial: Polynomial, longest: Length) -> Profile {
+// The searches run one at a time, so each may use all of `memory`, which is in bytes.
+pub fn survey(polynomial: Polynomial, longest: Length, memory: Int) -> Profile {
   tried = min(short_messages.worthwhile_length(polynomial), longest)
   short_examples = short_messages.examples(polynomial, tried)
 
@@ -16,6 +18,10 @@ pub fn survey(polynomial: Polynomial, longest: Length) -> Profile {
       Finding.of(example)
     } else if is_always_caught(polynomial, flips) {
       Finding { cleared: longest }
+    } else if relevant <= tried {
+      Finding { cleared: tried }
+    } else if flips == 2 {
+      further(two_flips.search(polynomial, relevant, memory), tried)
     } else {
       Finding { cleared: tried }
     }
@@ -25,6 +31,11 @@ pub fn survey(polynomial: Polynomial, longest: Length) -> Profile {
   }
 
   Profile { findings, itself: short_examples[polynomial.term_count()] }
+}
+
+// Under a tiny cap, a search may not get as far as the short messages that were tried.
+fn further(take finding: Finding, tried: Int) -> Finding {
+  if finding.cleared >= tried { finding } else { Finding { cleared: tried } }
 }
 
 // Some counts need no search. A polynomial with an even number of terms includes a parity check.
