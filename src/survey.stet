@@ -1,5 +1,6 @@
 // Examines a polynomial one flip count at a time, from the fewest up.
 import ./example { Example }
+import ./many_flips
 import ./polynomial { Polynomial }
 import ./profile { Finding, Length, Profile }
 import ./short_messages
@@ -23,7 +24,7 @@ pub fn survey(polynomial: Polynomial, longest: Length, memory: Int) -> Profile {
     } else if flips == 2 {
       further(two_flips.search(polynomial, relevant, memory), tried)
     } else {
-      Finding { cleared: tried }
+      many_flips.search(polynomial, flips, tried, relevant, memory)
     }
 
     relevant = min(relevant, finding.cleared)

@@ -1,0 +1,124 @@
+// Searches for three or more flips, in rounds that reach further and further. It stops at the first
+// example, or where the next round's tables wouldn't fit in the memory cap.
+import ./half { SliceBits }
+import ./key_table
+import ./meeting { Round }
+import ./polynomial { Polynomial }
+import ./profile { Finding, Length }
+
+// With two halves to a word, about one high half in 200 passes the filter by chance.
+const halves_per_word = 2.0
+const halves_per_suspect = 32.0
+
+// A slice of this many low halves has a filter that fits in a core's own cache.
+const halves_per_slice = 131_072.0
+
+// Fewer halves than this aren't worth handing to another core.
+const halves_per_worker = 16_384.0
+
+// More slices stop paying when a stem has fewer halves than this in each.
+const halves_per_stem = 2.0
+
+// Examines the messages that are longer than `cleared` bits, up to `longest` or as far as `memory`
+// bytes reach. There mustn't be an example of this many flips within `cleared`.
+pub fn search(
+  polynomial: Polynomial,
+  flips: Int,
+  cleared: Length,
+  longest: Length,
+  memory: Int,
+) -> Finding {
+  require 3 <= flips <= polynomial.term_count()
+
+  // A frame's span is from its first bit to its last.
+  extra = polynomial.width - 1
+  var done = cleared + extra, goal = longest + extra
+  while done < goal {
+    reach = next_reach(flips, done, goal)
+    round = affordable_round(flips, done, reach, memory) else {
+      goal = furthest_reach(flips, done, reach, memory)
+      continue
+    }
+
+    if meeting.shortest(polynomial, round) is some(example) { return Finding.of(example) }
+    done = round.reach
+  }
+
+  Finding { cleared: done - extra }
+}
+
+// Each round takes several times the work of the one before, so little is wasted on building the
+// tables again, or on going past an example. They're spaced so that the last one ends at the goal.
+fn next_reach(flips: Int, done: Int, goal: Int) -> Int {
+  var reach = goal
+  loop {
+    shorter = reach - max(4 * reach / (flips + 3), 1)
+    if shorter <= done { return reach }
+    reach = shorter
+  }
+}
+
+// Bisects for the longest round that fits, and returns `done` if it finds none.
+fn furthest_reach(flips: Int, done: Int, too_far: Int, memory: Int) -> Int {
+  var fits = done, does_not_fit = too_far
+  while does_not_fit - fits > 1 {
+    middle = fits + (does_not_fit - fits) / 2
+    if affordable_round(flips, done, middle, memory) is none {
+      does_not_fit = middle
+    } else {
+      fits = middle
+    }
+  }
+
+  fits
+}
+
+fn affordable_round(flips: Int, done: Int, reach: Int, memory: Int) -> Round? {
+  claim if result is some(round) { round.bytes() <= F64(memory) }
+  claim if result is some(round) {
+    round.flips == flips and round.cleared == done and round.reach == reach
+  }
+
+  if reach >= half.max_count { return none }
+  round = try fastest_round(flips, done, reach)
+  if round.bytes() <= F64(memory) { round } else { none }
+}
+
+// Returns none if the tables would have too many entries to number. There's no slower round to fall
+// back on when memory is short, so the cap keeps the time in bounds too.
+fn fastest_round(flips: Int, cleared: Size, reach: Size) -> Round? {
+  claim if result is some(round) {
+    round.flips == flips and round.cleared == cleared and round.reach == reach
+  }
+
+  plain = Round { flips, cleared, reach }
+  strided = Round { ..plain, stride: balanced_stride(plain) }
+  low = strided.low()
+  high = strided.high()
+  stems = max(low.stem_count(), high.stem_count())
+  if stems > F64(half.max_count) { return none }
+
+  slice_bits = choose_slice_bits(low.count(), stems)
+  slices = F64(1 << slice_bits)
+  Round {
+    ..strided,
+    slice_bits,
+    filter_words: try table_size(low.count() / slices / halves_per_word),
+    max_suspects: try table_size(high.count() / slices / halves_per_suspect),
+  }
+}
+
+// A stride multiplies the low halves, which are listed twice, and divides the high ones.
+fn balanced_stride(round: Round) -> Size {
+  if round.flips % 2 == 1 { return 1 }  // The low half has the extra flip, so they're even already.
+  ratio = round.high().count() / (2.0 * round.low().count())
+  ratio.sqrt().round().to_int_clamped(1, round.reach - round.cleared)
+}
+
+fn choose_slice_bits(low_halves: F64, stems: F64) -> SliceBits {
+  for_cores = min(low_halves / halves_per_worker, F64(meeting.max_workers))
+  for_cache = min(low_halves / halves_per_slice, low_halves / stems / halves_per_stem)
+  u64(max(for_cores, for_cache).to_int_clamped(1, half.max_count)).bit_width() - 1
+}
+
+fn table_size(entries: F64) -> Size? { (entries + 4.0).floor().to_int(1, key_table.max_keys) }
