@@ -6,11 +6,7 @@
 // without its last flip. A stem's key decides how its last flip's key has to start, so with the
 // offsets grouped that way, no time goes on halves from other slices.
 
-const stem_bytes = 16
-const offset_bytes = 12
-const group_bytes = 4
-
-// Offsets and stems are numbered by u32s.
+// An offset and a stem's number share a word, so each has 32 bits.
 pub const max_count = (1 << 32) - 1
 
 // There are 2^bits slices.
@@ -32,11 +28,16 @@ pub fn Shape.stem_count(self) -> F64 {
   count
 }
 
-// Returns the size of a Half of this shape.
-pub fn Shape.bytes(self, slice_bits: SliceBits) -> F64 {
-  F64(stem_bytes) * @stem_count()
-    + F64(offset_bytes * @room + group_bytes * ((1 << slice_bits) + 1))
+// Returns how many words the tables of a Half take. They're its starts, entries and stems, in
+// order.
+pub fn Shape.words(self, slice_bits: SliceBits) -> Size {
+  stems = @stem_count().to_int(1, max_count) else panic("too many stems were planned")
+  @stems_at(slice_bits) + 2 * stems
 }
+
+fn entries_at(slice_bits: SliceBits) -> Size { (1 << slice_bits) + 1 }
+
+fn Shape.stems_at(self, slice_bits: SliceBits) -> Size { entries_at(slice_bits) + 2 * @room }
 
 // Returns where a half's first few flips have to end, to leave room for the rest.
 fn Shape.room_for(self, flips: Int) -> Int { @room - (@flips - flips) }
@@ -58,97 +59,116 @@ fn choose(n: Int, k: Int) -> F64 {
   ways
 }
 
-// `free` is the offset after the stem's last flip, and `parent` is the stem without that flip.
-// Stem 0 has no flips.
-type Stem { key: u64, free: u32, parent: u32 }
+// Names some flips, by a stem's number in the high 32 bits and the last flip's offset plus 1 in the
+// low 32. The choice 0 has no flips.
+pub type Choice = u64
 
-// Names one half, by its stem and its last flip.
-pub data Choice { stem: u32, last: u32 }
+inline fn extended(stem: Int, offset: u64) -> Choice { (u64(stem) << 32) | (offset + 1) }
 
-// The stems from `first_full` on lack just one flip. Group g is starts[g]..starts[g + 1] of `keys`
-// and `offsets`, with the highest offset first.
+// Returns the offset after the last flip.
+pub inline fn end_of(choice: Choice) -> u64 { choice & 0xffff_ffff }
+
+// - An entry is two words, an offset's key and the offset. Group g is the words from starts[g] to
+//   starts[g + 1], with the highest offset first.
+// - A stem is two words, its key and its Choice. Those from `first_full` on lack just one flip.
 pub type Half {
-  stems: List<Stem>,
+  starts: [u64],
+  entries: [u64],
+  stems: [u64],
   first_full: Size,
   slice_bits: SliceBits,
-  starts: List<u32>,
-  keys: List<u64>,
-  offsets: List<u32>,
 }
 
-pub fn Half.new(shape: Shape, slice_bits: SliceBits, key_at: fn(Int) -> u64) -> Half {
-  // This is a counting sort. Each entry of `starts` begins at its group's end, and moves down.
-  var starts = List.filled((1 << slice_bits) + 1, u32(0))
-  for offset in 0..shape.room { starts[slice_of(key_at(offset), slice_bits)] += 1 }
-  for group in 1..starts.size { starts[group] += starts[group - 1] }
+// Fills in `words`, which has the size that `Shape.words` gives, for `Half.view` to read.
+pub fn build(edit words: [u64], shape: Shape, slice_bits: SliceBits, key_at: fn(Int) -> u64) {
+  entries = entries_at(slice_bits)
+  stems = shape.stems_at(slice_bits)
+  group_offsets(edit words[..entries], edit words[entries..stems], slice_bits, key_at)
+  grow_stems(edit words[stems..], shape, key_at)
+}
 
-  var keys = List.filled(shape.room, u64(0)), offsets = List.filled(shape.room, u32(0))
-  for offset in 0..shape.room {
-    key = key_at(offset)
-    edit at = starts[slice_of(key, slice_bits)]
-    at -= 1
-    keys[at] = key
-    offsets[at] = u32(offset)
+pub fn Half.view(words: [u64], shape: Shape, slice_bits: SliceBits) -> Half {
+  from words
+
+  entries = entries_at(slice_bits)
+  stems = shape.stems_at(slice_bits)
+  full = if shape.flips == 1 { 1.0 } else { shape.beginnings(shape.flips - 1) }
+  Half {
+    starts: words[..entries],
+    entries: words[entries..stems],
+    stems: words[stems..],
+    first_full: (shape.stem_count() - full).to_int() else panic("too many stems were planned"),
+    slice_bits,
   }
-
-  (stems, first_full) = grow_stems(shape, key_at)
-  Half { stems, first_full, slice_bits, starts, keys, offsets }
 }
 
 // Calls visit with the key of each half in the slice.
 pub inline fn Half.each_in(self, slice: Int, visit: fn(u64, Choice)) {
-  for number in @first_full..@stems.size {
-    stem = @stems[number]
-    group = slice_of(stem.key, @slice_bits) ^ slice
-    keys = @keys[@starts[group]..@starts[group + 1]]
-    offsets = @offsets[@starts[group]..@starts[group + 1]]
-    for i, last in offsets {
-      if last < stem.free { break }
-      visit(stem.key ^ keys[i], Choice { stem: u32(number), last })
+  for stem in @first_full..@stems.size / 2 {
+    key = @stems[2 * stem]
+    free = end_of(@stems[2 * stem + 1])
+    group = slice_of(key, @slice_bits) ^ slice
+    entries = @entries[Int(@starts[group])..Int(@starts[group + 1])]
+    for at in 0..entries.size - 1 by 2 {
+      offset = entries[at + 1]
+      if offset < free { break }
+      visit(key ^ entries[at], extended(stem, offset))
     }
   }
 }
 
 // Returns the half's offsets, from the last to the first.
 pub fn Half.offsets_of(self, choice: Choice) -> List<Int> {
-  var offsets: List<Int> = [choice.last], number = choice.stem
-  while number != 0 {
-    offsets.push(Int(@stems[number].free) - 1)
-    number = @stems[number].parent
+  var offsets = List<Int>(), rest = choice
+  while rest != 0 {
+    offsets.push(Int(end_of(rest)) - 1)
+    rest = @stems[2 * Int(rest >> 32) + 1]
   }
 
   offsets
 }
 
-// Returns the stems, with the shorter ones first, and the number of the first that's full.
-fn grow_stems(shape: Shape, key_at: fn(Int) -> u64) -> (List<Stem>, Size) {
-  var stems = List<Stem>(), newest = 0
-  stems.reserve(shape.stem_count().to_int(1, max_count) else panic("too many stems were planned"))
-  stems.push(Stem { key: 0, free: 0, parent: 0 })
+// This is a counting sort. Each of the starts begins at its group's end, and moves down.
+fn group_offsets(
+  edit starts: [u64],
+  edit entries: [u64],
+  slice_bits: SliceBits,
+  key_at: fn(Int) -> u64,
+) {
+  room = entries.size / 2
+  starts.fill(0)
+  for offset in 0..room { starts[slice_of(key_at(offset), slice_bits)] += 2 }
+  for group in 1..starts.size { starts[group] += starts[group - 1] }
 
+  for offset in 0..room {
+    key = key_at(offset)
+    edit start = starts[slice_of(key, slice_bits)]
+    start -= 2
+    entries[Int(start)] = key
+    entries[Int(start) + 1] = u64(offset)
+  }
+}
+
+// Stem 0 has no flips. Then come those with one flip, those with two, and so on.
+fn grow_stems(edit stems: [u64], shape: Shape, key_at: fn(Int) -> u64) {
+  stems[..2].fill(0)
+  var count = 1, newest = 0
   for flips in 1..shape.flips {
     parents = newest
-    newest = stems.size
+    newest = count
     room = shape.room_for(flips)
-    (end, step) = if flips == 1 {
-      (min(shape.anchors * shape.spacing, room), shape.spacing)
-    } else {
-      (room, 1)
-    }
-
+    end = if flips == 1 { min(shape.anchors * shape.spacing, room) } else { room }
+    step = if flips == 1 { shape.spacing } else { 1 }
     for parent in parents..newest {
-      stem = stems[parent]
-      for offset in Int(stem.free)..end by step {
-        stems.push(Stem {
-          key: stem.key ^ key_at(offset),
-          free: u32(offset + 1),
-          parent: u32(parent),
-        })
+      for offset in Int(end_of(stems[2 * parent + 1]))..end by step {
+        stems[2 * count] = stems[2 * parent] ^ key_at(offset)
+        stems[2 * count + 1] = extended(parent, u64(offset))
+        count += 1
       }
     }
   }
 
-  (stems, newest)
+  if 2 * count != stems.size { panic("the stems were miscounted") }
 }
 
 // It takes two shifts, since one shift by 64 isn't allowed.

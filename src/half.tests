@@ -27,7 +27,9 @@ test "each half is listed once, in its key's slice" (
   slice_bits: FewBits,
 ) {
   shape = Shape { flips, room, anchors, spacing }
-  half = Half.new(shape, slice_bits, sample_key)
+  var words = List.filled(shape.words(slice_bits), u64.max_value())
+  build(edit words, shape, slice_bits, sample_key)
+  half = Half.view(words, shape, slice_bits)
   var masks = List<Int>()
   for slice in 0..1 << slice_bits {
     half.each_in(slice, (key, choice) => {
@@ -43,5 +45,5 @@ test "each half is listed once, in its key's slice" (
   }
 
   expect masks.sorted() == plain_halves(shape)
-  expect shape.count() == F64(masks.size) and shape.stem_count() == F64(half.stems.size)
+  expect shape.count() == F64(masks.size) and shape.stem_count() == F64(half.stems.size / 2)
 }

@@ -1,47 +1,26 @@
-// A hash table of remainders, which takes all of its memory at the start and never grows. Keys may
-// repeat. They're numbered in the order that they're added, and a lookup gives those numbers.
+// A hash table of remainders, kept in words that the caller provides. Keys may repeat.
+//
+// A slot is two words, a key and its value. No value is 0, so a table of zeros is empty. The caller
+// has to leave at least one slot empty, since that's what ends a lookup.
 
-pub const bytes_per_key = 12
-pub const bytes_per_slot = 4
-pub const max_keys = (1 << 32) - 1
+pub const words_per_slot = 2
 
-// The keys that hash to one slot form a chain, from the newest to the oldest. A link is a key's
-// number plus 1, or 0 at the end of the chain.
-pub type KeyTable { newest: List<u32>, keys: List<u64>, older: List<u32>, pub readonly size: Size }
+pub inline fn add(edit table: [u64], key: u64, value: u64) {
+  require value != 0
 
-pub fn KeyTable.new(capacity: Size, slots: Size) -> KeyTable {
-  require capacity <= max_keys, slots > 0
+  var at = home(table, key)
+  while table[at + 1] != 0 { at = after(table, at) }
+  table[at] = key
+  table[at + 1] = value
+}
 
-  KeyTable {
-    newest: List.filled(slots, u32(0)),
-    keys: List.filled(capacity, u64(0)),
-    older: List.filled(capacity, u32(0)),
-    size: 0,
+// Calls visit with each value that was added under this key.
+pub inline fn each_match(table: [u64], key: u64, visit: fn(u64)) {
+  var at = home(table, key)
+  while table[at + 1] != 0 {
+    if table[at] == key { visit(table[at + 1]) }
+    at = after(table, at)
   }
-}
-
-pub inline fn KeyTable.is_full(self) -> Bool { @size == @keys.size }
-
-pub inline fn KeyTable.add(edit self, key: u64) {
-  slot = slot_of(hash(key), @newest.size)
-  @keys[@size] = key
-  @older[@size] = @newest[slot]
-  @size += 1
-  @newest[slot] = u32(@size)
-}
-
-// Calls visit with the number of each key that equals this one.
-pub inline fn KeyTable.each_match(self, key: u64, visit: fn(Int)) {
-  var link: Int = @newest[slot_of(hash(key), @newest.size)]
-  while link != 0 {
-    if @keys[link - 1] == key { visit(link - 1) }
-    link = @older[link - 1]
-  }
-}
-
-pub fn KeyTable.clear(edit self) {
-  @newest.fill(0)
-  @size = 0
 }
 
 // Mixes every bit of the key into the top bits. The factor is 2^64 over the golden ratio.
@@ -49,3 +28,11 @@ pub inline fn hash(key: u64) -> u64 { key *% 0x9e37_79b9_7f4a_7c15 }
 
 // Scales a hash to 0..slots, so that a table needn't be rounded up to a power of two.
 pub inline fn slot_of(hashed: u64, slots: Size) -> Int { Int(hashed.mul_high(u64(slots))) }
+
+inline fn home(table: [u64], key: u64) -> Int {
+  words_per_slot * slot_of(hash(key), table.size / words_per_slot)
+}
+
+inline fn after(table: [u64], at: Int) -> Int {
+  if at + words_per_slot == table.size { 0 } else { at + words_per_slot }
+}

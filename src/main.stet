@@ -7,6 +7,7 @@ import ./polynomial { Polynomial }
 import ./report
 import ./survey { survey }
 import ./traffic { Messages }
+import ./workspace { Workspace }
 
 // Measures how many flipped bits a CRC always catches, and ranks candidate polynomials.
 data Options {
@@ -38,10 +39,10 @@ fn parse_memory(argument: Str) -> Int {
 fn run(options: Options) {
   candidates = options.candidates.map(argument => parse_candidate(argument))
   sent = options.lengths.split(',').list().map(argument => parse_messages(argument))
-  memory = parse_memory(options.memory)
+  var workspace = Workspace.new(parse_memory(options.memory))
   longest = traffic.longest(sent)
   for candidate in candidates {
-    Console.print(report.protection_table(survey(candidate, longest, memory), longest))
+    Console.print(report.protection_table(survey(candidate, longest, edit workspace), longest))
   }
 }
 

@@ -24,7 +24,7 @@ test "it prints where each candidate's protection drops" with scenarios {
 test "the memory cap decides how far it looks" with scenarios {
   with_tool(() => {
     expect run_command("-l 5000B 16:0x1021").stdout.contains("32752-40000   1              -  ")
-    expect run_command("-l 5000B -m 1600 16:0x1021").stdout
+    expect run_command("-l 5000B -m 3200 16:0x1021").stdout
       .contains("9986-40000    1              2-3")
   })
 }

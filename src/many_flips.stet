@@ -1,10 +1,10 @@
 // Searches for three or more flips, in rounds that reach further and further. It stops at the first
 // example, or where the next round's tables wouldn't fit in the memory cap.
 import ./half { SliceBits }
-import ./key_table
 import ./meeting { Round }
 import ./polynomial { Polynomial }
 import ./profile { Finding, Length }
+import ./workspace { Workspace }
 
 // With two halves to a word, about one high half in 200 passes the filter by chance.
 const halves_per_word = 2.0
@@ -19,14 +19,14 @@ const halves_per_worker = 16_384.0
 // More slices stop paying when a stem has fewer halves than this in each.
 const halves_per_stem = 2.0
 
-// Examines the messages that are longer than `cleared` bits, up to `longest` or as far as `memory`
-// bytes reach. There mustn't be an example of this many flips within `cleared`.
+// Examines the messages that are longer than `cleared` bits, up to `longest` or as far as the
+// workspace allows. There mustn't be an example of this many flips within `cleared`.
 pub fn search(
   polynomial: Polynomial,
   flips: Int,
   cleared: Length,
   longest: Length,
-  memory: Int,
+  edit workspace: Workspace,
 ) -> Finding {
   require 3 <= flips <= polynomial.term_count()
 
@@ -35,12 +35,15 @@ pub fn search(
   var done = cleared + extra, goal = longest + extra
   while done < goal {
     reach = next_reach(flips, done, goal)
-    round = affordable_round(flips, done, reach, memory) else {
-      goal = furthest_reach(flips, done, reach, memory)
+    round = affordable_round(flips, done, reach, workspace.capacity()) else {
+      goal = furthest_reach(flips, done, reach, workspace.capacity())
       continue
     }
 
-    if meeting.shortest(polynomial, round) is some(example) { return Finding.of(example) }
+    if meeting.shortest(polynomial, round, edit workspace) is some(example) {
+      return Finding.of(example)
+    }
+
     done = round.reach
   }
 
@@ -59,11 +62,11 @@ fn next_reach(flips: Int, done: Int, goal: Int) -> Int {
 }
 
 // Bisects for the longest round that fits, and returns `done` if it finds none.
-fn furthest_reach(flips: Int, done: Int, too_far: Int, memory: Int) -> Int {
+fn furthest_reach(flips: Int, done: Int, too_far: Int, max_words: Int) -> Int {
   var fits = done, does_not_fit = too_far
   while does_not_fit - fits > 1 {
     middle = fits + (does_not_fit - fits) / 2
-    if affordable_round(flips, done, middle, memory) is none {
+    if affordable_round(flips, done, middle, max_words) is none {
       does_not_fit = middle
     } else {
       fits = middle
@@ -73,15 +76,15 @@ fn furthest_reach(flips: Int, done: Int, too_far: Int, memory: Int) -> Int {
   fits
 }
 
-fn affordable_round(flips: Int, done: Int, reach: Int, memory: Int) -> Round? {
-  claim if result is some(round) { round.bytes() <= F64(memory) }
+fn affordable_round(flips: Int, done: Int, reach: Int, max_words: Int) -> Round? {
+  claim if result is some(round) { round.words() <= max_words }
   claim if result is some(round) {
     round.flips == flips and round.cleared == done and round.reach == reach
   }
 
   if reach >= half.max_count { return none }
   round = try fastest_round(flips, done, reach)
-  if round.bytes() <= F64(memory) { round } else { none }
+  if round.words() <= max_words { round } else { none }
 }
 
 // Returns none if the tables would have too many entries to number. There's no slower round to fall
@@ -121,4 +124,4 @@ fn choose_slice_bits(low_halves: F64, stems: F64) -> SliceBits {
   u64(max(for_cores, for_cache).to_int_clamped(1, half.max_count)).bit_width() - 1
 }
 
-fn table_size(entries: F64) -> Size? { (entries + 4.0).floor().to_int(1, key_table.max_keys) }
+fn table_size(entries: F64) -> Size? { (entries + 4.0).floor().to_int(1, half.max_count) }

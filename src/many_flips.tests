@@ -1,18 +1,31 @@
 import ./samples { ethernet, jones }
 
+fn search_within(
+  polynomial: Polynomial,
+  flips: Int,
+  cleared: Length,
+  longest: Length,
+  memory: Int,
+) -> Finding {
+  var workspace = Workspace.new(memory)
+  search(polynomial, flips, cleared, longest, edit workspace)
+}
+
 test "a search stops at the longest message, or at the first example" {
-  expect search(ethernet, 5, 1, 268, 1 << 20) == Finding { cleared: 268 }
-  expect search(ethernet, 5, each(1, 268), each(269, 1 << 60), 1 << 20).example?.length == 269
+  expect search_within(ethernet, 5, 1, 268, 1 << 20) == Finding { cleared: 268 }
+  expect search_within(ethernet, 5, each(1, 268), each(269, 1 << 60), 1 << 20).example?.length
+    == 269
 }
 
 test "with no memory, nothing more is examined" {
-  expect search(ethernet, each(3, 4, 15), 5, 1000, 0) == Finding { cleared: 5 }
+  expect search_within(ethernet, each(3, 4, 15), 5, 1000, 0) == Finding { cleared: 5 }
 }
 
 test "more memory reaches further" {
   flips = each(3..=8)
-  reaches =
-    [128 << 10, 512 << 10, 2 << 20].map(memory => search(jones, flips, 1, 1 << 60, memory).cleared)
+  reaches = [128 << 10, 512 << 10, 2 << 20].map(
+    memory => search_within(jones, flips, 1, 1 << 60, memory).cleared
+  )
   expect reaches[0] <= reaches[1] < reaches[2]
 }
 

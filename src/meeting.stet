@@ -9,15 +9,16 @@ import hint
 import parallel
 import ./example { Example }
 import ./half { Choice, Half, Shape, SliceBits }
-import ./key_table { KeyTable, hash, slot_of }
+import ./key_table { hash, slot_of }
 import ./polynomial { Polynomial }
 import ./remainders { times_x }
+import ./workspace { Workspace }
 
 // This is fixed, so that what fits in a cap is the same on every machine.
 pub const max_workers = 8
 
-const slots_per_suspect = 8
-const suspect_bytes = 8 + key_table.bytes_per_key + slots_per_suspect * key_table.bytes_per_slot
+// The table of suspects is kept sparse, so that most lookups end at their first slot.
+const words_per_suspect = 4 * key_table.words_per_slot
 
 // A round examines the spans above `cleared`, up to `reach`. The other fields only change how much
 // time and memory that takes.
@@ -52,43 +53,78 @@ pub fn Round.high(self) -> Shape {
   }
 }
 
-// Returns the size of all the tables that `shortest` makes.
-pub fn Round.bytes(self) -> F64 {
-  keys = F64(8 * (@reach + 1))
-  halves = @low().bytes(@slice_bits) + @high().bytes(@slice_bits)
-  worker = 8.0 * F64(@filter_words) + F64(suspect_bytes) * F64(@max_suspects)
-  keys + halves + F64(@workers()) * worker
+// Returns how many words all of the round's tables take. The list of keys is only needed to build
+// the halves, so the workers reuse its words.
+pub fn Round.words(self) -> Size {
+  halves = @low().words(@slice_bits) + @high().words(@slice_bits)
+  halves + max(@reach + 1, @workers() * @worker_words())
 }
 
 fn Round.workers(self) -> Int { min(1 << @slice_bits, max_workers) }
 
+fn Round.worker_words(self) -> Int { @filter_words + words_per_suspect * @max_suspects }
+
 // Returns the shortest example in the round, given that there's none within `cleared`.
-pub fn shortest(polynomial: Polynomial, round: Round) -> Example? {
-  keys = keys_of_powers(polynomial, round.reach + 1)
+pub fn shortest(polynomial: Polynomial, round: Round, edit workspace: Workspace) -> Example? {
+  proved require round.words() <= workspace.capacity()
+
+  low_end = round.low().words(round.slice_bits)
+  high_end = low_end + round.high().words(round.slice_bits)
+  powers = workspace.lend(round.words(), (edit words) => {
+    meet(
+      polynomial,
+      round,
+      edit words[..low_end],
+      edit words[low_end..high_end],
+      edit words[high_end..],
+    )
+  })
+
+  Example.from_powers(polynomial, try powers)
+}
+
+// Returns the powers of the set with the least span.
+fn meet(
+  polynomial: Polynomial,
+  round: Round,
+  edit low: [u64],
+  edit high: [u64],
+  edit scratch: [u64],
+) -> List<Int>? {
+  list_keys(polynomial, edit scratch[..round.reach + 1])
+  half.build(edit low, round.low(), round.slice_bits, offset => scratch[offset])
+  half.build(edit high, round.high(), round.slice_bits, offset => scratch[round.reach - offset])
   halves = Halves {
-    low: Half.new(round.low(), round.slice_bits, offset => keys[offset]),
-    high: Half.new(round.high(), round.slice_bits, offset => keys[round.reach - offset]),
+    low: Half.view(low, round.low(), round.slice_bits),
+    high: Half.view(high, round.high(), round.slice_bits),
     reach: round.reach,
   }
 
-  found = parallel.filled_by(round.workers(), first => {
-    var worker = Worker.new(round)
-    for slice in first..1 << round.slice_bits by round.workers() { worker.search(halves, slice) }
-    take worker.best
+  bounds = List.filled_by(round.workers() + 1, worker => worker * round.worker_words())
+  found = parallel.map_parts(edit scratch, bounds, (worker, edit own) => {
+    var best: List<Int>? = none
+    for slice in worker..1 << round.slice_bits by round.workers() {
+      halves.search(
+        slice,
+        edit own[..round.filter_words],
+        edit own[round.filter_words..],
+        edit best,
+      )
+    }
+
+    best
   })
 
   candidates = found.filter_map(powers => powers)
-  Example.from_powers(polynomial, try candidates.min_by(powers => span(powers)))
+  candidates.min_by(powers => span(powers))
 }
 
-fn keys_of_powers(polynomial: Polynomial, count: Size) -> List<u64> {
-  var keys = List.filled(count, u64(0)), remainder: u64 = 1
+fn list_keys(polynomial: Polynomial, edit keys: [u64]) {
+  var remainder: u64 = 1
   for edit key in keys {
     key = scramble(remainder)
     remainder = times_x(polynomial, remainder)
   }
-
-  keys
 }
 
 // Spreads a remainder over the top bits, which choose its slice. Keys have to add up just as their
@@ -116,49 +152,50 @@ type Halves { low: Half, high: Half, reach: Size }
 // Returns the powers of both halves, or none unless the low one lies wholly below the high one.
 // That rules out halves that share a flip, and every set can be split that way.
 fn Halves.join(self, low: Choice, high: Choice) -> List<Int>? {
-  if Int(low.last) >= @reach - high.last { return none }
+  top_of_low = Int(half.end_of(low)) - 1
+  bottom_of_high = @reach - (Int(half.end_of(high)) - 1)
+  if top_of_low >= bottom_of_high { return none }
   @low.offsets_of(low).reversed() + @high.offsets_of(high).map(offset => @reach - offset)
 }
 
 // A slice's low halves are only kept as a Bloom filter, which is small enough to stay in the cache.
 // The few high halves that pass it are suspects, and the low halves are listed again to try those.
-type Worker { filter: List<u64>, suspect_keys: KeyTable, suspects: List<Choice>, best: List<Int>? }
+fn Halves.search(
+  self,
+  slice: Int,
+  edit filter: [u64],
+  edit suspects: [u64],
+  edit best: List<Int>?,
+) {
+  hint.no_inline()
+  fill_filter(edit filter, @low, slice)
+  suspects.fill(0)
+  var count = 0
+  @high.each_in(slice, (key, high) => {
+    (word, bits) = place_in_filter(key, filter.size)
+    if filter[word] & bits == bits {
+      hint.cold_path()
+      if count == suspects.size / words_per_suspect {
+        @try_suspects(slice, suspects, edit best)
+        suspects.fill(0)
+        count = 0
+      }
 
-fn Worker.new(round: Round) -> Worker {
-  Worker {
-    filter: List.filled(round.filter_words, u64(0)),
-    suspect_keys: KeyTable.new(round.max_suspects, slots: slots_per_suspect * round.max_suspects),
-    suspects: List.filled(round.max_suspects, Choice { stem: 0, last: 0 }),
-    best: none,
-  }
-}
-
-fn Worker.search(edit self, halves: Halves, slice: Int) {
-  fill_filter(edit @filter, halves.low, slice)
-  halves.high.each_in(slice, (key, high) => {
-    (word, bits) = place_in_filter(key, @filter.size)
-    if @filter[word] & bits == bits { @add_suspect(halves, slice, key, high) }
+      key_table.add(edit suspects, key, high)
+      count += 1
+    }
   })
 
-  if @suspect_keys.size > 0 { @try_suspects(halves, slice) }
+  if count > 0 { @try_suspects(slice, suspects, edit best) }
 }
 
-fn Worker.add_suspect(edit self, halves: Halves, slice: Int, key: u64, high: Choice) {
+fn Halves.try_suspects(self, slice: Int, suspects: [u64], edit best: List<Int>?) {
   hint.no_inline()
-  if @suspect_keys.is_full() { @try_suspects(halves, slice) }
-  @suspects[@suspect_keys.size] = high
-  @suspect_keys.add(key)
-}
-
-fn Worker.try_suspects(edit self, halves: Halves, slice: Int) {
-  hint.no_inline()
-  halves.low.each_in(slice, (key, low) => {
-    @suspect_keys.each_match(key, number => {
-      if halves.join(low, @suspects[number]) is some(powers) { keep_shorter(edit @best, powers) }
+  @low.each_in(slice, (key, low) => {
+    key_table.each_match(suspects, key, high => {
+      if @join(low, high) is some(powers) { keep_shorter(edit best, powers) }
     })
   })
-
-  @suspect_keys.clear()
 }
 
 fn keep_shorter(edit best: List<Int>?, take powers: List<Int>) {
@@ -167,6 +204,7 @@ fn keep_shorter(edit best: List<Int>?, take powers: List<Int>) {
 }
 
 fn fill_filter(edit filter: [u64], low: Half, slice: Int) {
+  hint.no_inline()
   filter.fill(0)
   low.each_in(slice, (key, _) => {
     (word, bits) = place_in_filter(key, filter.size)

@@ -14,6 +14,14 @@ fn tuned(flips: Int, cleared: Size, reach: Size, tuning: Tuning) -> Round {
   Round { flips, cleared, reach, stride, slice_bits, filter_words, max_suspects }
 }
 
+fn run_round(polynomial: Polynomial, round: Round) -> Example? {
+  var workspace = Workspace.new(round.words() * 8)
+
+  // An earlier search may have left anything there.
+  workspace.lend(round.words(), (edit words) => words.fill(u64.max_value()))
+  shortest(polynomial, round, edit workspace)
+}
+
 test "it finds the model's shortest length, and nothing before it" (
   width: NarrowWidth,
   seed: u64,
@@ -28,11 +36,11 @@ test "it finds the model's shortest length, and nothing before it" (
   first_span = (length else longest + 1) + width - 1
   cleared = max(first_span - below, 0)
   if cleared < first_span - 1 and first_span >= flips {
-    expect shortest(polynomial, tuned(flips, cleared, first_span - 1, tuning)) is none
+    expect run_round(polynomial, tuned(flips, cleared, first_span - 1, tuning)) is none
   }
 
   if length is some(expected) {
-    found = shortest(polynomial, tuned(flips, cleared, first_span + beyond, tuning))
+    found = run_round(polynomial, tuned(flips, cleared, first_span + beyond, tuning))
     expect found?.length == expected and found?.flips() == flips
   }
 }
@@ -48,5 +56,5 @@ test "four flips first go unnoticed by Ethernet's check at the published length"
     max_suspects: 4096,
   }
 
-  expect shortest(ethernet, round)?.length == 2975
+  expect run_round(ethernet, round)?.length == 2975
 }

@@ -5,9 +5,9 @@ import ./polynomial { Polynomial }
 import ./profile { Finding, Length, Profile }
 import ./short_messages
 import ./two_flips
+import ./workspace { Workspace }
 
-// The searches run one at a time, so each may use all of `memory`, which is in bytes.
-pub fn survey(polynomial: Polynomial, longest: Length, memory: Int) -> Profile {
+pub fn survey(polynomial: Polynomial, longest: Length, edit workspace: Workspace) -> Profile {
   tried = min(short_messages.worthwhile_length(polynomial), longest)
   short_examples = short_messages.examples(polynomial, tried)
 
@@ -22,9 +22,9 @@ pub fn survey(polynomial: Polynomial, longest: Length, memory: Int) -> Profile {
     } else if relevant <= tried {
       Finding { cleared: tried }
     } else if flips == 2 {
-      further(two_flips.search(polynomial, relevant, memory), tried)
+      further(two_flips.search(polynomial, relevant, edit workspace), tried)
     } else {
-      many_flips.search(polynomial, flips, tried, relevant, memory)
+      many_flips.search(polynomial, flips, tried, relevant, edit workspace)
     }
 
     relevant = min(relevant, finding.cleared)

@@ -4,6 +4,11 @@ import ./samples { ccitt, drawn, ethernet }
 type ModelLength = Int where 1 <= it <= 150
 type TightMemory = Int where 0 <= it <= 4000
 
+fn survey_within(polynomial: Polynomial, longest: Length, memory: Int) -> Profile {
+  var workspace = Workspace.new(memory)
+  survey(polynomial, longest, edit workspace)
+}
+
 test "the truth lies between what's promised and the example" (
   width: NarrowWidth,
   seed: u64,
@@ -12,7 +17,7 @@ test "the truth lies between what's promised and the example" (
 ) {
   polynomial = drawn(width, seed)
   shortest = model.shortest_lengths(polynomial, longest)
-  found = survey(polynomial, longest, memory)
+  found = survey_within(polynomial, longest, memory)
   for length in 1..=longest {
     expect found.caught(length) <= model.caught(shortest, length) <= found.caught_at_best(length)
   }
@@ -25,7 +30,7 @@ test "with enough memory, nothing is unknown" (
 ) {
   polynomial = drawn(width, seed)
   shortest = model.shortest_lengths(polynomial, longest)
-  for stretch in survey(polynomial, longest, 1 << 20).stretches(longest) {
+  for stretch in survey_within(polynomial, longest, 1 << 20).stretches(longest) {
     expect stretch.caught == model.caught(shortest, stretch.first)
     expect stretch.caught == model.caught(shortest, stretch.last)
     expect stretch.example.flips() == stretch.caught + 1 and stretch.example.length == stretch.first
@@ -34,7 +39,7 @@ test "with enough memory, nothing is unknown" (
 
 // Returns the last length of each stretch, and the fewest flips that go unnoticed in it.
 fn distances(polynomial: Polynomial, longest: Length) -> List<(Int, Int)> {
-  stretches = survey(polynomial, longest, 64 << 20).stretches(longest)
+  stretches = survey_within(polynomial, longest, 64 << 20).stretches(longest)
   expect stretches.all(stretch => stretch.example.flips() == stretch.caught + 1)
   stretches.map(stretch => (stretch.last, stretch.example.flips()))
 }
@@ -62,8 +67,10 @@ test "Koopman's check has the published distances" {
 }
 
 test "a parity bit catches one flip at any length" {
-  found = survey(Polynomial { width: 1, taps: 1 }, profile.max_length, 0)
+  found = survey_within(Polynomial { width: 1, taps: 1 }, profile.max_length, 0)
   expect found.caught(profile.max_length) == 1 and found.example(1).positions == [0, 1]
 }
 
-test "short messages are settled with no tables" { expect survey(ccitt, 99, 0).caught(9) == 3 }
+test "short messages are settled with no tables" {
+  expect survey_within(ccitt, 99, 0).caught(9) == 3
+}

@@ -1,21 +1,25 @@
 // Two flips go unnoticed when they're a period apart: the least p for which x^p leaves the
 // remainder 1. That can be billions of bits, so it's found by baby steps and giant steps.
 import ./example { Example }
-import ./key_table { KeyTable }
+import ./key_table
 import ./polynomial { Polynomial }
 import ./profile { Finding, Length }
 import ./remainders { multiply, times_x }
+import ./workspace { Workspace }
 
-const bytes_per_step = key_table.bytes_per_key + key_table.bytes_per_slot
+// Half of the table's slots stay empty.
+const words_per_step = 2 * key_table.words_per_slot
 
-// Examines messages of up to `longest` bits, or as far as a table of `memory` bytes reaches.
-pub fn search(polynomial: Polynomial, longest: Length, memory: Int) -> Finding {
-  require memory >= 0
-
+// Examines messages of up to `longest` bits, or as far as the workspace allows.
+pub fn search(polynomial: Polynomial, longest: Length, edit workspace: Workspace) -> Finding {
   // With n steps of each kind, it covers the periods up to n * n. A period is below 2^width.
   widest = Int(min(i128(longest + polynomial.width - 1), i128(1) << polynomial.width))
-  steps = min(widest.isqrt() + 1, memory / bytes_per_step)
-  if find_period(polynomial, steps) is some(period) {
+  steps = min(widest.isqrt() + 1, workspace.capacity() / words_per_step)
+  found = workspace.lend(
+    steps * words_per_step,
+    (edit table) => find_period(polynomial, steps, edit table),
+  )
+  if found is some(period) {
     Finding.of(Example.from_powers(polynomial, [0, period]))
   } else {
     Finding { cleared: max(steps * steps - polynomial.width + 1, 0) }
@@ -23,24 +27,22 @@ pub fn search(polynomial: Polynomial, longest: Length, memory: Int) -> Finding {
 }
 
 // Returns none if the period is over steps * steps.
-fn find_period(polynomial: Polynomial, steps: Size) -> Int? {
-  if steps == 0 { return none }
-
-  var babies = KeyTable.new(steps, slots: steps), leap: u64 = 1
-  for _ in 0..steps {
-    babies.add(leap)
+fn find_period(polynomial: Polynomial, steps: Size, edit babies: [u64]) -> Int? {
+  babies.fill(0)
+  var leap: u64 = 1
+  for baby in 1..=steps {
     leap = times_x(polynomial, leap)
+    if leap == 1 { return baby }
+    key_table.add(edit babies, leap, u64(baby))
   }
 
-  var giant: u64 = 1
-  for leaps in 1..=steps {
+  // The baby steps all differ, so a giant step matches at most one.
+  var giant = leap, period: Int? = none
+  for leaps in 2..=steps + 1 {
     giant = multiply(polynomial, leap, giant)
-
-    // A short period repeats among the baby steps, and the last of them is the nearest.
-    var nearest = -1
-    babies.each_match(giant, baby => { nearest = max(nearest, baby) })
-    if nearest >= 0 { return leaps * steps - nearest }
+    key_table.each_match(babies, giant, baby => { period = leaps * steps - Int(baby) })
+    if period is not none { break }
   }
 
-  none
+  period
 }

@@ -1,0 +1,29 @@
+// The one block of memory that holds every table of every search.
+//
+// Tables that were allocated and freed in turn would overshoot the cap, because the allocator keeps
+// freed blocks. This block only grows, and only as far as a search needs.
+
+pub const word_bytes = 8
+
+// `cap` is in bytes.
+pub type Workspace { words: List<u64>, pub readonly cap: Int }
+  claim @words.size * word_bytes <= @cap
+
+pub fn Workspace.new(cap: Int) -> Workspace {
+  require cap >= 0
+  claim result.cap == cap
+
+  Workspace { words: [], cap }
+}
+
+// Returns the most words that it can lend.
+pub fn Workspace.capacity(self) -> Int { @cap / word_bytes }
+
+// The words hold whatever the last search left in them.
+pub fn Workspace.lend<R>(edit self, count: Size, use: fn(edit [u64]) -> R) -> R {
+  proved require count <= @capacity()
+  claim @cap == old @cap
+
+  @words.grow_to(count, 0)
+  use(edit @words[..count])
+}

@@ -1,0 +1,8 @@
+test "it grows only as far as it's asked to" {
+  var workspace = Workspace.new(87)
+  expect workspace.capacity() == 10
+  expect workspace.lend(3, (edit words) => words.size) == 3 and workspace.words.size == 3
+  expect workspace.lend(10, (edit words) => words.size) == 10
+    and workspace.lend(2, (edit words) => words.size) == 2
+  expect workspace.words.size == 10
+}

@@ -1,0 +1,22 @@
+#!/usr/bin/env python3
+# Runs searches that fill the memory cap, and checks the built program's real peak memory.
+import os
+import subprocess
+
+# The program itself, its threads' stacks and its report.
+OVERHEAD_KB = 4096
+
+LONGEST = str(1 << 60)
+JONES, ECMA, ISO = "64:0xAD93D23594C93659", "64:0x42F0E1EBA9EA3693", "64:0x1B"
+
+
+def peak_kb(arguments):
+    process = subprocess.Popen([os.environ["PROGRAM"], *arguments], stdout=subprocess.DEVNULL)
+    _, status, usage = os.wait4(process.pid, 0)
+    assert status == 0, f"{arguments} ended with status {status}"
+    return usage.ru_maxrss
+
+
+for cap_mb, lengths, candidates in [(16, LONGEST, [ECMA, ISO]), (24, LONGEST, [ISO, ISO]), (24, "1500B", [JONES])]:
+    peak = peak_kb(["--memory", f"{cap_mb}M", "--lengths", lengths, *candidates])
+    assert peak <= cap_mb * 1024 + OVERHEAD_KB, f"{candidates} took {peak} KB under a cap of {cap_mb} MB"
