@@ -4,6 +4,7 @@ import io
 import settings
 import system
 import ./polynomial { Polynomial }
+import ./ranking { Cover }
 import ./report
 import ./survey { survey }
 import ./traffic { Messages }
@@ -41,9 +42,15 @@ fn run(options: Options) {
   sent = options.lengths.split(',').list().map(argument => parse_messages(argument))
   var workspace = Workspace.new(parse_memory(options.memory))
   longest = traffic.longest(sent)
+
+  var covers = List<List<Cover>>()
   for candidate in candidates {
-    Console.print(report.protection_table(survey(candidate, longest, edit workspace), longest))
+    profile = survey(candidate, longest, edit workspace)
+    Console.print(report.protection_table(profile, longest))
+    covers.push(ranking.covers(profile, sent))
   }
+
+  Console.print(report.ranking_table(candidates, covers, sent).trim_end())
 }
 
 fn main() -> u8 {

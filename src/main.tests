@@ -14,6 +14,9 @@ test "it prints where each candidate's protection drops" with scenarios {
     1             4              -        5          0 1 2 3 4
     2-3           1              -        2          0 5
 
+    Ranking, with the flips always caught at each length
+    rank  polynomial  3 bits
+    1     4:0xF       1
 
     """
   with_tool(() => {
@@ -26,6 +29,33 @@ test "the memory cap decides how far it looks" with scenarios {
     expect run_command("-l 5000B 16:0x1021").stdout.contains("32752-40000   1              -  ")
     expect run_command("-l 5000B -m 3200 16:0x1021").stdout
       .contains("9986-40000    1              2-3")
+  })
+}
+
+fn ranking_in(result: CommandResult) -> Text {
+  result.stdout.cut_text("each length\n").1 else panic("there's no ranking")
+}
+
+test "it ranks the candidates for the traffic" with scenarios {
+  with_tool(() => {
+    expect ranking_in(run_command("-l 1,8B:9,200 8:0x07 8:0x1D koopman:0x97")) == """
+      rank  polynomial  1 bit  64 bits  200 bits
+      1     8:0x1D      4      2        2
+      2     8:0x2F      5      3        1
+      3     8:0x07      3      3        1
+
+      """
+  })
+}
+
+test "a rank that an unknown could change is marked" with scenarios {
+  with_tool(() => {
+    expect ranking_in(run_command("-l 200 -m 0 8:0x07 8:0x1D")) == """
+      rank              polynomial  200 bits
+      1 (could be 1-2)  8:0x07      at least 1
+      1 (could be 1-2)  8:0x1D      at least 1
+
+      """
   })
 }
 

@@ -1,0 +1,78 @@
+// Takes the flips that each candidate catches at each length, with nothing unknown.
+fn ranks_of(shares: [Int], candidates: [List<Int>]) -> List<Int> {
+  places = rank(candidates.map(levels => List.filled_by(shares.size, i => {
+    Cover { share: shares[i], caught: levels[i], at_best: levels[i] }
+  })))
+
+  places.sorted_by(place => place.candidate).map(place => place.rank)
+}
+
+test "the worst case decides, however rare it is" {
+  expect ranks_of([1000, 1], [[9, 1], [3, 3]]) == [2, 1]
+}
+
+test "then the share at that level decides, and then the next level" {
+  expect ranks_of([9, 1], [[3, 5], [5, 3]]) == [2, 1]
+  expect ranks_of([1, 9], [[3, 5], [5, 3]]) == [1, 2]
+  expect ranks_of([1, 1], [[5, 3], [7, 3]]) == [2, 1]
+}
+
+test "candidates that tie share a rank" {
+  expect ranks_of([1], [[3], [5], [5], [1]]) == [3, 1, 1, 4]
+}
+
+test "the largest shares don't overflow" {
+  expect ranks_of([Int.max_value(), Int.max_value()], [[3, 3], [64, 3]]) == [2, 1]
+}
+
+type Few = Int where 0 <= it <= 2
+
+// At one length: the flips that are certain, how many more are truly caught, and how many more
+// than that could have been hoped for.
+data Truth { caught: Few, hidden: Few, false_hope: Few }
+
+fn covers_of(shares: [Share], truths: [Truth]) -> List<Cover> {
+  List.filled_by(shares.size, i => {
+    Truth { caught, hidden, false_hope } = truths[i]
+    Cover { share: shares[i], caught, at_best: caught + hidden + false_hope }
+  })
+}
+
+test "a candidate never ranks below one that's no better at any length" (
+  shares: [Share; 3],
+  candidates: List<[Truth; 3]>,
+) {
+  places = rank(candidates.map(truths => covers_of(shares, truths)))
+  expect places.map(place => place.candidate).sorted() == List.filled_by(candidates.size, i => i)
+  expect places.map(place => place.rank).is_sorted()
+  for a in places {
+    for b in places {
+      is_as_good =
+        [0, 1, 2].all(i => candidates[a.candidate][i].caught >= candidates[b.candidate][i].caught)
+      expect not is_as_good or a.rank <= b.rank
+    }
+  }
+}
+
+test "the true rank is within the range that's given" (
+  shares: [Share; 3],
+  candidates: List<[Truth; 3]>,
+) {
+  true_ranks = ranks_of(
+    shares.map(share => Int(share)),
+    candidates.map(truths => truths.map(it => it.caught + it.hidden)),
+  )
+  for place in rank(candidates.map(truths => covers_of(shares, truths))) {
+    expect place.best <= true_ranks[place.candidate] <= place.worst
+    expect place.best <= place.rank <= place.worst
+  }
+}
+
+test "an unknown that can't change the order leaves the ranks settled" {
+  places =
+    rank([[Cover { share: 1, caught: 1, at_best: 2 }], [Cover { share: 1, caught: 3, at_best: 9 }]])
+  expect places == [
+    Place { candidate: 1, rank: 1, best: 1, worst: 1 },
+    Place { candidate: 0, rank: 2, best: 2, worst: 2 },
+  ]
+}
