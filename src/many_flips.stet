@@ -83,31 +83,32 @@ fn affordable_round(flips: Int, done: Int, reach: Int, max_words: Int) -> Round?
   }
 
   if reach >= half.max_count { return none }
-  round = try fastest_round(flips, done, reach)
-  if round.words() <= max_words { round } else { none }
-}
-
-// Returns none if the tables would have too many entries to number. There's no slower round to fall
-// back on when memory is short, so the cap keeps the time in bounds too.
-fn fastest_round(flips: Int, cleared: Size, reach: Size) -> Round? {
-  claim if result is some(round) {
-    round.flips == flips and round.cleared == cleared and round.reach == reach
-  }
-
-  plain = Round { flips, cleared, reach }
+  plain = Round { flips, cleared: done, reach }
   strided = Round { ..plain, stride: balanced_stride(plain) }
-  low = strided.low()
-  high = strided.high()
-  stems = max(low.stem_count(), high.stem_count())
+  stems = max(strided.low().stem_count(), strided.high().stem_count())
   if stems > F64(half.max_count) { return none }
 
-  slice_bits = choose_slice_bits(low.count(), stems)
+  // More slices need smaller filters. Nothing slower than that is tried when memory is short, so
+  // the cap keeps the time in bounds too.
+  halves = strided.low().count()
+  for_cores = min(halves / halves_per_worker, F64(meeting.max_workers))
+  most = max(halves / stems / halves_per_stem, for_cores)
+  quickest = (halves / halves_per_slice).clamp(for_cores, most)
+  for slice_bits in bits_for(quickest)..=bits_for(most) {
+    if sliced(strided, slice_bits) is some(round) and round.words() <= max_words { return round }
+  }
+
+  none
+}
+
+// Returns none if a table would have too many entries to number.
+fn sliced(round: Round, slice_bits: SliceBits) -> Round? {
   slices = F64(1 << slice_bits)
   Round {
-    ..strided,
+    ..round,
     slice_bits,
-    filter_words: try table_size(low.count() / slices / halves_per_word),
-    max_suspects: try table_size(high.count() / slices / halves_per_suspect),
+    filter_words: try table_size(round.low().count() / slices / halves_per_word),
+    max_suspects: try table_size(round.high().count() / slices / halves_per_suspect),
   }
 }
 
@@ -118,10 +119,9 @@ fn balanced_stride(round: Round) -> Size {
   ratio.sqrt().round().to_int_clamped(1, round.reach - round.cleared)
 }
 
-fn choose_slice_bits(low_halves: F64, stems: F64) -> SliceBits {
-  for_cores = min(low_halves / halves_per_worker, F64(meeting.max_workers))
-  for_cache = min(low_halves / halves_per_slice, low_halves / stems / halves_per_stem)
-  u64(max(for_cores, for_cache).to_int_clamped(1, half.max_count)).bit_width() - 1
+// Rounds a number of slices down to a power of two.
+fn bits_for(slices: F64) -> SliceBits {
+  u64(slices.to_int_clamped(1, half.max_count)).bit_width() - 1
 }
 
 fn table_size(entries: F64) -> Size? { (entries + 4.0).floor().to_int(1, half.max_count) }

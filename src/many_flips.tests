@@ -29,6 +29,12 @@ test "more memory reaches further" {
   expect reaches[0] <= reaches[1] < reaches[2]
 }
 
+test "a round that doesn't fit is cut into more slices" {
+  roomy = try affordable_round(4, 1000, 100_000, 1 << 30)
+  tight = try affordable_round(4, 1000, 100_000, roomy.words() - 1)
+  expect tight.slice_bits > roomy.slice_bits and tight.stride == roomy.stride
+}
+
 test "a round with too many entries to number isn't tried, whatever the cap" {
   expect affordable_round(3, 1 << 31, 1 << 32, Int.max_value()) is none
   expect affordable_round(65, 64, 200, Int.max_value()) is none
