@@ -22,7 +22,10 @@ pub fn Finding.of(take example: Example) -> Finding {
 pub data Profile { findings: List<Finding>, itself: Example }
   where itself.length == 1,
     itself.flips() == findings.size + 1,
-    every i, finding in findings { finding.example is not some(found) or found.flips() == i + 1 }
+    every i, finding in findings {
+      finding.example is not some(found)
+        or (found.flips() == i + 1 and found.polynomial == itself.polynomial)
+    }
 
 // Message lengths that have the same protection. Up to `caught` flips are always caught, and the
 // example isn't. Any flip counts between the two are unknown.
@@ -41,7 +44,7 @@ pub fn Profile.caught(self, length: Length) -> Int {
 
 // Returns the fewest flips that are known to go unnoticed in a message of this length.
 pub fn Profile.example(self, length: Length) -> Example {
-  claim result.length <= length
+  claim result.length <= length and result.polynomial == @itself.polynomial
   claim @caught(length) < result.flips() <= @itself.flips()
 
   // No example with fewer flips fits.
@@ -104,6 +107,7 @@ pub spec fn Profile.supports(self, stretch: Stretch) -> Bool {
     and 0 <= stretch.caught <= @findings.size
     and (every i in 0..stretch.caught { @findings[i].cleared >= stretch.last })
     and (stretch.caught == @findings.size or @findings[stretch.caught].cleared < stretch.first)
+    and stretch.example.polynomial == @itself.polynomial
     and stretch.example.length <= stretch.first
     and stretch.example.flips() > stretch.caught
 }
