@@ -6,7 +6,9 @@ SPEC.md is a brief, so these were decided here.
   protection wins, then the smaller share of traffic at that level, and so on upward. An average
   would let strong protection of short messages hide a weak spot in long ones.
 - **What does the memory cap cover?** The search's tables. The program itself and its report take a
-  few megabytes more.
+  few megabytes more, and each candidate takes about 4 KB until the ranking is printed.
+- **Should time be limited too?** It has no limit of its own. The cap bounds it, because a search
+  that doesn't fit is marked unknown and isn't done by a slower method.
 - **How short is a short check?** From 1 to 64 bits, so that a remainder is one machine word.
 
 ## Rules that must always hold
@@ -17,3 +19,18 @@ SPEC.md is a brief, so these were decided here.
 4. The search's tables stay within my memory cap.
 5. A candidate never ranks below one that protects no length of my traffic better, and I'm told when
    something unknown could change its rank.
+
+## Other rules
+- A bare number such as 0x1021 is refused as a polynomial, since catalogs disagree on what it means.
+  So is a polynomial with no +1 term.
+- A length is at most 2^60 bits. Lengths are examined from 1 bit to the longest that's given.
+- An option that's given twice is refused. A length or a candidate may be repeated.
+- K, M and G in a cap are powers of 1,024. Memory is only taken as a search needs it.
+- Short messages, of up to half the check's width plus one bit and at most 24 bits, are settled
+  whatever the cap is, even 0.
+- A flip count is only searched as far as all smaller counts were cleared. A row's unknown counts are
+  all those between what's certain and its example.
+- Three or more flips are never searched in frames of over 2^32 bits, or with a table of over 2^32
+  entries, whatever the cap is. What's beyond is marked unknown.
+- The same arguments print the same report on any machine, with any number of cores.
+- Candidates that tie share a rank, and stay in the order that they were given.

@@ -1,4 +1,88 @@
 # crcpick
 
 Measures how many flipped bits a cyclic redundancy check (CRC) is certain to catch at each message
-length, and ranks candidate polynomials.
+length, and ranks candidate polynomials for your traffic. `stet build -o tmp/crcpick` builds it.
+
+    $ tmp/crcpick --lengths 8B:90,30B:10 16:0x1021 16:0x3D65 16:0x5935
+    16:0x1021  x^16+x^12+x^5+1
+    message bits  always caught  unknown  unnoticed  example
+    1-240         3              -        4          0 4 11 16
+
+    16:0x3D65  x^16+x^13+x^12+x^11+x^10+x^8+x^6+x^5+x^2+1
+    message bits  always caught  unknown  unnoticed  example
+    1-4           9              -        10         0 3 4 5 6 8 10 11 14 16
+    5-6           7              -        8          0 1 3 4 16 17 18 20
+    7-135         5              -        6          0 6 16 18 21 22
+    136-240       1              -        2          0 151
+
+    16:0x5935  x^16+x^14+x^12+x^11+x^8+x^5+x^4+x^2+1
+    message bits  always caught  unknown  unnoticed  example
+    1-3           8              -        9          0 2 4 5 8 11 12 14 16
+    4-8           7              -        8          0 1 5 9 10 14 18 19
+    9-10          6              -        7          0 3 10 11 15 16 24
+    11-35         5              -        6          0 2 3 23 24 26
+    36-240        4              -        5          0 7 15 45 51
+
+    Ranking, with the flips always caught at each length
+    rank  polynomial  64 bits  240 bits
+    1     16:0x5935   4        4
+    2     16:0x1021   3        3
+    3     16:0x3D65   5        1
+
+## What you give it
+- **Polynomials** of 1 to 64 bits. `16:0x1021` (the width, and the pattern without its top term),
+  `koopman:0x8810` and `x^16+x^12+x^5+1` are the same one. Give the normal pattern even for a
+  reflected CRC. A starting value or a final xor doesn't change what's caught.
+- **`--lengths`**: your messages without their checks, in bits, or in bytes with `B`. `:90` gives a
+  length's share of the traffic, which is 1 otherwise.
+- **`--memory`**: the cap on the search's tables, 64M by default.
+
+## What it prints
+Each row is a range of lengths, so protection drops where a row begins. The example has the fewest
+flips that were found to go unnoticed. It numbers the bits of the message and then its check from 0,
+in the order that they're sent, which for a reflected CRC is each byte's low bit first.
+
+Flip counts that the cap kept it from examining are listed as unknown, and never count as caught:
+
+    $ tmp/crcpick --memory 1K --lengths 256B 16:0x1021
+    16:0x1021  x^16+x^12+x^5+1
+    message bits  always caught  unknown  unnoticed  example
+    1-1009        3              -        4          0 4 11 16
+    1010-2048     1              2-3      4          0 4 11 16
+
+    Ranking, with the flips always caught at each length
+    rank  polynomial  2,048 bits
+    1     16:0x1021   at least 1
+
+The ranking goes by the worst case: the higher lowest protection wins, then the smaller share of
+traffic at that level, and so on upward. A rank that an unknown could change reads like
+`1 (could be 1-2)`. The exit code is 0, even with unknowns, or 2 for a bad argument.
+
+## How long it takes
+A smaller cap is also quicker, since less gets examined. With the default, on four cores:
+
+| Candidates | Lengths | Time |
+|-|-|-|
+| One of 32 bits | any | under 0.2 s |
+| All 32,768 of 16 bits | up to 256 bytes | 2 s |
+| One of 64 bits | up to 1,500 bytes | 10 s |
+| One of 64 bits | up to 2^60 bits | 10 s to 7 min |
+
+src/survey.stet runs the searches: short messages are all tried, two flips are found from the
+polynomial's period, and src/meeting.stet meets in the middle for the rest.
+
+## What's proved
+- Each example is checked when it's found, on every run. That check is proved right: flips that pass
+  it leave the receiver's remainder unchanged, in every frame that's long enough to hold them.
+- A table's rows cover each length once, and their protection never rises. A row promises only flip
+  counts that the searches cleared for its whole range, and its example fits its shortest message.
+- The counts that are skipped have no example: one flip, and any odd number of flips if the
+  polynomial has an even number of terms.
+- The block of memory that holds the search's tables never grows past the cap.
+
+## What's only tested
+- That the searches miss nothing in the lengths that they clear. They're compared with a slow model
+  for checks of up to 12 bits, and with published figures for 32 and 64 bits.
+- The ranking, reading the arguments and printing the report. Printed examples are tried on the CRCs
+  of zlib and Python.
+- That the whole process stays within 4 MB of the cap, with a few candidates.
