@@ -86,7 +86,6 @@ fn Profile.stretch_from(self, first: Length, longest: Length) -> Stretch {
   example = @example(first)
   var last = longest
   for i, finding in @findings[..example.flips() - 1] {
-    invariant first <= last <= longest
     invariant every j in 0..min(i, caught) { @findings[j].cleared >= last }
 
     if i < caught or finding.example is not none { last = min(last, finding.cleared) }

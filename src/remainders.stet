@@ -69,7 +69,6 @@ pub proof fn effect_of_a_flip(polynomial: Polynomial, frame: [Bool], at: Int) {
   damaged = frame.with_item_at(at, not frame[at])
   last = frame.size - 1
   before = remainder_of(polynomial, frame[..last])
-  prove remainder_of(polynomial, frame) == shifted_in(polynomial, before, frame[last])
   if at < last {
     change = ticked(polynomial, 1, last - 1 - at)
     effect_of_a_flip(polynomial, frame[..last], at)

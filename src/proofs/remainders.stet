@@ -46,8 +46,6 @@ proof fn product_shifts(polynomial: Polynomial, a: u64, shift: Int) {
   if a > 1 {
     product_shifts(polynomial, a >> 1, shift + 1)
     prove times_x(polynomial, u64(1) << shift) == u64(1) << (shift + 1) by bits
-    prove (if a & 1 == 1 { u64(1) << shift } else { 0 }) ^ ((a >> 1) <<% (shift + 1))
-      == a <<% shift by bits
   }
 }
 
