@@ -6,7 +6,7 @@ SPEC.md is a brief, so these were decided here.
   protection wins, then the smaller share of traffic at that level, and so on upward. An average
   would let strong protection of short messages hide a weak spot in long ones.
 - **What does the memory cap cover?** The search's tables. The program itself and its report take a
-  few megabytes more, and each candidate takes about 4 KB until the ranking is printed.
+  few megabytes more. The ranking grows with the input, to 20 MB for 32,768 candidates at two lengths.
 - **Should time be limited too?** It has no limit of its own. The cap bounds it, because a search
   that doesn't fit is marked unknown and isn't done by a slower method.
 - **How short is a short check?** From 1 to 64 bits, so that a remainder is one machine word.

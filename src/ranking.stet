@@ -39,14 +39,20 @@ pub fn rank(candidates: [List<Cover>]) -> List<Place> {
   places.sorted_by(place => place.rank)
 }
 
-// Item n is the share of the traffic in which just n flips are always caught. These compare like
-// words in a dictionary, so the lesser one has less traffic at the weakest level where they differ.
-type Exposure = List<i128>
+// The share of the traffic at each level of protection that it has, from the weakest up. Levels are
+// negated, so that when these compare like words in a dictionary, the lesser one is the better.
+type Exposure = List<(Int, i128)>
 
 fn exposure(own: [Cover], level_of: fn(Cover) -> Caught) -> Exposure {
-  var shares = List.filled(max_width + 1, i128(0))
+  var shares = [i128(0); max_width + 1]
   for cover in own { shares[level_of(cover)] += cover.share }
-  shares
+
+  var levels = List<(Int, i128)>()
+  for level, share in shares {
+    if share > 0 { levels.push((-level, share)) }
+  }
+
+  levels
 }
 
 fn count_below(sorted: [Exposure], limit: Exposure) -> Int {
