@@ -5,7 +5,6 @@
 // doesn't change whether it's noticed, so each only has to be tried in one place: where its top is
 // a multiple of `stride` below `reach`, and its bottom is less than `stride` above 0. A longer
 // stride makes more low halves and fewer high ones, which evens out the work.
-import hint
 import parallel
 import ./example { Example }
 import ./half { Choice, Half, Shape, SliceBits }
@@ -167,14 +166,12 @@ fn Halves.search(
   edit suspects: [u64],
   edit best: List<Int>?,
 ) {
-  hint.no_inline()
   fill_filter(edit filter, @low, slice)
   suspects.fill(0)
   var count = 0
   @high.each_in(slice, (key, high) => {
     (word, bits) = place_in_filter(key, filter.size)
     if filter[word] & bits == bits {
-      hint.cold_path()
       if count == suspects.size / words_per_suspect {
         @try_suspects(slice, suspects, edit best)
         suspects.fill(0)
@@ -190,7 +187,6 @@ fn Halves.search(
 }
 
 fn Halves.try_suspects(self, slice: Int, suspects: [u64], edit best: List<Int>?) {
-  hint.no_inline()
   @low.each_in(slice, (key, low) => {
     key_table.each_match(suspects, key, high => {
       if @join(low, high) is some(powers) { keep_shorter(edit best, powers) }
@@ -204,7 +200,6 @@ fn keep_shorter(edit best: List<Int>?, take powers: List<Int>) {
 }
 
 fn fill_filter(edit filter: [u64], low: Half, slice: Int) {
-  hint.no_inline()
   filter.fill(0)
   low.each_in(slice, (key, _) => {
     (word, bits) = place_in_filter(key, filter.size)
