@@ -33,3 +33,23 @@ pub fn caught(shortest: Map<Int, Int>, length: Int) -> Int {
   while not (shortest.get(flips) is some(from) and from <= length) { flips += 1 }
   flips - 1
 }
+
+// Returns the powers of each set of flips that goes unnoticed, from 0 to exactly `span`, in order.
+// It tries every multiple of the polynomial, so the span has to be short.
+pub fn sets_of_span(polynomial: Polynomial, flips: Int, span: Int) -> List<List<Int>> {
+  divisor = (u64(1) << polynomial.width) | polynomial.taps
+  degree = span - polynomial.width
+  var sets = List<List<Int>>()
+  for factor in 1 << degree..2 << degree {
+    var multiple: u64 = 0
+    for bit in 0..=degree {
+      if (factor >> bit) & 1 == 1 { multiple ^= divisor << bit }
+    }
+
+    if multiple & 1 == 1 and multiple.count_ones() == flips {
+      sets.push(List.filled_by(span + 1, i => i).filter(power => (multiple >> power) & 1 == 1))
+    }
+  }
+
+  sets.sorted()
+}

@@ -20,7 +20,7 @@ pub fn Workspace.new(cap: Int) -> Workspace {
 pub fn Workspace.capacity(self) -> Int { @cap / word_bytes }
 
 // The words hold whatever the last search left in them.
-pub fn Workspace.lend<R>(edit self, count: Size, use: fn(edit [u64]) -> R) -> R {
+pub fn Workspace.lend<R, E>(edit self, count: Size, use: fn(edit [u64]) -> R fails E) -> R {
   proved require count <= @capacity()
   claim @cap == old @cap
 

@@ -1,0 +1,372 @@
+// Meets in the middle with most of the flips left out.
+//
+// A remainder has more bits than it takes to tell a few thousand halves apart, and the spare ones
+// can stand for flips. A change of basis gives each of some chosen powers a low bit of its own,
+// which makes those powers *free*. Two halves then only have to agree on the other bits, and the
+// low bits where they differ name the free flips that complete the set.
+//
+// A pass frees the powers that a set's two ends can be on. If the set has more flips than its ends
+// and two halves, then each block of powers that could hold its next flip is freed in turn.
+import parallel
+import ./collisions { Bucket }
+import ./pair_sums { Groups, row }
+import ./pass { Pass, bits_to_match }
+import ./polynomial { Polynomial }
+import ./remainders { times_x }
+import ./workspace { Workspace }
+
+// A set of flips, as rising powers of x that start at 0.
+pub type Powers = List<Int>
+
+// The search needs more memory than it has, or the polynomial is too regular for its tables.
+pub type Unsuited {}
+
+// Returns every set that has the least span, if that's within `reach`. There mustn't be one within
+// `cleared`.
+pub fn shortest_sets(
+  polynomial: Polynomial,
+  flips: Int,
+  cleared: Size,
+  reach: Size,
+  workers: Int,
+  edit workspace: Workspace,
+) -> List<Powers> {
+  require 4 <= flips <= polynomial.width
+
+  var done = cleared, listed = 0
+  while done < reach {
+    pass = Pass.after(polynomial.width, flips, done, reach)
+    powers = pass.top() + 1
+    room = (workspace.capacity() - powers) / pass.worker_words()
+    team = min(if pass.is_long() { workers } else { 1 }, room)
+    needed = powers + team * pass.worker_words()
+    if team < 1 or needed > workspace.capacity() { fail Unsuited {} }
+
+    // The remainders that the last pass listed are still there.
+    found = workspace.lend(needed, (edit words) => {
+      list_remainders(polynomial, edit words[..powers], min(listed, powers))
+      share(pass, words[..powers], edit words[powers..], team)
+    })
+
+    if not found.sets.is_empty() { return found.sets }
+    (done, listed) = (found.reach, powers)
+  }
+
+  []
+}
+
+fn list_remainders(polynomial: Polynomial, edit remainders: [u64], listed: Size) {
+  var remainder = if listed == 0 { u64(1) } else { times_x(polynomial, remainders[listed - 1]) }
+  for edit slot in remainders[listed..] {
+    slot = remainder
+    remainder = times_x(polynomial, remainder)
+  }
+}
+
+// The shortest sets within `reach`, which may be less than the pass planned.
+type Found { reach: Size, sets: List<Powers> }
+
+fn share(pass: Pass, remainders: [u64], edit scratch: [u64], workers: Int) -> Found {
+  if workers == 1 { return run(pass, remainders, edit scratch, 0, 1) }
+  bounds = List.filled_by(workers + 1, worker => worker * pass.worker_words())
+  shares = parallel.map_parts(edit scratch, bounds, (worker, edit own) => {
+    run(pass, remainders, edit own, worker, workers)
+  })
+
+  var sets = List<Powers>()
+  for powers in shares.flat_map(found => found.sets) { keep_shortest(edit sets, powers) }
+  Found { reach: shares[0].reach, sets }
+}
+
+fn keep_shortest(edit sets: List<Powers>, take powers: Powers) {
+  if sets.first() is some(known) {
+    if span(known) < span(powers) { return }
+    if span(known) > span(powers) { sets.clear() }
+  }
+
+  sets.push_unique(powers)
+}
+
+pub fn span(powers: [Int]) -> Int { powers[powers.size - 1] }
+
+// One worker's progress through a pass. All of them take the same steps, and take turns at the
+// meetings.
+//
+// A power can't be freed if it's a sum of free ones. It's then *forced*, or taken to be flipped.
+type Hunt {
+  pass: Pass,
+  worker: Int,
+  workers: Int,
+  turn: Int = 0,
+  freed: [Int; 64] = [0; 64],  // The power that each low bit stands for.
+  forced: List<Int> = [],
+  sets: List<Powers> = [],
+}
+
+// How many low bits are in use, and the sum of the forced powers' keys.
+data Basis { used: Int, forced: u64 }
+
+inline fn Basis.spans(self, key: u64) -> Bool { key >> @used == 0 }
+
+fn run(pass: Pass, remainders: [u64], edit words: [u64], worker: Int, workers: Int) -> Found {
+  var hunt = Hunt { pass, worker, workers }
+  size = pass.list_words()
+  (basis, count) = hunt.free_ends(remainders, edit words[..size])
+  hunt.descend(pass.depth(), basis, words[..size], 0, count, edit words[size..])
+  Found { reach: hunt.pass.reach, sets: take hunt.sets }
+}
+
+// Makes the first list of keys, and returns its basis and size. The remainders of the window's
+// powers are single low bits already.
+simd fn Hunt.free_ends(edit self, remainders: [u64], edit keys: [u64]) -> (Basis, Size) {
+  Pass { window, cleared, .. } = @pass
+  var basis = Basis { used: window, forced: 0 }
+  for power in 0..window { @freed[power] = power }
+  keys[..remainders.size - window].copy_from(remainders[window..])
+  for number in 0..@pass.marks {
+    mark = @pass.mark(number)
+    key = keys[mark - window]
+    if basis.spans(key) {
+      @pass = @pass.cut_to(max(number, 1))
+      if number == 0 { @force(edit basis, mark, key) }
+      break
+    }
+
+    @free(edit basis, mark, key, edit keys)
+  }
+
+  for number in 0..@pass.marks - 1 {
+    keys.copy_items(@pass.mark(number) + 1 - window, cleared + number * (window - 1), window - 1)
+  }
+
+  (basis, cleared + (@pass.marks - 1) * (window - 1))
+}
+
+// Changes the basis of `keys`, so that the power's key is just the next low bit. Keys that are all
+// low bits stay as they are.
+inline fn Hunt.free(edit self, edit basis: Basis, power: Int, key: u64, edit keys: [u64]) {
+  own = u64(1) << basis.used
+  other = own << (key >> basis.used).trailing_zeros()
+  for number in 0..keys.size / row {
+    edit target = keys[number * row..number * row + row]
+    var lanes = [u64(0); row]
+    for k in 0..row { lanes[k] = target[k] }
+    for k in 0..row {
+      probed = lanes[k] & (own | other)
+      lanes[k] ^= if (probed == own) | (probed == other) { key ^ own } else { 0 }
+    }
+
+    for k in 0..row { target[k] = lanes[k] }
+  }
+
+  @freed[basis.used] = power
+  basis.used += 1
+}
+
+fn Hunt.force(edit self, edit basis: Basis, power: Int, key: u64) {
+  @forced.push(power)
+  basis.forced ^= key
+  @consider(basis, 0, [])
+}
+
+// Finds the sets whose other flips are among keys[first..end], and number at most `depth` and two
+// halves. The lowest of them is in one of the blocks, and the rest are in it or above it.
+simd fn Hunt.descend(
+  edit self,
+  depth: Int,
+  basis: Basis,
+  keys: [u64],
+  first: Size,
+  end: Size,
+  edit rest: [u64],
+) {
+  if depth == 0 { return @meet(basis, keys[..end], first, edit rest) }
+
+  padded = end.round_up(row)
+  var next = first
+  while next < end {
+    spare = @pass.width - basis.used - bits_to_match(@pass.half(), end - next)
+    stop = min(next + max(spare / depth, 1), end)
+    rest[next..padded].copy_from(keys[next..padded])
+    var inner = basis
+    is_forced = basis.spans(keys[next])
+    if is_forced {
+      @force(edit inner, @pass.power_at(next), keys[next])
+      next += 1
+    } else {
+      while next < stop and not inner.spans(rest[next]) {
+        key = rest[next]
+        @free(edit inner, @pass.power_at(next), key, edit rest[next.round_down(row)..padded])
+        next += 1
+      }
+    }
+
+    if next < end {
+      @descend(depth - 1, inner, rest[..padded], next, end, edit rest[padded..])
+    }
+
+    if is_forced { _ = @forced.pop() }
+  }
+}
+
+fn Hunt.is_my_turn(edit self) -> Bool {
+  @turn = if @turn + 1 == @workers { 0 } else { @turn + 1 }
+  @turn == @worker
+}
+
+inline fn Hunt.meet(edit self, basis: Basis, keys: [u64], first: Size, edit tables: [u64]) {
+  if @pass.depth() > 0 and not @is_my_turn() { return }
+  @meet_singles(basis, keys, first, edit tables)
+  if @pass.half() == 2 and keys.size - first >= 3 { @meet_pairs(basis, keys, first, edit tables) }
+}
+
+// Finds the sets that have one or two flips among keys[first..].
+simd fn Hunt.meet_singles(edit self, basis: Basis, keys: [u64], first: Size, edit tables: [u64]) {
+  count = keys.size - first
+  bits = min(bits_to_match(1, count), @pass.width - basis.used)
+  bucket = Bucket.below(@pass.width, bits, bits)
+  tables[..count].copy_from(keys[first..])
+  if keys[first..].any(key => basis.spans(key)) {
+    for i in first..keys.size { @consider(basis, keys[i], [i]) }
+  }
+
+  end = count + bucket.slots()
+  collisions.clear(edit tables[count..end])
+  free = @pass.flips - @forced.size - 2
+  is_done = collisions.each_pair(edit tables[..count], edit tables[count..end], bucket, (a, b) => {
+    if (a ^ b ^ basis.forced).count_ones() == free { @consider_singles(basis, keys, first, a, b) }
+  })
+
+  if not is_done { fail Unsuited {} }
+}
+
+fn Hunt.consider_singles(edit self, basis: Basis, keys: [u64], first: Size, a: u64, b: u64) {
+  if not basis.spans(a ^ b) { return }
+  for i in indexes_of(keys, first, a) {
+    for j in indexes_of(keys, first, b) { @consider(basis, a ^ b, [i, j]) }
+  }
+}
+
+fn indexes_of(keys: [u64], first: Size, key: u64) -> List<Int> {
+  var indexes = List<Int>(), from = first
+  while keys[from..].find(key) is some(offset) {
+    indexes.push(from + offset)
+    from += offset + 1
+  }
+
+  indexes
+}
+
+// Finds the sets that have three or four flips among keys[first..].
+//
+// Those keys' top bits add up to 0, so they can be split into halves whose top bits are both 0. The
+// other halves are left out, and the top bit is used to mark a half that has just one flip.
+simd fn Hunt.meet_pairs(edit self, basis: Basis, keys: [u64], first: Size, edit tables: [u64]) {
+  width = @pass.width
+  count = keys.size - first
+  bits = min(bits_to_match(2, count), width - basis.used)
+  group_bits = u64(count / 6).bit_width().clamp(1, bits - 1)
+  bucket = Bucket.below(width - 1, bits - 1, bits - group_bits)
+  table_at = pair_sums.words(count, group_bits)
+  halves_at = table_at + bucket.slots()
+  pair_sums.build(edit tables[..table_at], keys[first..], width, group_bits)
+  @meet_slices(
+    basis,
+    keys,
+    first,
+    tables[..table_at],
+    group_bits,
+    bucket,
+    edit tables[table_at..halves_at],
+    edit tables[halves_at..],
+  )
+}
+
+inline fn Hunt.meet_slices(
+  edit self,
+  basis: Basis,
+  keys: [u64],
+  first: Size,
+  grouped: [u64],
+  group_bits: Int,
+  bucket: Bucket,
+  edit table: [u64],
+  edit halves: [u64],
+) {
+  width = @pass.width
+  groups = Groups.view(grouped, width, group_bits)
+  collisions.clear(edit table)
+  single = u64(1) << (width - 1)
+  free = @pass.flips - @forced.size - 4
+  for slice in 0..groups.count() / 2 {
+    if @pass.depth() == 0 and not @is_my_turn() { continue }
+    singles = groups.group(slice)
+    for i, key in singles { halves[i] = key | single }
+    pairs = groups.list(slice, edit halves[singles.size..]) else fail Unsuited {}
+    is_done = collisions.each_pair(
+      edit halves[..singles.size + pairs],
+      edit table,
+      bucket,
+      (a, b) => {
+        ones = (a ^ b ^ basis.forced).count_ones()
+        if ones == free + 2 * Int((a ^ b) >> (width - 1)) {
+          @consider_pairs(basis, keys, first, groups, a, b)
+        }
+      },
+    )
+
+    if not is_done { fail Unsuited {} }
+  }
+}
+
+fn Hunt.consider_pairs(
+  edit self,
+  basis: Basis,
+  keys: [u64],
+  first: Size,
+  groups: Groups,
+  a: u64,
+  b: u64,
+) {
+  single = u64(1) << (@pass.width - 1)
+  sum = (a ^ b) & ~single
+  if not basis.spans(sum) { return }
+  highs = halves_with(keys, first, groups, b, single)
+  for low in halves_with(keys, first, groups, a, single) {
+    for high in highs { @consider(basis, sum, low + high) }
+  }
+}
+
+// The tables only keep a half's key, so this works out which flips it has.
+fn halves_with(keys: [u64], first: Size, groups: Groups, key: u64, single: u64) -> List<List<Int>> {
+  if key & single != 0 { return indexes_of(keys, first, key ^ single).map(i => [i]) }
+  var halves = List<List<Int>>()
+  for i in first..keys.size {
+    if groups.has(keys[i] ^ key) {
+      for j in indexes_of(keys, i + 1, keys[i] ^ key) { halves.push([i, j]) }
+    }
+  }
+
+  halves
+}
+
+// Keeps the set that free flips make of the forced powers and these, whose keys add up to `sum`.
+fn Hunt.consider(edit self, basis: Basis, sum: u64, indexes: [Int]) {
+  var bits = sum ^ basis.forced
+  if not basis.spans(bits) { return }
+  if bits.count_ones() + @forced.size + indexes.size != @pass.flips { return }
+
+  var powers = @forced + indexes.map(index => @pass.power_at(index))
+  while bits != 0 {
+    powers.push(@freed[bits.trailing_zeros()])
+    bits &= bits - 1
+  }
+
+  powers.sort()
+  powers.dedup()
+  bottom = powers[0]
+  for edit power in powers { power -= bottom }
+  if powers.size == @pass.flips and span(powers) <= @pass.reach {
+    keep_shortest(edit @sets, powers)
+  }
+}

@@ -1,0 +1,51 @@
+import ./model { NarrowWidth }
+import ./samples { drawn, ethernet }
+
+type Flips = Int where 4 <= it <= 9
+type Few = Int where 1 <= it <= 9
+
+fn sets_within(polynomial: Polynomial, flips: Int, cleared: Size, reach: Size) -> List<Powers> {
+  var workspace = Workspace.new(1 << 20)
+
+  // An earlier search may have left anything there.
+  workspace.lend(4096, (edit words) => words.fill(0x5555))
+  shortest_sets(polynomial, flips, cleared, reach, 1, edit workspace).sorted()
+}
+
+// Narrow checks have many sums of free powers, and fewer flips often go unnoticed too.
+test "it finds all of the model's shortest sets, and nothing before them" (
+  width: NarrowWidth,
+  seed: u64,
+  flips: Flips,
+  below: Few,
+  beyond: Few,
+) {
+  polynomial = drawn(width, seed)
+  if flips > width { return }
+  length = model.shortest_lengths(polynomial, 12).get(flips) else return
+  span = length + width - 1
+  cleared = max(span - below, width - 1)
+  expect sets_within(polynomial, flips, cleared, span - 1).is_empty()
+  expect sets_within(polynomial, flips, cleared, span + beyond - 1)
+    == model.sets_of_span(polynomial, flips, span)
+}
+
+test "Ethernet's check first misses each count at the published length" {
+  (flips, length) = each((4, 2975), (5, 269), (6, 172), (7, 92), (8, 58), (9, 35), (10, 22))
+  expect span(sets_within(ethernet, flips, 40, 4000)[0]) == length + 31
+}
+
+test "workers that share a pass find what one finds alone" {
+  (flips, cleared) = each((5, 290), (6, 200), (7, 120), (8, 85))
+  pass = Pass.after(32, flips, cleared, 4000)
+  var remainders = List.filled(pass.top() + 1, u64(0))
+  var scratch = List.filled(3 * pass.worker_words(), u64(0))
+  list_remainders(ethernet, edit remainders, 0)
+  alone = share(pass, remainders, edit scratch, 1).sets
+  expect not alone.is_empty() and share(pass, remainders, edit scratch, each(2, 3)).sets == alone
+}
+
+test "it gives up when its tables don't fit" {
+  var workspace = Workspace.new(4096)
+  expect shortest_sets(ethernet, 4, 40, 4000, 1, edit workspace) fails Unsuited {}
+}

@@ -1,0 +1,72 @@
+// Plans one pass of the search in free_flips: which spans it covers, and how it spends its bits.
+import ./pair_sums { row }
+import ./polynomial { Width }
+
+// This many halves take far longer than waking another core.
+const long_pass = 200_000.0
+
+// How many flips each half has.
+pub type HalfFlips = Int where 1 <= it <= 2
+
+// A pass examines the spans above `cleared`, up to `reach`. It frees the powers below `window`, and
+// then `marks` powers that are a window apart. Any set in the pass can be moved so that its bottom
+// is in the window and its top is on a mark.
+pub data Pass { width: Width, flips: Int, cleared: Size, reach: Size, window: Size, marks: Size }
+
+// Returns the next pass on the way to `goal`.
+pub fn Pass.after(width: Width, flips: Int, cleared: Size, goal: Size) -> Pass {
+  half = half_of(flips)
+  free = flips - 2 * half
+  spare = width - bits_to_match(half, cleared + cleared / 8)
+  ends = max(2 * spare / free, 2)
+  window = ends / 2
+  marks = min(ends - window, (goal - cleared).ceil_div(window))
+  Pass { width, flips, cleared, reach: min(cleared + window * marks, goal), window, marks }
+}
+
+inline fn half_of(flips: Int) -> HalfFlips {
+  if flips < 6 { 1 } else { 2 }
+}
+
+pub inline fn Pass.half(self) -> HalfFlips { half_of(@flips) }
+
+// Returns how many bits it takes for most halves of these keys to collide with none by chance.
+pub inline fn bits_to_match(half: HalfFlips, keys: Size) -> Int {
+  u64(if half == 1 { keys } else { keys * keys }).bit_width() + 1
+}
+
+pub fn Pass.mark(self, number: Int) -> Int { @cleared + @window * (number + 1) }
+
+// Returns the highest power that it uses.
+pub fn Pass.top(self) -> Int { @mark(@marks - 1) }
+
+// Returns the part of the pass that its first few marks cover.
+pub fn Pass.cut_to(self, marks: Size) -> Pass {
+  Pass { ..self, marks, reach: min(@reach, @mark(marks - 1)) }
+}
+
+// Returns how many flips are neither an end nor part of a half.
+pub fn Pass.depth(self) -> Int { @flips - 2 * @half() - 2 }
+
+// Whether it lists enough halves to be worth sharing among cores.
+pub fn Pass.is_long(self) -> Bool {
+  var halves = F64(@cleared)
+  for flips in 2..=@half() + @depth() { halves *= F64(@cleared) / F64(flips) }
+  @flips > 4 and halves > long_pass * F64(@window).powi(@depth())
+}
+
+// A list of keys has the powers above the window, without the marks.
+pub fn Pass.power_at(self, index: Int) -> Int {
+  power = index + @window
+  if power < @mark(0) { return power }
+  power + (power - @mark(0)) / (@window - 1) + 1
+}
+
+pub fn Pass.list_words(self) -> Size { (@top() + 1 - @window).round_up(row) }
+
+// A worker has a list of keys for each depth, and the tables in which the halves meet.
+pub fn Pass.worker_words(self) -> Size {
+  keys = @list_words()
+  tables = if @half() == 1 { keys + (1 << bits_to_match(1, keys)) } else { 48 * keys + 256 }
+  (@depth() + 1) * keys + tables
+}
