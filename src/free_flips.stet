@@ -12,14 +12,9 @@ import ./collisions { Bucket }
 import ./pair_sums { Groups, row }
 import ./pass { Pass, bits_to_match }
 import ./polynomial { Polynomial }
+import ./quick { Powers, Unsuited, keep_shortest, span }
 import ./remainders { times_x }
 import ./workspace { Workspace }
-
-// A set of flips, as rising powers of x that start at 0.
-pub type Powers = List<Int>
-
-// The search needs more memory than it has, or the polynomial is too regular for its tables.
-pub type Unsuited {}
 
 // Returns every set that has the least span, if that's within `reach`. There mustn't be one within
 // `cleared`.
@@ -77,17 +72,6 @@ fn share(pass: Pass, remainders: [u64], edit scratch: [u64], workers: Int) -> Fo
   for powers in shares.flat_map(found => found.sets) { keep_shortest(edit sets, powers) }
   Found { reach: shares[0].reach, sets }
 }
-
-fn keep_shortest(edit sets: List<Powers>, take powers: Powers) {
-  if sets.first() is some(known) {
-    if span(known) < span(powers) { return }
-    if span(known) > span(powers) { sets.clear() }
-  }
-
-  sets.push_unique(powers)
-}
-
-pub fn span(powers: [Int]) -> Int { powers[powers.size - 1] }
 
 // One worker's progress through a pass. All of them take the same steps, and take turns at the
 // meetings.

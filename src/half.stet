@@ -40,7 +40,7 @@ fn entries_at(slice_bits: SliceBits) -> Size { (1 << slice_bits) + 1 }
 fn Shape.stems_at(self, slice_bits: SliceBits) -> Size { entries_at(slice_bits) + 2 * @room }
 
 // Returns where a half's first few flips have to end, to leave room for the rest.
-fn Shape.room_for(self, flips: Int) -> Int { @room - (@flips - flips) }
+pub fn Shape.room_for(self, flips: Int) -> Int { @room - (@flips - flips) }
 
 // Returns how many ways there are to choose a half's first few flips.
 fn Shape.beginnings(self, flips: Int) -> F64 {
@@ -172,4 +172,4 @@ fn grow_stems(edit stems: [u64], shape: Shape, key_at: fn(Int) -> u64) {
 }
 
 // It takes two shifts, since one shift by 64 isn't allowed.
-inline fn slice_of(key: u64, slice_bits: SliceBits) -> Int { Int((key >> 32) >> (32 - slice_bits)) }
+pub inline fn slice_of(key: u64, slice_bits: SliceBits) -> Int { Int((key >> 32) >> (32 - slice_bits)) }

@@ -59,7 +59,7 @@ pub fn Round.words(self) -> Size {
   halves + max(@reach + 1, @workers() * @worker_words())
 }
 
-fn Round.workers(self) -> Int { min(1 << @slice_bits, max_workers) }
+pub fn Round.workers(self) -> Int { min(1 << @slice_bits, max_workers) }
 
 fn Round.worker_words(self) -> Int { @filter_words + words_per_suspect * @max_suspects }
 
@@ -118,7 +118,7 @@ fn meet(
   candidates.min_by(powers => span(powers))
 }
 
-fn list_keys(polynomial: Polynomial, edit keys: [u64]) {
+pub fn list_keys(polynomial: Polynomial, edit keys: [u64]) {
   var remainder: u64 = 1
   for edit key in keys {
     key = scramble(remainder)
@@ -128,7 +128,7 @@ fn list_keys(polynomial: Polynomial, edit keys: [u64]) {
 
 // Spreads a remainder over the top bits, which choose its slice. Keys have to add up just as their
 // remainders do, so this can't be an ordinary hash.
-fn scramble(remainder: u64) -> u64 {
+pub fn scramble(remainder: u64) -> u64 {
   var key = remainder
   for _ in 0..4 {
     key ^= key <<% 13
@@ -208,7 +208,7 @@ fn fill_filter(edit filter: [u64], low: Half, slice: Int) {
 }
 
 // Returns a word of the filter, and two bits in it.
-inline fn place_in_filter(key: u64, words: Size) -> (Int, u64) {
+pub inline fn place_in_filter(key: u64, words: Size) -> (Int, u64) {
   hashed = hash(key)
   (
     slot_of(hashed, words),
