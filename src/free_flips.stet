@@ -23,7 +23,6 @@ pub fn shortest_sets(
   flips: Int,
   cleared: Size,
   reach: Size,
-  workers: Int,
   edit workspace: Workspace,
 ) -> List<Powers> {
   require 4 <= flips <= polynomial.width
@@ -33,7 +32,7 @@ pub fn shortest_sets(
     pass = Pass.after(polynomial.width, flips, done, reach)
     powers = pass.top() + 1
     room = (workspace.capacity() - powers) / pass.worker_words()
-    team = min(if pass.is_long() { workers } else { 1 }, room)
+    team = min(if pass.is_long() { workspace.cores } else { 1 }, room)
     needed = powers + team * pass.worker_words()
     if team < 1 or needed > workspace.capacity() { fail Unsuited {} }
 
@@ -103,10 +102,10 @@ fn run(pass: Pass, remainders: [u64], edit words: [u64], worker: Int, workers: I
 // Makes the first list of keys, and returns its basis and size. The remainders of the window's
 // powers are single low bits already.
 simd fn Hunt.free_ends(edit self, remainders: [u64], edit keys: [u64]) -> (Basis, Size) {
-  Pass { window, cleared, .. } = @pass
+  Pass { width, window, cleared, .. } = @pass
   var basis = Basis { used: window, forced: 0 }
   for power in 0..window { @freed[power] = power }
-  keys[..remainders.size - window].copy_from(remainders[window..])
+  for i, remainder in remainders[window..] { keys[i] = spread(remainder, window, width) }
   for number in 0..@pass.marks {
     mark = @pass.mark(number)
     key = keys[mark - window]
@@ -124,6 +123,15 @@ simd fn Hunt.free_ends(edit self, remainders: [u64], edit keys: [u64]) -> (Basis
   }
 
   (basis, cleared + (@pass.marks - 1) * (window - 1))
+}
+
+// Tables go by a key's top bits, and those of the low powers' remainders are all 0. This changes
+// the basis so that they aren't, and leaves the window's bits alone.
+inline fn spread(remainder: u64, window: Int, width: Int) -> u64 {
+  low = remainder & ((u64(1) << window) - 1)
+  var high = remainder ^ low
+  for shift in [1, 3, 7, 13, 29] { high ^= high <<% shift }
+  (high & (u64.max_value() >> (64 - width))) | low
 }
 
 // Changes the basis of `keys`, so that the power's key is just the next low bit. Keys that are all

@@ -9,7 +9,7 @@ fn sets_within(polynomial: Polynomial, flips: Int, cleared: Size, reach: Size) -
 
   // An earlier search may have left anything there.
   workspace.lend(4096, (edit words) => words.fill(0x5555))
-  shortest_sets(polynomial, flips, cleared, reach, 1, edit workspace).sorted()
+  shortest_sets(polynomial, flips, cleared, reach, edit workspace).sorted()
 }
 
 // Narrow checks have many sums of free powers, and fewer flips often go unnoticed too.
@@ -47,5 +47,5 @@ test "workers that share a pass find what one finds alone" {
 
 test "it gives up when its tables don't fit" {
   var workspace = Workspace.new(4096)
-  expect shortest_sets(ethernet, 4, 40, 4000, 1, edit workspace) fails Unsuited {}
+  expect shortest_sets(ethernet, 4, 40, 4000, edit workspace) fails Unsuited {}
 }

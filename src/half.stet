@@ -172,4 +172,6 @@ fn grow_stems(edit stems: [u64], shape: Shape, key_at: fn(Int) -> u64) {
 }
 
 // It takes two shifts, since one shift by 64 isn't allowed.
-pub inline fn slice_of(key: u64, slice_bits: SliceBits) -> Int { Int((key >> 32) >> (32 - slice_bits)) }
+pub inline fn slice_of(key: u64, slice_bits: SliceBits) -> Int {
+  Int((key >> 32) >> (32 - slice_bits))
+}

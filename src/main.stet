@@ -1,5 +1,6 @@
 // crcpick --lengths LENGTH[:SHARE],... [--memory SIZE] POLYNOMIAL...
 import cli
+import cores
 import io
 import settings
 import system
@@ -40,7 +41,7 @@ fn parse_memory(argument: Str) -> Int {
 fn run(options: Options) {
   candidates = options.candidates.map(argument => parse_candidate(argument))
   sent = options.lengths.split(',').list().map(argument => parse_messages(argument))
-  var workspace = Workspace.new(parse_memory(options.memory))
+  var workspace = Workspace.new(parse_memory(options.memory), cores.count())
   longest = traffic.longest(sent)
 
   var covers = List<List<Cover>>()

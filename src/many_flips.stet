@@ -1,9 +1,16 @@
 // Searches for three or more flips, in rounds that reach further and further. It stops at the first
 // example, or where the next round's tables wouldn't fit in the memory cap.
+//
+// The rounds are those of the plain meeting, which copes with any polynomial. They decide how far a
+// cap reaches and which example is shown, even when a quick search does their work.
+import ./example { Example }
+import ./free_flips
 import ./half { SliceBits }
 import ./meeting { Round }
 import ./polynomial { Polynomial }
 import ./profile { Finding, Length }
+import ./quick { Powers, Unsuited, span }
+import ./ties
 import ./workspace { Workspace }
 
 // With two halves to a word, about one high half in 200 passes the filter by chance.
@@ -32,33 +39,92 @@ pub fn search(
 
   // A frame's span is from its first bit to its last.
   extra = polynomial.width - 1
-  var done = cleared + extra, goal = longest + extra
+  max_words = workspace.capacity()
+  var done = cleared + extra, goal = longest + extra, is_quick = true
   while done < goal {
-    reach = next_reach(flips, done, goal)
-    round = affordable_round(flips, done, reach, workspace.capacity()) else {
-      goal = furthest_reach(flips, done, reach, workspace.capacity())
+    // A quick search takes all the rounds that are sure to fit at once.
+    reach =
+      next_reach(flips, done, goal, reach => is_quick and surely_fits(flips, reach, max_words))
+    if not surely_fits(flips, reach, max_words)
+        and affordable_round(flips, done, reach, max_words) is none {
+      goal = furthest_reach(flips, done, reach, max_words)
       continue
     }
 
-    if meeting.shortest(polynomial, round, edit workspace) is some(example) {
-      return Finding.of(example)
+    found = if is_quick {
+      quick_example(polynomial, flips, done, reach, edit workspace) catch _ {
+        is_quick = false
+        continue
+      }
+    } else {
+      round = affordable_round(flips, done, reach, max_words) else panic("a round doesn't fit")
+      meeting.shortest(polynomial, round, edit workspace)
     }
 
-    done = round.reach
+    if found is some(example) { return Finding.of(example) }
+    done = reach
   }
 
   Finding { cleared: done - extra }
 }
 
-// Each round takes several times the work of the one before, so little is wasted on building the
-// tables again, or on going past an example. They're spaced so that the last one ends at the goal.
-fn next_reach(flips: Int, done: Int, goal: Int) -> Int {
+// Does the work of the rounds from `done` to `reach`.
+fn quick_example(
+  polynomial: Polynomial,
+  flips: Int,
+  done: Size,
+  reach: Size,
+  edit workspace: Workspace,
+) -> Example? {
+  sets = quick_sets(polynomial, flips, done, reach, edit workspace)
+  first = try sets.first()
+  if sets.size == 1 { return Example.from_powers(polynomial, first) }
+
+  end = next_reach(flips, span(first) - 1, reach, _ => false)
+  start = max(reach_before(flips, end), done)
+  round =
+    affordable_round(flips, start, end, workspace.capacity()) else panic("a round doesn't fit")
+  Example.from_powers(polynomial, ties.first_met(polynomial, round, sets, edit workspace))
+}
+
+fn quick_sets(
+  polynomial: Polynomial,
+  flips: Int,
+  done: Size,
+  reach: Size,
+  edit workspace: Workspace,
+) -> List<Powers> {
+  if flips == 3 or flips > polynomial.width { fail Unsuited {} }
+  free_flips.shortest_sets(polynomial, flips, done, reach, edit workspace)
+}
+
+// Rounds are spaced so that the last one ends at the goal. Returns the end of the first one after
+// `done`, or of the last one that `can_skip_to` accepts.
+fn next_reach(flips: Int, done: Int, goal: Int, can_skip_to: fn(Int) -> Bool) -> Int {
   var reach = goal
-  loop {
-    shorter = reach - max(4 * reach / (flips + 3), 1)
-    if shorter <= done { return reach }
-    reach = shorter
+  while reach_before(flips, reach) > done and not can_skip_to(reach) {
+    reach = reach_before(flips, reach)
   }
+
+  reach
+}
+
+// Each round takes several times the work of the one before, so little is wasted on building the
+// tables again, or on going past an example.
+fn reach_before(flips: Int, reach: Int) -> Int { reach - max(4 * reach / (flips + 3), 1) }
+
+// Whether every round up to this reach is affordable, by a bound that's far quicker than a plan.
+// Neither half has more stems or halves than there are choices of up to flips / 2 offsets. A stem
+// takes two words, and the filters and suspects take under one for each half.
+fn surely_fits(flips: Int, reach: Int, max_words: Int) -> Bool {
+  offsets = F64(reach + 1)
+  var ways = 1.0, choices = 1.0
+  for chosen in 1..=flips / 2 {
+    ways *= (offsets - F64(chosen - 1)) / F64(chosen)
+    choices += ways
+  }
+
+  5.0 * (choices + offsets) + 512.0 <= F64(min(max_words, half.max_count))
 }
 
 // Bisects for the longest round that fits, and returns `done` if it finds none.

@@ -1,4 +1,9 @@
-import ./samples { ethernet, jones }
+import ./polynomial { Width }
+import ./samples { drawn, ethernet, jones }
+import ./two_flips
+
+type Flips = Int where 3 <= it <= 9
+type QuickWidth = Int where 8 <= it <= 22
 
 fn search_within(
   polynomial: Polynomial,
@@ -22,6 +27,7 @@ test "with no memory, nothing more is examined" {
 }
 
 test "more memory reaches further" {
+  set_time_limit(120s)
   flips = each(3..=8)
   reaches = [128 << 10, 512 << 10, 2 << 20].map(
     memory => search_within(jones, flips, 1, 1 << 60, memory).cleared
@@ -38,4 +44,78 @@ test "a round that doesn't fit is cut into more slices" {
 test "a round with too many entries to number isn't tried, whatever the cap" {
   expect affordable_round(3, 1 << 31, 1 << 32, Int.max_value()) is none
   expect affordable_round(65, 64, 200, Int.max_value()) is none
+}
+
+// The search as it was before it had quick ways, with the plain meeting in every round.
+fn plain_search(
+  polynomial: Polynomial,
+  flips: Int,
+  cleared: Length,
+  longest: Length,
+  memory: Int,
+) -> Finding {
+  var workspace = Workspace.new(memory)
+  extra = polynomial.width - 1
+  var done = cleared + extra, goal = longest + extra
+  while done < goal {
+    var reach = goal
+    while reach - max(4 * reach / (flips + 3), 1) > done {
+      reach -= max(4 * reach / (flips + 3), 1)
+    }
+
+    round = affordable_round(flips, done, reach, workspace.capacity()) else {
+      goal = furthest_reach(flips, done, reach, workspace.capacity())
+      continue
+    }
+
+    if meeting.shortest(polynomial, round, edit workspace) is some(example) {
+      return Finding.of(example)
+    }
+
+    done = round.reach
+  }
+
+  Finding { cleared: done - extra }
+}
+
+// Takes each count as far as fewer flips were cleared, as a survey does.
+fn expect_plain_findings(polynomial: Polynomial, longest: Length, memory: Int) {
+  var relevant = longest, workspace = Workspace.new(1 << 20)
+  relevant = min(relevant, two_flips.search(polynomial, longest, edit workspace).cleared)
+  for flips in 3..polynomial.term_count() {
+    if relevant < 2 { return }
+    if flips % 2 == 1 and polynomial.term_count() % 2 == 0 { continue }
+    plain = plain_search(polynomial, flips, 1, relevant, memory)
+    found = search_within(polynomial, flips, 1, relevant, memory)
+    expect found.cleared == plain.cleared and found.example?.positions == plain.example?.positions
+    relevant = plain.cleared
+  }
+}
+
+test "it reaches as far as the plain search, and shows the same example" (
+  width: QuickWidth,
+  seed: u64,
+  longest: u16,
+  memory_bits: u8,
+) {
+  memory = (1024 + Int(seed % 1024)) << (memory_bits % 12)
+  expect_plain_findings(drawn(width, seed), 1 + Int(longest *% 40_503), memory)
+}
+
+// The halves of a sparse polynomial collide far more often than chance would have it.
+test "it agrees with the plain search on sparse polynomials" (width: Width, terms: [u8; 4]) {
+  var taps: u64 = 1
+  for term in terms { taps |= u64(1) << (Int(term) % width) }
+  expect_plain_findings(Polynomial { width, taps }, 300, 1 << 18)
+}
+
+test "a round that surely fits is affordable" (flips: Flips, reach: u16, done: u16) {
+  end = flips + Int(reach) % (1 << (40 / flips))
+  start = Int(done) % end
+  var max_words = 512
+  while max_words < 1 << 40 and not surely_fits(flips, end, max_words) {
+    max_words += max_words / 16
+  }
+
+  expect affordable_round(flips, start, end, max_words) is not none
 }

@@ -5,15 +5,15 @@
 
 pub const word_bytes = 8
 
-// `cap` is in bytes.
-pub type Workspace { words: List<u64>, pub readonly cap: Int }
+// `cap` is in bytes. A search may share its work among `cores`, which never changes its answer.
+pub type Workspace { words: List<u64>, pub readonly cap: Int, pub readonly cores: Size }
   claim @words.size * word_bytes <= @cap
 
-pub fn Workspace.new(cap: Int) -> Workspace {
+pub fn Workspace.new(cap: Int, cores: Size = 1) -> Workspace {
   require cap >= 0
   claim result.cap == cap
 
-  Workspace { words: [], cap }
+  Workspace { words: [], cap, cores }
 }
 
 // Returns the most words that it can lend.
