@@ -22,7 +22,7 @@ pub inline fn clear(edit table: [u64]) {
 }
 
 // Calls visit once for each two words that collide, and leaves `words` in disorder. Returns false,
-// with the job unfinished, if they collide far more often than random words would.
+// with the job unfinished, if there are far more collisions than `expected` and chance explain.
 //
 // Each word displaces the one in its slot, and the displaced ones then meet the word that stayed
 // and start again among themselves. Unlike a chain or a probe, that has no branch to mispredict.
@@ -30,11 +30,12 @@ pub inline fn each_pair(
   edit words: [u64],
   edit table: [u64],
   bucket: Bucket,
+  expected: Size,
   visit: fn(u64, u64),
 ) -> Bool {
   Bucket { shift, mask, .. } = bucket
   last = u64(table.size - 1)
-  var count = words.size, patience = 4 * count + 1024
+  var count = words.size, patience = 4 * count + 1024 + expected
   while count > 1 {
     var displaced = 0
     for at in 0..count {

@@ -12,7 +12,7 @@ import ./collisions { Bucket }
 import ./pair_sums { Groups, row }
 import ./pass { Pass, bits_to_match }
 import ./polynomial { Polynomial }
-import ./quick { Powers, Unsuited, keep_shortest, span }
+import ./quick { Powers, Unsuited, indexes_of, keep_set, keep_shortest }
 import ./remainders { times_x }
 import ./workspace { Workspace }
 
@@ -31,8 +31,7 @@ pub fn shortest_sets(
   while done < reach {
     pass = Pass.after(polynomial.width, flips, done, reach)
     powers = pass.top() + 1
-    room = (workspace.capacity() - powers) / pass.worker_words()
-    team = min(if pass.is_long() { workspace.cores } else { 1 }, room)
+    team = workspace.team(pass.is_long(), powers, pass.worker_words())
     needed = powers + team * pass.worker_words()
     if team < 1 or needed > workspace.capacity() { fail Unsuited {} }
 
@@ -225,9 +224,15 @@ simd fn Hunt.meet_singles(edit self, basis: Basis, keys: [u64], first: Size, edi
   end = count + bucket.slots()
   collisions.clear(edit tables[count..end])
   free = @pass.flips - @forced.size - 2
-  is_done = collisions.each_pair(edit tables[..count], edit tables[count..end], bucket, (a, b) => {
-    if (a ^ b ^ basis.forced).count_ones() == free { @consider_singles(basis, keys, first, a, b) }
-  })
+  is_done = collisions.each_pair(
+    edit tables[..count],
+    edit tables[count..end],
+    bucket,
+    0,
+    (a, b) => {
+      if (a ^ b ^ basis.forced).count_ones() == free { @consider_singles(basis, keys, first, a, b) }
+    },
+  )
 
   if not is_done { fail Unsuited {} }
 }
@@ -237,16 +242,6 @@ fn Hunt.consider_singles(edit self, basis: Basis, keys: [u64], first: Size, a: u
   for i in indexes_of(keys, first, a) {
     for j in indexes_of(keys, first, b) { @consider(basis, a ^ b, [i, j]) }
   }
-}
-
-fn indexes_of(keys: [u64], first: Size, key: u64) -> List<Int> {
-  var indexes = List<Int>(), from = first
-  while keys[from..].find(key) is some(offset) {
-    indexes.push(from + offset)
-    from += offset + 1
-  }
-
-  indexes
 }
 
 // Finds the sets that have three or four flips among keys[first..].
@@ -299,6 +294,7 @@ inline fn Hunt.meet_slices(
       edit halves[..singles.size + pairs],
       edit table,
       bucket,
+      0,
       (a, b) => {
         ones = (a ^ b ^ basis.forced).count_ones()
         if ones == free + 2 * Int((a ^ b) >> (width - 1)) {
@@ -334,7 +330,7 @@ fn halves_with(keys: [u64], first: Size, groups: Groups, key: u64, single: u64) 
   if key & single != 0 { return indexes_of(keys, first, key ^ single).map(i => [i]) }
   var halves = List<List<Int>>()
   for i in first..keys.size {
-    if groups.has(keys[i] ^ key) {
+    if groups.may_have(keys[i] ^ key) {
       for j in indexes_of(keys, i + 1, keys[i] ^ key) { halves.push([i, j]) }
     }
   }
@@ -354,11 +350,5 @@ fn Hunt.consider(edit self, basis: Basis, sum: u64, indexes: [Int]) {
     bits &= bits - 1
   }
 
-  powers.sort()
-  powers.dedup()
-  bottom = powers[0]
-  for edit power in powers { power -= bottom }
-  if powers.size == @pass.flips and span(powers) <= @pass.reach {
-    keep_shortest(edit @sets, powers)
-  }
+  keep_set(edit @sets, powers, @pass.flips, @pass.reach)
 }

@@ -32,7 +32,7 @@ test "it finds all of the model's shortest sets, and nothing before them" (
 
 test "Ethernet's check first misses each count at the published length" {
   (flips, length) = each((4, 2975), (5, 269), (6, 172), (7, 92), (8, 58), (9, 35), (10, 22))
-  expect span(sets_within(ethernet, flips, 40, 4000)[0]) == length + 31
+  expect quick.span(sets_within(ethernet, flips, 40, 4000)[0]) == length + 31
 }
 
 test "workers that share a pass find what one finds alone" {

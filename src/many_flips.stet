@@ -4,6 +4,7 @@
 // The rounds are those of the plain meeting, which copes with any polynomial. They decide how far a
 // cap reaches and which example is shown, even when a quick search does their work.
 import ./example { Example }
+import ./five_flips
 import ./free_flips
 import ./half { SliceBits }
 import ./meeting { Round }
@@ -95,6 +96,10 @@ fn quick_sets(
   edit workspace: Workspace,
 ) -> List<Powers> {
   if flips == 3 or flips > polynomial.width { fail Unsuited {} }
+  if flips == 5 {
+    return five_flips.shortest_sets(polynomial, done, reach, edit workspace)
+  }
+
   free_flips.shortest_sets(polynomial, flips, done, reach, edit workspace)
 }
 

@@ -36,7 +36,17 @@ pub inline fn Groups.group(self, number: Int) -> [u64] {
   @keys[Int(@starts[number])..Int(@starts[number + 1])]
 }
 
-pub inline fn Groups.has(self, key: u64) -> Bool { @group(Int(key >> @shift)).has(key) }
+// It reads whole rows, so it may also find a key in the padding after the last group.
+pub inline fn Groups.may_have(self, key: u64) -> Bool {
+  number = Int(key >> @shift)
+  var at = Int(@starts[number]), matches = 0
+  loop {
+    lanes = @keys[at..at + row]
+    for k in 0..row { matches |= Int(lanes[k] == key) << k }
+    at += row
+    if at >= Int(@starts[number + 1]) { return matches != 0 }
+  }
+}
 
 // Writes the slice's sums, and returns how many there are, or none if they don't fit.
 pub simd fn Groups.list(self, slice: Int, edit sums: [u64]) -> Size? {
@@ -62,6 +72,18 @@ pub simd fn Groups.list(self, slice: Int, edit sums: [u64]) -> Size? {
   }
 
   count
+}
+
+// Writes the slice's sums of `other` and one key, after those that are listed already.
+pub inline fn Groups.list_with(
+  self,
+  other: u64,
+  slice: Int,
+  edit sums: [u64],
+  listed: Size,
+) -> Size? {
+  number = Int(other >> @shift) ^ slice
+  @add_sums([other], Int(@starts[number]), Int(@starts[number + 1]), edit sums, listed)
 }
 
 // Adds each of `others` to each key from `start` to `end`. It always writes a whole row, and what's

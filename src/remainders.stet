@@ -10,6 +10,12 @@ pub inline fn times_x(polynomial: Polynomial, remainder: u64) -> u64 {
   if remainder & top == 0 { remainder <<% 1 } else { ((remainder ^ top) <<% 1) ^ polynomial.taps }
 }
 
+// Undoes a tick, which the term 1 always makes possible.
+pub inline fn over_x(polynomial: Polynomial, remainder: u64) -> u64 {
+  top = u64(1) << (polynomial.width - 1)
+  (remainder >> 1) ^ (if remainder & 1 == 0 { 0 } else { (polynomial.taps >> 1) | top })
+}
+
 pub fn multiply(polynomial: Polynomial, a: u64, b: u64) -> u64 {
   claim result == product(polynomial, a, b)
 

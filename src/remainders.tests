@@ -20,3 +20,9 @@ test "powers repeat at the published periods" {
   expect power_of_x(ccitt, 32_767) == 1
   expect power_of_x(ethernet, (1 << 32) - 1) == 1
 }
+
+test "a tick can be undone" (width: Width, seed: u64, exponent: u16) {
+  polynomial = drawn(width, seed)
+  expect over_x(polynomial, power_of_x(polynomial, Int(exponent) + 1))
+    == power_of_x(polynomial, exponent)
+}

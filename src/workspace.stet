@@ -27,3 +27,9 @@ pub fn Workspace.lend<R, E>(edit self, count: Size, use: fn(edit [u64]) -> R fai
   @words.grow_to(count, 0)
   use(edit @words[..count])
 }
+
+// Returns how many workers a job should have, if they share some words and each has `own` more.
+// It's below 1 if the job doesn't fit.
+pub fn Workspace.team(self, is_long: Bool, shared: Size, own: Size) -> Int {
+  min(if is_long { @cores } else { 1 }, (@capacity() - shared) / own)
+}

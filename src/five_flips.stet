@@ -1,0 +1,236 @@
+// Finds five flips by meeting a tight half of three flips with a loose half of two.
+//
+// The middle flip is within half the span of one end, so the three flips on that side are *tight*.
+// The set is moved so that their lowest is in a window of low powers, and the set's other end is on
+// a mark, which is a multiple of the window. A power in the window is just a low bit of the
+// remainder, so that flip needn't be listed. The halves only have to agree on the other bits.
+import ./collisions { Bucket }
+import ./pair_sums { Groups, row }
+import ./polynomial { Polynomial }
+import ./quick { Powers, Unsuited, indexes_of, keep_set }
+import ./remainders { over_x, times_x }
+import ./workspace { Workspace }
+
+// A step that reaches this far is worth sharing among cores.
+const long_reach = 1200
+
+// Returns every set that has the least span, if that's within `reach`. There mustn't be one within
+// `cleared`.
+pub fn shortest_sets(
+  polynomial: Polynomial,
+  cleared: Size,
+  reach: Size,
+  edit workspace: Workspace,
+) -> List<Powers> {
+  require polynomial.width >= 5
+
+  // Three in four polynomials have a set within this span, so the first step goes straight there.
+  usual = (35.0 * 2.0.powi(polynomial.width)).sqrt().sqrt().to_int() else panic("it's under 2^18")
+  var done = cleared
+  while done < reach {
+    step = Step.of(polynomial.width, done, min(max(usual, done + done / 3 + 1), reach))
+    shared = step.shared_words()
+    team = workspace.team(step.reach > long_reach, shared, step.worker_words())
+    needed = shared + team * step.worker_words()
+    if team < 1 or needed > workspace.capacity() { fail Unsuited {} }
+
+    sets = workspace.lend(needed, (edit words) => {
+      build(polynomial, step, edit words[..shared])
+      search(step, words[..shared], edit words[shared..], team)
+    })
+
+    if not sets.is_empty() { return sets }
+    done = step.reach
+  }
+
+  []
+}
+
+// A step examines the spans above `cleared`, up to `reach`. Halves have to agree on the bits above
+// the window. The top `group_bits` of those choose a slice, and the rest a bit of its filter.
+data Step { width: Int, cleared: Size, reach: Size, window: Size, group_bits: Size }
+
+fn Step.of(width: Int, cleared: Size, reach: Size) -> Step {
+  to_match = u64(reach * reach).bit_width()
+  window = (width - to_match).clamp(1, cleared / 2 + 1)
+  group_bits = u64(reach / 16).bit_width().clamp(1, width - window - 1)
+  Step { width, cleared, reach, window, group_bits }
+}
+
+// The keys are the remainders of the powers from -reach up, so this many on each side of 0.
+fn Step.side(self) -> Size { @reach + @window }
+
+fn Step.tight(self) -> Size { @reach / 2 + @window }
+
+fn Step.filter_bits(self) -> Size {
+  min(@width - @window, u64(@reach * @reach).bit_width()) - @group_bits
+}
+
+fn Step.filter_words(self) -> Size { (1 << @filter_bits()).ceil_div(64) }
+
+// A slice usually has under half as many.
+fn Step.max_halves(self) -> Size {
+  ((@tight() * @tight() + 4 * @side() * @side() / @window) >> @group_bits) + @width * @width + row
+}
+
+fn Step.table_bits(self) -> Size { min(u64(@max_halves() / 8).bit_width(), @filter_bits()) }
+
+fn Step.worker_words(self) -> Size { @filter_words() + (1 << @table_bits()) + @max_halves() }
+
+// The keys come first, and then the groups of those below the window's top, of those from 0 up, and
+// of the tight ones.
+fn Step.part_at(self, part: Int) -> Size {
+  @reach + @side() + part * pair_sums.words(@side(), @group_bits)
+}
+
+fn Step.shared_words(self) -> Size { @part_at(2) + pair_sums.words(@tight(), @group_bits) }
+
+simd fn build(polynomial: Polynomial, step: Step, edit words: [u64]) {
+  Step { width, reach, group_bits, .. } = step
+  var rising: u64 = 1, falling: u64 = 1
+  for power in 0..step.side() {
+    words[reach + power] = rising
+    rising = times_x(polynomial, rising)
+    if power <= reach { words[reach - power] = falling }
+    falling = over_x(polynomial, falling)
+  }
+
+  keys = step.part_at(0)
+  for part, (first, count) in [(0, step.side()), (reach, step.side()), (reach, step.tight())] {
+    words.edit_split(keys, (edit all, edit groups) => {
+      pair_sums.build(
+        edit groups[step.part_at(part) - keys..],
+        all[first..first + count],
+        width,
+        group_bits,
+      )
+    })
+  }
+}
+
+type Tables { step: Step, keys: [u64], below: Groups, above: Groups, tight: Groups }
+
+fn search(step: Step, shared: [u64], edit scratch: [u64], workers: Int) -> List<Powers> {
+  tables = Tables {
+    step,
+    keys: shared[..step.part_at(0)],
+    below: Groups.view(shared[step.part_at(0)..], step.width, step.group_bits),
+    above: Groups.view(shared[step.part_at(1)..], step.width, step.group_bits),
+    tight: Groups.view(shared[step.part_at(2)..], step.width, step.group_bits),
+  }
+
+  filter_end = step.filter_words()
+  table_end = filter_end + (1 << step.table_bits())
+  quick.share(edit scratch, workers, (worker, edit own) => {
+    tables.meet(
+      worker,
+      workers,
+      edit own[..filter_end],
+      edit own[filter_end..table_end],
+      edit own[table_end..],
+    )
+  })
+}
+
+// Calls visit with the index of each mark's key, and the groups that its half's other flip is in.
+inline fn Tables.each_mark<E>(self, visit: fn(Int, Groups) fails E) {
+  Step { cleared, reach, window, .. } = @step
+  for top in (cleared + 1).round_up(window)..reach + window by window { visit(reach + top, @above) }
+
+  // A loose half that's below the tight one takes up at least half of the span.
+  for drop in max(cleared / 2 + 2 - window, 1).round_up(window)..=reach by window {
+    visit(reach - drop, @below)
+  }
+}
+
+// Each kind of half goes through a filter of the other kind, and the few that are left meet.
+simd fn Tables.meet(
+  self,
+  worker: Int,
+  workers: Int,
+  edit filter: [u64],
+  edit table: [u64],
+  edit halves: [u64],
+) -> List<Powers> {
+  Step { width, window, group_bits, .. } = @step
+  shift = width - group_bits - @step.filter_bits()
+  bucket = Bucket.below(width, group_bits + @step.table_bits(), @step.table_bits())
+  var sets = List<Powers>()
+  collisions.clear(edit table)
+  for slice in worker..@tight.count() by workers {
+    var loose = 0
+    @each_mark((mark, groups) => {
+      loose = groups.list_with(@keys[mark], slice, edit halves, loose) else fail Unsuited {}
+    })
+
+    tight = @tight.list(slice, edit halves[loose..]) else fail Unsuited {}
+    fill_filter(edit filter, halves[..loose], shift)
+    tight_left = keep_passing(filter, edit halves[loose..loose + tight], shift)
+    fill_filter(edit filter, halves[loose..loose + tight_left], shift)
+    loose_left = keep_passing(filter, edit halves[..loose], shift)
+    halves.copy_items(loose, loose_left, tight_left)
+
+    // Every two flips in the window are a tight half, and those all collide.
+    left = loose_left + tight_left
+    is_done = collisions.each_pair(
+      edit halves[..left],
+      edit table,
+      bucket,
+      window.pow(4),
+      (a, b) => {
+        if (a ^ b).count_ones() == 1 and (a ^ b) >> window == 0 { @consider(a, b, edit sets) }
+      },
+    )
+
+    if not is_done { fail Unsuited {} }
+  }
+
+  sets
+}
+
+inline fn fill_filter(edit filter: [u64], halves: [u64], shift: Int) {
+  filter.fill(0)
+  for half in halves {
+    place = half >> shift
+    filter[Int((place >> 6) & u64(filter.size - 1))] |= u64(1) << Int(place & 63)
+  }
+}
+
+// Moves the halves that pass to the front, and returns how many there are.
+inline fn keep_passing(filter: [u64], edit halves: [u64], shift: Int) -> Size {
+  var kept = 0
+  for at in 0..halves.size {
+    half = halves[at]
+    place = half >> shift
+    halves[kept] = half
+    kept += Int((filter[Int((place >> 6) & u64(filter.size - 1))] >> Int(place & 63)) & 1)
+  }
+
+  kept
+}
+
+fn Tables.consider(self, a: u64, b: u64, edit sets: List<Powers>) {
+  in_window = @step.reach + (a ^ b).trailing_zeros()
+  others = @halves_with(b)
+  for (i, j) in @halves_with(a) {
+    for (k, l) in others { keep_set(edit sets, [in_window, i, j, k, l], 5, @step.reach) }
+  }
+}
+
+// The tables only keep a half's key, so this works out the indexes of its flips.
+simd fn Tables.halves_with(self, key: u64) -> List<(Int, Int)> {
+  var firsts = List<Int>(), halves = List<(Int, Int)>()
+  for i in @step.reach..@step.reach + @step.tight() {
+    if @tight.may_have(@keys[i] ^ key) { firsts.push(i) }
+  }
+
+  @each_mark((mark, groups) => {
+    if groups.may_have(@keys[mark] ^ key) { firsts.push(mark) }
+  })
+
+  for i in firsts {
+    for j in indexes_of(@keys, 0, @keys[i] ^ key) { halves.push_unique((min(i, j), max(i, j))) }
+  }
+
+  halves
+}

@@ -1,0 +1,42 @@
+import ./model { NarrowWidth }
+import ./samples { drawn, ethernet }
+
+type Few = Int where 1 <= it <= 12
+
+fn sets_within(
+  polynomial: Polynomial,
+  cleared: Size,
+  reach: Size,
+  cores: Size = 1,
+) -> List<Powers> {
+  var workspace = Workspace.new(1 << 20, cores)
+
+  // An earlier search may have left anything there.
+  workspace.lend(4096, (edit words) => words.fill(0x5555))
+  shortest_sets(polynomial, cleared, reach, edit workspace).sorted()
+}
+
+test "it finds all of the model's shortest sets, and nothing before them" (
+  width: NarrowWidth,
+  seed: u64,
+  below: Few,
+  beyond: Few,
+) {
+  polynomial = drawn(width / 2 + 6, seed)
+  length = model.shortest_lengths(polynomial, 13).get(5) else return
+  span = length + polynomial.width - 1
+  cleared = max(span - below, polynomial.width - 1)
+  expect sets_within(polynomial, cleared, span - 1).is_empty()
+  expect sets_within(polynomial, cleared, span + beyond - 1)
+    == model.sets_of_span(polynomial, 5, span)
+}
+
+test "Ethernet's check first misses five flips at the published length" {
+  expect quick.span(sets_within(ethernet, each(40, 299), each(300, 4000))[0]) == 269 + 31
+}
+
+test "workers that share a step find what one finds alone" {
+  polynomial = drawn(37, 1)
+  alone = sets_within(polynomial, 100, 3000)
+  expect not alone.is_empty() and sets_within(polynomial, 100, 3000, 3) == alone
+}
