@@ -11,6 +11,7 @@ import ./meeting { Round }
 import ./polynomial { Polynomial }
 import ./profile { Finding, Length }
 import ./quick { Powers, Unsuited, span }
+import ./three_flips
 import ./ties
 import ./workspace { Workspace }
 
@@ -95,12 +96,12 @@ fn quick_sets(
   reach: Size,
   edit workspace: Workspace,
 ) -> List<Powers> {
-  if flips == 3 or flips > polynomial.width { fail Unsuited {} }
-  if flips == 5 {
-    return five_flips.shortest_sets(polynomial, done, reach, edit workspace)
+  if flips > polynomial.width { fail Unsuited {} }
+  match flips {
+    3 => three_flips.shortest_sets(polynomial, reach, edit workspace)
+    5 => five_flips.shortest_sets(polynomial, done, reach, edit workspace)
+    else => free_flips.shortest_sets(polynomial, flips, done, reach, edit workspace)
   }
-
-  free_flips.shortest_sets(polynomial, flips, done, reach, edit workspace)
 }
 
 // Rounds are spaced so that the last one ends at the goal. Returns the end of the first one after
