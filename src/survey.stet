@@ -9,18 +9,19 @@ import ./workspace { Workspace }
 
 pub fn survey(polynomial: Polynomial, longest: Length, edit workspace: Workspace) -> Profile {
   tried = min(short_messages.worthwhile_length(polynomial), longest)
-  short_examples = short_messages.examples(polynomial, tried)
+  var drops = short_messages.drops(polynomial, tried)
 
   // Where fewer flips aren't certain to be caught, catching more is no protection. So each count is
   // only examined as far as all those before it were cleared.
   var findings = List<Finding>(), relevant: Int = longest
+  findings.reserve(polynomial.term_count() - 1)
   for flips in 1..polynomial.term_count() {
-    finding = if short_examples.get(flips) is some(example) {
-      Finding.of(example)
+    finding = if drops[drops.size - 1].flips() == flips {
+      Finding.of(drops.remove(drops.size - 1))
     } else if is_always_caught(polynomial, flips) {
       Finding { cleared: longest }
     } else if relevant <= tried {
-      Finding { cleared: tried }
+      Finding { cleared: relevant }
     } else if flips == 2 {
       further(two_flips.search(polynomial, relevant, edit workspace), tried)
     } else {
@@ -31,7 +32,7 @@ pub fn survey(polynomial: Polynomial, longest: Length, edit workspace: Workspace
     findings.push(finding)
   }
 
-  Profile { findings, itself: short_examples[polynomial.term_count()] }
+  Profile { findings, itself: drops.remove(0) }
 }
 
 // Under a tiny cap, a search may not get as far as the short messages that were tried.
