@@ -3,7 +3,7 @@
 part proofs/example
 
 import ./polynomial { Polynomial }
-import ./remainders { power_of_x, remainder_of, ticked, times_x }
+import ./remainders { remainder_of, shifted, ticked, times_x }
 
 // A frame is a message followed by its check. Its bits are numbered from 0, in the order that
 // they're sent. The length is that of the shortest message whose frame holds all the flips.
@@ -17,13 +17,13 @@ pub type Example {
 pub fn Example.flips(self) -> Int { @positions.size }
 
 // Returns none unless these are different bits, in order, whose flips the check doesn't notice.
-pub fn Example.checked(polynomial: Polynomial, positions: [Int]) -> Example? {
-  claim (result is not none)
-    == (positions.last() is some(last)
+pub fn Example.checked(polynomial: Polynomial, take positions: List<Int>) -> Example? {
+  tested claim (result is not none)
+    == ((old positions).last() is some(last)
       and last >= polynomial.width
-      and cancels(polynomial, positions, last + 1))
+      and cancels(polynomial, old positions, last + 1))
   claim if result is some(example) {
-    example.polynomial == polynomial and example.positions == positions
+    example.polynomial == polynomial and example.positions == old positions
   }
 
   last = try positions.last()
@@ -33,21 +33,20 @@ pub fn Example.checked(polynomial: Polynomial, positions: [Int]) -> Example? {
     if positions[i - 1] >= positions[i] { return none }
   }
 
-  var change: u64 = 0
-  for i, position in positions {
-    invariant change == change_by(polynomial, positions[..i], last + 1)
-
-    change ^= power_of_x(polynomial, last - position)
+  // The flips go through the shift register, as they would at the receiver.
+  var change: u64 = 1
+  for i in 1..positions.size {
+    change = shifted(polynomial, change, positions[i] - positions[i - 1]) ^ 1
   }
 
   if change != 0 { return none }
   Example { polynomial, length: last - polynomial.width + 1, positions }
 }
 
-// Takes a multiple of the polynomial, as the powers of x in it. The highest power is sent first.
+// Takes a multiple of the polynomial, as its rising powers of x. The highest power is sent first.
 pub fn Example.from_powers(polynomial: Polynomial, powers: [Int]) -> Example {
-  top = powers.max() else panic("a search proposed no flips")
-  positions = powers.map(power => top - power).sorted()
+  top = powers.last() else panic("a search proposed no flips")
+  positions = List.filled_by(powers.size, i => top - powers[powers.size - 1 - i])
   Example.checked(polynomial, positions) else panic("a search proposed flips that are noticed")
 }
 

@@ -6,7 +6,7 @@ test "the polynomial itself goes unnoticed in a message of one bit" {
 }
 
 test "an example starts at the frame's first bit" {
-  expect Example.from_powers(ccitt, [23, 7, 19, 12]).positions == [0, 4, 11, 16]
+  expect Example.from_powers(ccitt, [7, 12, 19, 23]).positions == [0, 4, 11, 16]
 }
 
 test "flips that are far apart are checked at once" {

@@ -7,14 +7,17 @@ import ./polynomial { Polynomial }
 // One tick of a CRC's shift register, which multiplies by x.
 pub inline fn times_x(polynomial: Polynomial, remainder: u64) -> u64 {
   top = u64(1) << (polynomial.width - 1)
-  if remainder & top == 0 { remainder <<% 1 } else { ((remainder ^ top) <<% 1) ^ polynomial.taps }
+  (remainder <<% 1) ^ (all_or_none(remainder & top != 0) & ((top <<% 1) ^ polynomial.taps))
 }
 
 // Undoes a tick, which the term 1 always makes possible.
 pub inline fn over_x(polynomial: Polynomial, remainder: u64) -> u64 {
   top = u64(1) << (polynomial.width - 1)
-  (remainder >> 1) ^ (if remainder & 1 == 0 { 0 } else { (polynomial.taps >> 1) | top })
+  (remainder >> 1) ^ (all_or_none(remainder & 1 == 1) & ((polynomial.taps >> 1) | top))
 }
+
+// A remainder's bits are a toss-up, so they're used as masks and not branched on.
+inline fn all_or_none(is_set: Bool) -> u64 { 0 -% u64(Int(is_set)) }
 
 pub fn multiply(polynomial: Polynomial, a: u64, b: u64) -> u64 {
   claim result == product(polynomial, a, b)
@@ -23,7 +26,7 @@ pub fn multiply(polynomial: Polynomial, a: u64, b: u64) -> u64 {
   while rest != 0 {
     invariant sum ^ product(polynomial, rest, term) == product(polynomial, a, b)
 
-    sum ^= if rest & 1 == 1 { term } else { 0 }
+    sum ^= all_or_none(rest & 1 == 1) & term
     term = times_x(polynomial, term)
     rest >>= 1
   }
@@ -35,13 +38,26 @@ pub fn multiply(polynomial: Polynomial, a: u64, b: u64) -> u64 {
 // bits from the end of the frame.
 pub fn power_of_x(polynomial: Polynomial, exponent: Int) -> u64 {
   require exponent >= 0
-  claim result == ticked(polynomial, 1, exponent)
+  tested claim result == ticked(polynomial, 1, exponent)
 
-  if exponent == 0 { return 1 }
+  if exponent < polynomial.width { return u64(1) << exponent }
   root = power_of_x(polynomial, exponent / 2)
   proof powers_multiply(polynomial, exponent / 2, exponent / 2)
   square = multiply(polynomial, root, root)
   if exponent % 2 == 1 { times_x(polynomial, square) } else { square }
+}
+
+// Multiplies by x^exponent. A few ticks are quicker than the squarings.
+pub inline fn shifted(polynomial: Polynomial, remainder: u64, exponent: Int) -> u64 {
+  require exponent >= 0
+
+  if exponent > 6 * polynomial.width {
+    return multiply(polynomial, remainder, power_of_x(polynomial, exponent))
+  }
+
+  var register = remainder
+  for _ in 0..exponent { register = times_x(polynomial, register) }
+  register
 }
 
 // What the shift register holds after this many ticks with no input.

@@ -26,3 +26,11 @@ test "a tick can be undone" (width: Width, seed: u64, exponent: u16) {
   expect over_x(polynomial, power_of_x(polynomial, Int(exponent) + 1))
     == power_of_x(polynomial, exponent)
 }
+
+test "a shift is that many ticks" (width: Width, seed: u64, start: u8, exponent: u16) {
+  polynomial = drawn(width, seed)
+  remainder = power_of_x(polynomial, start)
+  var register = remainder
+  for _ in 0..exponent % 1000 { register = times_x(polynomial, register) }
+  expect shifted(polynomial, remainder, exponent % 1000) == register
+}

@@ -4,7 +4,7 @@ import ./example { Example }
 import ./key_table
 import ./polynomial { Polynomial }
 import ./profile { Finding, Length }
-import ./remainders { multiply, times_x }
+import ./remainders { times_x }
 import ./workspace { Workspace }
 
 // Half of the table's slots stay empty.
@@ -37,12 +37,38 @@ fn find_period(polynomial: Polynomial, steps: Size, edit babies: [u64]) -> Int? 
   }
 
   // The baby steps all differ, so a giant step matches at most one.
+  multiples = Multiples.of(polynomial, leap)
   var giant = leap, period: Int? = none
   for leaps in 2..=steps + 1 {
-    giant = multiply(polynomial, leap, giant)
+    giant = multiples.times(giant)
     key_table.each_match(babies, giant, baby => { period = leaps * steps - Int(baby) })
     if period is not none { break }
   }
 
   period
+}
+
+// One remainder times each value of each four bits, so that it can be multiplied by lookups.
+type Multiples { by_digit: [[u64; 16]; 16], digits: Int where 1 <= it <= 16 }
+
+inline fn Multiples.of(polynomial: Polynomial, remainder: u64) -> Multiples {
+  digits = polynomial.width.ceil_div(4)
+  var by_digit = [[u64(0); 16]; 16], term = remainder
+  for edit multiples in by_digit[..digits] {
+    for bit in 0..4 {
+      for lower in 0..1 << bit { multiples[(1 << bit) + lower] = multiples[lower] ^ term }
+      term = times_x(polynomial, term)
+    }
+  }
+
+  Multiples { by_digit, digits }
+}
+
+inline fn Multiples.times(self, remainder: u64) -> u64 {
+  var sum: u64 = 0
+  for digit in 0..@digits {
+    sum ^= @by_digit[digit][Int((remainder >> (4 * digit)) & 15)]
+  }
+
+  sum
 }
