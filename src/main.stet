@@ -5,7 +5,7 @@ import io
 import settings
 import system
 import ./polynomial { Polynomial }
-import ./ranking { Cover }
+import ./ranking { Field }
 import ./report
 import ./survey { survey }
 import ./traffic { Messages }
@@ -44,14 +44,18 @@ fn run(options: Options) {
   var workspace = Workspace.new(parse_memory(options.memory), cores.count())
   longest = traffic.longest(sent)
 
-  var covers = List<List<Cover>>()
+  var field = Field.new(), text = "", levels = List<u8>()
   for candidate in candidates {
     profile = survey(candidate, longest, edit workspace)
-    Console.print(report.protection_table(profile, longest))
-    covers.push(ranking.covers(profile, sent))
+    text.clear()
+    report.add_protection_table(edit text, profile, longest)
+    Console.print(text)
+    levels.clear()
+    ranking.add_levels(edit levels, profile, sent)
+    field.add(levels)
   }
 
-  Console.print(report.ranking_table(candidates, covers, sent).trim_end())
+  report.print_ranking(candidates, field, sent, lines => Console.print(lines))
 }
 
 fn main() -> u8 {

@@ -30,19 +30,42 @@ pub fn Polynomial.parse(text: Str) -> Polynomial {
 pub fn Polynomial.term_count(self) -> Int { @taps.count_ones() + 1 }
 
 // As in 16:0x1021.
-pub fn Polynomial.name(self) -> Text { "{@width}:0x{@taps.hex(@width.ceil_div(4)).upper_ascii()}" }
+pub fn Polynomial.name(self) -> Text {
+  var text = ""
+  @add_name(edit text)
+  text
+}
+
+pub fn Polynomial.add_name(self, edit text: Text) {
+  text.add_int(@width)
+  text.add(":0x")
+  for digit in reverse 0..@width.ceil_div(4) {
+    text.push(hex_digits[Int((@taps >> (4 * digit)) & 15)])
+  }
+}
+
+const hex_digits = "0123456789ABCDEF"
+
+pub fn Polynomial.name_size(self) -> Size {
+  (if @width < 10 { 4 } else { 5 }) + @width.ceil_div(4)
+}
 
 // As in x^16+x^12+x^5+1.
-pub fn Polynomial.formula(self) -> Text {
-  var terms = ""
-  for power in reverse 1..=@width {
-    if power == @width or (@taps >> power) & 1 == 1 {
-      terms.add(if power == 1 { "x+" } else { "x^{power}+" })
-    }
+pub fn Polynomial.add_formula(self, edit text: Text) {
+  text.add(term_texts[@width])
+  var rest = @taps
+  while rest != 0 {
+    power = rest.bit_width() - 1
+    text.add(term_texts[power])
+    rest ^= u64(1) << power
   }
-
-  terms + "1"
 }
+
+const term_texts: List<Text> = List.filled_by(max_width + 1, power => match power {
+  0 => "1"
+  1 => "x+"
+  else => "x^{power}+"
+})
 
 fn from_taps(width: Width, taps: u64) -> Polynomial {
   if taps >> (width - 1) > 1 { fail ParseError.too_many_bits }

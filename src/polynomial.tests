@@ -1,5 +1,11 @@
 import ./samples { ccitt, drawn, ethernet }
 
+fn Polynomial.formula(self) -> Text {
+  var text = ""
+  @add_formula(edit text)
+  text
+}
+
 test "the three notations name the same polynomial" {
   text = each("16:0x1021", "koopman:0x8810", "x^16+x^12+x^5+1", "1 + x^5 + x^12 + x^16")
   expect Polynomial.parse(text) == ccitt
@@ -20,6 +26,7 @@ test "it's printed as catalogs print it" {
 test "what's printed reads back" (width: Width, seed: u64) {
   polynomial = drawn(width, seed)
   expect Polynomial.parse(polynomial.name()) == polynomial
+  expect polynomial.name_size() == polynomial.name().size
   expect Polynomial.parse(polynomial.formula()) == polynomial
 }
 

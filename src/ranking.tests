@@ -1,6 +1,39 @@
+// `candidate` is a position in the list that was ranked.
+data Ranked { candidate: Size, rank: Int, best: Int, worst: Int }
+
+// Ranks the candidates by kind, as the command does, and returns the best first.
+fn ranked(candidates: [List<Cover>]) -> List<Ranked> {
+  var field = Field.new()
+  for own in candidates {
+    field.add(own.flat_map(cover => [u8(cover.caught), u8(cover.at_best)].list()))
+  }
+
+  first = candidates.first() else return []
+  traffic = first.map(cover => Messages { length: 1, share: cover.share })
+  places = rank(field.covers(traffic), field.kind_of)
+  order(places, field.kind_of).map(candidate => {
+    place = places[field.kind_of[candidate]]
+    Ranked { candidate, rank: place.rank, best: place.best, worst: place.worst }
+  })
+}
+
+// The plain version, which compares every two candidates.
+fn plain_ranked(candidates: [List<Cover>]) -> List<Ranked> {
+  certain = candidates.map(own => exposure(own, cover => cover.caught))
+  hoped = candidates.map(own => exposure(own, cover => cover.at_best))
+  places = List.filled_by(candidates.size, i => Ranked {
+    candidate: i,
+    rank: 1 + certain.count(other => other < certain[i]),
+    best: 1 + certain.count(other => other < hoped[i]),
+    worst: 1 + hoped.count(other => other < certain[i]) - Int(hoped[i] < certain[i]),
+  })
+
+  places.sorted_by(place => place.rank)
+}
+
 // Takes the flips that each candidate catches at each length, with nothing unknown.
 fn ranks_of(shares: [Int], candidates: [List<Int>]) -> List<Int> {
-  places = rank(candidates.map(levels => List.filled_by(shares.size, i => {
+  places = ranked(candidates.map(levels => List.filled_by(shares.size, i => {
     Cover { share: shares[i], caught: levels[i], at_best: levels[i] }
   })))
 
@@ -42,7 +75,7 @@ test "a candidate never ranks below one that's no better at any length" (
   shares: [Share; 3],
   candidates: List<[Truth; 3]>,
 ) {
-  places = rank(candidates.map(truths => covers_of(shares, truths)))
+  places = ranked(candidates.map(truths => covers_of(shares, truths)))
   expect places.map(place => place.candidate).sorted() == List.filled_by(candidates.size, i => i)
   expect places.map(place => place.rank).is_sorted()
   for a in places {
@@ -62,17 +95,27 @@ test "the true rank is within the range that's given" (
     shares.map(share => Int(share)),
     candidates.map(truths => truths.map(it => it.caught + it.hidden)),
   )
-  for place in rank(candidates.map(truths => covers_of(shares, truths))) {
+  for place in ranked(candidates.map(truths => covers_of(shares, truths))) {
     expect place.best <= true_ranks[place.candidate] <= place.worst
     expect place.best <= place.rank <= place.worst
   }
 }
 
 test "an unknown that can't change the order leaves the ranks settled" {
-  places =
-    rank([[Cover { share: 1, caught: 1, at_best: 2 }], [Cover { share: 1, caught: 3, at_best: 9 }]])
+  places = ranked([
+    [Cover { share: 1, caught: 1, at_best: 2 }],
+    [Cover { share: 1, caught: 3, at_best: 9 }],
+  ])
   expect places == [
-    Place { candidate: 1, rank: 1, best: 1, worst: 1 },
-    Place { candidate: 0, rank: 2, best: 2, worst: 2 },
+    Ranked { candidate: 1, rank: 1, best: 1, worst: 1 },
+    Ranked { candidate: 0, rank: 2, best: 2, worst: 2 },
   ]
+}
+
+test "ranking by kind gives the plain version's places" (
+  shares: [Share; 2],
+  candidates: List<[Truth; 2]>,
+) {
+  covers = (candidates + candidates.reversed()).map(truths => covers_of(shares, truths))
+  expect ranked(covers) == plain_ranked(covers)
 }
