@@ -4,10 +4,9 @@ import cores
 import io
 import settings
 import system
+import ./contest
 import ./polynomial { Polynomial }
-import ./ranking { Field }
 import ./report
-import ./survey { survey }
 import ./traffic { Messages }
 import ./workspace { Workspace }
 
@@ -42,19 +41,7 @@ fn run(options: Options) {
   candidates = options.candidates.map(argument => parse_candidate(argument))
   sent = options.lengths.split(',').list().map(argument => parse_messages(argument))
   var workspace = Workspace.new(parse_memory(options.memory), cores.count())
-  longest = traffic.longest(sent)
-
-  var field = Field.new(), text = "", levels = List<u8>()
-  for candidate in candidates {
-    profile = survey(candidate, longest, edit workspace)
-    text.clear()
-    report.add_protection_table(edit text, profile, longest)
-    Console.print(text)
-    levels.clear()
-    ranking.add_levels(edit levels, profile, sent)
-    field.add(levels)
-  }
-
+  field = contest.run(candidates, sent, edit workspace, lines => Console.print(lines))
   report.print_ranking(candidates, field, sent, lines => Console.print(lines))
 }
 

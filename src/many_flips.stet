@@ -29,7 +29,8 @@ const halves_per_worker = 16_384.0
 const halves_per_stem = 2.0
 
 // Examines the messages that are longer than `cleared` bits, up to `longest` or as far as the
-// workspace allows. There mustn't be an example of this many flips within `cleared`.
+// workspace allows. There mustn't be an example of this many flips within `cleared`. It only
+// fails in a share of the cap.
 pub fn search(
   polynomial: Polynomial,
   flips: Int,
@@ -41,7 +42,7 @@ pub fn search(
 
   // A frame's span is from its first bit to its last.
   extra = polynomial.width - 1
-  max_words = workspace.capacity()
+  max_words = workspace.whole_capacity()
   var done = cleared + extra, goal = longest + extra, is_quick = true
   while done < goal {
     // A quick search takes all the rounds that are sure to fit at once.
@@ -54,12 +55,14 @@ pub fn search(
     }
 
     found = if is_quick {
-      quick_example(polynomial, flips, done, reach, edit workspace) catch _ {
+      quick_example(polynomial, flips, done, reach, edit workspace) catch e {
+        if workspace.is_share() { fail e }
         is_quick = false
         continue
       }
     } else {
       round = affordable_round(flips, done, reach, max_words) else panic("a round doesn't fit")
+      if round.words() > workspace.capacity() { fail Unsuited {} }
       meeting.shortest(polynomial, round, edit workspace)
     }
 
@@ -84,8 +87,8 @@ fn quick_example(
 
   end = next_reach(flips, span(first) - 1, reach, _ => false)
   start = max(reach_before(flips, end), done)
-  round =
-    affordable_round(flips, start, end, workspace.capacity()) else panic("a round doesn't fit")
+  round = affordable_round(flips, start, end, workspace.whole_capacity())
+    else panic("a round doesn't fit")
   Example.from_powers(polynomial, ties.first_met(polynomial, round, sets, edit workspace))
 }
 

@@ -4,17 +4,21 @@ import ./example { Example }
 import ./key_table
 import ./polynomial { Polynomial }
 import ./profile { Finding, Length }
+import ./quick { Unsuited }
 import ./remainders { times_x }
 import ./workspace { Workspace }
 
 // Half of the table's slots stay empty.
 const words_per_step = 2 * key_table.words_per_slot
 
-// Examines messages of up to `longest` bits, or as far as the workspace allows.
+// Examines messages of up to `longest` bits, or as far as the workspace allows. It only
+// fails in a share of the cap.
 pub fn search(polynomial: Polynomial, longest: Length, edit workspace: Workspace) -> Finding {
   // With n steps of each kind, it covers the periods up to n * n. A period is below 2^width.
   widest = Int(min(i128(longest + polynomial.width - 1), i128(1) << polynomial.width))
-  steps = min(widest.isqrt() + 1, workspace.capacity() / words_per_step)
+  steps = min(widest.isqrt() + 1, workspace.whole_capacity() / words_per_step)
+  if steps * words_per_step > workspace.capacity() { fail Unsuited {} }
+
   found = workspace.lend(
     steps * words_per_step,
     (edit table) => find_period(polynomial, steps, edit table),

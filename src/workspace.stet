@@ -5,16 +5,40 @@
 
 pub const word_bytes = 8
 
-// `cap` is in bytes. A search may share its work among `cores`, which never changes its answer.
-pub type Workspace { words: List<u64>, pub readonly cap: Int, pub readonly cores: Size }
+pub type Cores = Int where it >= 1
+
+// A candidate that needs more than this takes long enough to have all the cores to itself.
+const max_share = 1 << 20
+
+// `cap` is in bytes, and so is `whole_cap`, which is the user's. They only differ in a share. A
+// search may divide its work among `cores`, which never changes its answer.
+pub type Workspace {
+  words: List<u64>,
+  pub readonly cap: Int,
+  pub readonly whole_cap: Int,
+  pub readonly cores: Cores,
+}
   claim @words.size * word_bytes <= @cap
 
-pub fn Workspace.new(cap: Int, cores: Size = 1) -> Workspace {
+pub fn Workspace.new(cap: Int, cores: Cores = 1) -> Workspace {
   require cap >= 0
   claim result.cap == cap
 
-  Workspace { words: [], cap, cores }
+  Workspace { words: [], cap, whole_cap: cap, cores }
 }
+
+// Returns a workspace for one core, to use while this one is idle.
+pub fn Workspace.share(self) -> Workspace {
+  claim @words.size * word_bytes + @cores * result.cap <= @cap
+
+  cap = min((@cap - @words.size * word_bytes) / @cores, max_share)
+  Workspace { words: [], cap, whole_cap: @whole_cap, cores: 1 }
+}
+
+pub fn Workspace.is_share(self) -> Bool { @cap < @whole_cap }
+
+// Returns how many words a search may plan for. That decides how far it looks.
+pub fn Workspace.whole_capacity(self) -> Int { @whole_cap / word_bytes }
 
 // Returns the most words that it can lend.
 pub fn Workspace.capacity(self) -> Int { @cap / word_bytes }

@@ -6,3 +6,11 @@ test "it grows only as far as it's asked to" {
     and workspace.lend(2, (edit words) => words.size) == 2
   expect workspace.words.size == 10
 }
+
+test "the cores share what it hasn't taken" {
+  var workspace = Workspace.new(1000, 4)
+  workspace.lend(25, (edit _) => {})
+  share = workspace.share()
+  expect share.capacity() == 25 and share.whole_capacity() == 125
+  expect share.is_share() and not workspace.is_share()
+}
