@@ -7,7 +7,7 @@
 import ./collisions { Bucket }
 import ./pair_sums { Groups, row }
 import ./polynomial { Polynomial }
-import ./quick { Powers, Unsuited, indexes_of, keep_set }
+import ./quick { Powers, Unsuited, each_index_of, keep_set }
 import ./remainders { over_x, times_x }
 import ./workspace { Workspace }
 
@@ -229,7 +229,7 @@ simd fn Tables.halves_with(self, key: u64) -> List<(Int, Int)> {
   })
 
   for i in firsts {
-    for j in indexes_of(@keys, 0, @keys[i] ^ key) { halves.push_unique((min(i, j), max(i, j))) }
+    each_index_of(@keys, 0, @keys[i] ^ key, j => halves.push_unique((min(i, j), max(i, j))))
   }
 
   halves

@@ -9,10 +9,11 @@
 // and two halves, then each block of powers that could hold its next flip is freed in turn.
 import parallel
 import ./collisions { Bucket }
+import ./key_table { hash }
 import ./pair_sums { Groups, row }
-import ./pass { Pass, bits_to_match }
+import ./pass { Pass, PairPlan, bits_to_match }
 import ./polynomial { Polynomial }
-import ./quick { Powers, Unsuited, indexes_of, keep_set, keep_shortest }
+import ./quick { Powers, Unsuited, each_index_of, keep_set, keep_shortest, span }
 import ./remainders { times_x }
 import ./workspace { Workspace }
 
@@ -79,6 +80,8 @@ type Hunt {
   pass: Pass,
   worker: Int,
   workers: Int,
+  max_slot_bits: Int,
+  limit: Size,  // Sets with a longer span than this aren't wanted.
   turn: Int = 0,
   freed: [Int; 64] = [0; 64],  // The power that each low bit stands for.
   forced: List<Int> = [],
@@ -91,8 +94,9 @@ data Basis { used: Int, forced: u64 }
 inline fn Basis.spans(self, key: u64) -> Bool { key >> @used == 0 }
 
 fn run(pass: Pass, remainders: [u64], edit words: [u64], worker: Int, workers: Int) -> Found {
-  var hunt = Hunt { pass, worker, workers }
   size = pass.list_words()
+  max_slot_bits = PairPlan.of(size, pass.width, pass.width).slot_bits
+  var hunt = Hunt { pass, worker, workers, max_slot_bits, limit: pass.reach }
   (basis, count) = hunt.free_ends(remainders, edit words[..size])
   hunt.descend(pass.depth(), basis, words[..size], 0, count, edit words[size..])
   Found { reach: hunt.pass.reach, sets: take hunt.sets }
@@ -110,6 +114,7 @@ simd fn Hunt.free_ends(edit self, remainders: [u64], edit keys: [u64]) -> (Basis
     key = keys[mark - window]
     if basis.spans(key) {
       @pass = @pass.cut_to(max(number, 1))
+      @limit = @pass.reach
       if number == 0 { @force(edit basis, mark, key) }
       break
     }
@@ -213,15 +218,14 @@ inline fn Hunt.meet(edit self, basis: Basis, keys: [u64], first: Size, edit tabl
 
 // Finds the sets that have one or two flips among keys[first..].
 simd fn Hunt.meet_singles(edit self, basis: Basis, keys: [u64], first: Size, edit tables: [u64]) {
-  count = keys.size - first
-  bits = min(bits_to_match(1, count), @pass.width - basis.used)
+  bits = min(bits_to_match(1, keys.size - first), @pass.width - basis.used)
   bucket = Bucket.below(@pass.width, bits, bits)
-  tables[..count].copy_from(keys[first..])
-  if keys[first..].any(key => basis.spans(key)) {
-    for i in first..keys.size { @consider(basis, keys[i], [i]) }
-  }
-
+  count = keys.size - first + 1
   end = count + bucket.slots()
+
+  // No power has the key 0, so that's the half with no flips.
+  tables[..count - 1].copy_from(keys[first..])
+  tables[count - 1] = 0
   collisions.clear(edit tables[count..end])
   free = @pass.flips - @forced.size - 2
   is_done = collisions.each_pair(
@@ -230,7 +234,9 @@ simd fn Hunt.meet_singles(edit self, basis: Basis, keys: [u64], first: Size, edi
     bucket,
     0,
     (a, b) => {
-      if (a ^ b ^ basis.forced).count_ones() == free { @consider_singles(basis, keys, first, a, b) }
+      if (a ^ b ^ basis.forced).count_ones() == free + Int(min(a, b) == 0) {
+        @consider_singles(basis, keys, first, max(a, b), min(a, b))
+      }
     },
   )
 
@@ -238,10 +244,11 @@ simd fn Hunt.meet_singles(edit self, basis: Basis, keys: [u64], first: Size, edi
 }
 
 fn Hunt.consider_singles(edit self, basis: Basis, keys: [u64], first: Size, a: u64, b: u64) {
-  if not basis.spans(a ^ b) { return }
-  for i in indexes_of(keys, first, a) {
-    for j in indexes_of(keys, first, b) { @consider(basis, a ^ b, [i, j]) }
-  }
+  if not @is_promising(basis, a ^ b) { return }
+  each_index_of(keys, first, a, i => {
+    if b == 0 { @consider(basis, a, [i]) }
+    each_index_of(keys, first, b, j => @consider(basis, a ^ b, [i, j]))
+  })
 }
 
 // Finds the sets that have three or four flips among keys[first..].
@@ -251,9 +258,8 @@ fn Hunt.consider_singles(edit self, basis: Basis, keys: [u64], first: Size, a: u
 simd fn Hunt.meet_pairs(edit self, basis: Basis, keys: [u64], first: Size, edit tables: [u64]) {
   width = @pass.width
   count = keys.size - first
-  bits = min(bits_to_match(2, count), width - basis.used)
-  group_bits = u64(count / 6).bit_width().clamp(1, bits - 1)
-  bucket = Bucket.below(width - 1, bits - 1, bits - group_bits)
+  PairPlan { group_bits, slot_bits } = PairPlan.of(count, width - basis.used, @max_slot_bits)
+  bucket = Bucket.below(width - 1, group_bits - 1 + slot_bits, slot_bits)
   table_at = pair_sums.words(count, group_bits)
   halves_at = table_at + bucket.slots()
   pair_sums.build(edit tables[..table_at], keys[first..], width, group_bits)
@@ -307,7 +313,7 @@ inline fn Hunt.meet_slices(
   }
 }
 
-fn Hunt.consider_pairs(
+simd fn Hunt.consider_pairs(
   edit self,
   basis: Basis,
   keys: [u64],
@@ -318,37 +324,62 @@ fn Hunt.consider_pairs(
 ) {
   single = u64(1) << (@pass.width - 1)
   sum = (a ^ b) & ~single
-  if not basis.spans(sum) { return }
-  highs = halves_with(keys, first, groups, b, single)
-  for low in halves_with(keys, first, groups, a, single) {
-    for high in highs { @consider(basis, sum, low + high) }
+  if not @is_promising(basis, sum) { return }
+  each_half_with(keys, first, groups, a, single, low => {
+    each_half_with(keys, first, groups, b, single, high => @consider(basis, sum, low + high))
+  })
+}
+
+// The tables only keep a half's key, so this works out the indexes of its flips.
+inline fn each_half_with(
+  keys: [u64],
+  first: Size,
+  groups: Groups,
+  key: u64,
+  single: u64,
+  visit: fn([Int]),
+) {
+  if key & single != 0 {
+    return each_index_of(keys, first, key ^ single, i => visit([i]))
+  }
+
+  // This rules out most partners more quickly than their groups can.
+  var filter = [u64(0); 64]
+  for i in reverse first..keys.size {
+    partner = keys[i] ^ key
+    if (filter[Int(hash(partner) >> 58)] >> Int((hash(partner) >> 52) & 63)) & 1 == 1
+        and groups.may_have(partner) {
+      each_index_of(keys, i + 1, partner, j => visit([i, j]))
+    }
+
+    filter[Int(hash(keys[i]) >> 58)] |= u64(1) << Int((hash(keys[i]) >> 52) & 63)
   }
 }
 
-// The tables only keep a half's key, so this works out which flips it has.
-fn halves_with(keys: [u64], first: Size, groups: Groups, key: u64, single: u64) -> List<List<Int>> {
-  if key & single != 0 { return indexes_of(keys, first, key ^ single).map(i => [i]) }
-  var halves = List<List<Int>>()
-  for i in first..keys.size {
-    if groups.may_have(keys[i] ^ key) {
-      for j in indexes_of(keys, i + 1, keys[i] ^ key) { halves.push([i, j]) }
-    }
-  }
-
-  halves
+// Whether halves with this sum make a set that's worth working out. Its bottom has to be in the
+// window, and near enough to its highest mark.
+inline fn Hunt.is_promising(self, basis: Basis, sum: u64) -> Bool {
+  bits = sum ^ basis.forced
+  bottom = bits.trailing_zeros()
+  marks = (bits >> @pass.window) & ((u64(1) << @pass.marks) - 1)
+  top = @pass.mark((marks | 1).bit_width() - 1)
+  basis.spans(bits) and bottom < @pass.window and top - bottom <= @limit
 }
 
 // Keeps the set that free flips make of the forced powers and these, whose keys add up to `sum`.
 fn Hunt.consider(edit self, basis: Basis, sum: u64, indexes: [Int]) {
   var bits = sum ^ basis.forced
-  if not basis.spans(bits) { return }
   if bits.count_ones() + @forced.size + indexes.size != @pass.flips { return }
 
-  var powers = @forced + indexes.map(index => @pass.power_at(index))
+  var powers = List<Int>()
+  powers.reserve(@pass.flips)
+  powers.extend(@forced)
+  for index in indexes { powers.push(@pass.power_at(index)) }
   while bits != 0 {
     powers.push(@freed[bits.trailing_zeros()])
     bits &= bits - 1
   }
 
-  keep_set(edit @sets, powers, @pass.flips, @pass.reach)
+  keep_set(edit @sets, powers, @pass.flips, @limit)
+  if @sets.first() is some(shortest) { @limit = span(shortest) }
 }

@@ -102,7 +102,8 @@ fn quick_sets(
   if flips > polynomial.width { fail Unsuited {} }
   match flips {
     3 => three_flips.shortest_sets(polynomial, reach, edit workspace)
-    5 => five_flips.shortest_sets(polynomial, done, reach, edit workspace)
+    5 if polynomial.width > 32 and reach > 800 =>
+      five_flips.shortest_sets(polynomial, done, reach, edit workspace)
     else => free_flips.shortest_sets(polynomial, flips, done, reach, edit workspace)
   }
 }

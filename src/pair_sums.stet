@@ -5,7 +5,7 @@
 pub const row = 8
 
 // Group g has the keys from starts[g] to starts[g + 1], which are those with g above `shift`.
-pub type Groups { starts: [u64], keys: [u64], shift: Int }
+pub type Groups { starts: [u64], keys: [u64], shift: Int where 0 <= it < 64 }
 
 // Returns how many words the groups take.
 pub fn words(keys: Size, group_bits: Int) -> Size { (1 << group_bits) + 1 + keys + row }

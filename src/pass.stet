@@ -13,12 +13,20 @@ pub type HalfFlips = Int where 1 <= it <= 2
 // is in the window and its top is on a mark.
 pub data Pass { width: Width, flips: Int, cleared: Size, reach: Size, window: Size, marks: Size }
 
-// Returns the next pass on the way to `goal`.
+// Returns the next pass on the way to `goal`. Its keys depend on its reach, and its reach on how
+// many bits the keys leave, so a first plan gives the number of keys.
 pub fn Pass.after(width: Width, flips: Int, cleared: Size, goal: Size) -> Pass {
-  half = half_of(flips)
-  free = flips - 2 * half
-  spare = width - bits_to_match(half, cleared + cleared / 8)
-  ends = max(2 * spare / free, 2)
+  guess = Pass.planned(width, flips, cleared, goal, cleared)
+  Pass.planned(width, flips, cleared, goal, guess.reach - guess.marks)
+}
+
+inline fn Pass.planned(width: Width, flips: Int, cleared: Size, goal: Size, keys: Size) -> Pass {
+  free = flips - 2 * half_of(flips)
+  spare = width - bits_to_match(half_of(flips), keys)
+
+  // The bits are shared evenly among the free flips. With many flips the work climbs steeply, so
+  // the ends get one less, to overshoot an example by less.
+  ends = max(2 * spare / free - Int(free > 2), 2)
   window = ends / 2
   marks = min(ends - window, (goal - cleared).ceil_div(window))
   Pass { width, flips, cleared, reach: min(cleared + window * marks, goal), window, marks }
@@ -32,7 +40,7 @@ pub inline fn Pass.half(self) -> HalfFlips { half_of(@flips) }
 
 // Returns how many bits it takes for most halves of these keys to collide with none by chance.
 pub inline fn bits_to_match(half: HalfFlips, keys: Size) -> Int {
-  u64(if half == 1 { keys } else { keys * keys }).bit_width() + 1
+  max(u64(if half == 1 { keys } else { keys * keys / 2 }).bit_width() + 1, 2)
 }
 
 pub fn Pass.mark(self, number: Int) -> Int { @cleared + @window * (number + 1) }
@@ -67,6 +75,30 @@ pub fn Pass.list_words(self) -> Size { (@top() + 1 - @window).round_up(row) }
 // A worker has a list of keys for each depth, and the tables in which the halves meet.
 pub fn Pass.worker_words(self) -> Size {
   keys = @list_words()
-  tables = if @half() == 1 { keys + (1 << bits_to_match(1, keys)) } else { 48 * keys + 256 }
-  (@depth() + 1) * keys + tables
+  singles = keys + 1 + (1 << bits_to_match(1, keys))
+  pairs = if @half() == 1 { 0 } else { PairPlan.of(keys, @width, @width).words(keys) }
+  (@depth() + 1) * keys + max(singles, pairs)
+}
+
+// How pairs meet: their top `group_bits` choose a slice, and the next `slot_bits` a slot.
+pub data PairPlan { group_bits: Int, slot_bits: Int }
+
+// Small groups are slow to list, and large ones need a table that's too large for the cache.
+const keys_per_group = 6
+const cached_slot_bits = 12
+
+// The keys have `bits_left` bits that aren't free.
+pub inline fn PairPlan.of(keys: Size, bits_left: Int, max_slot_bits: Int) -> PairPlan {
+  wanted = bits_to_match(2, keys)
+  bits = min(wanted, bits_left)
+  group_bits =
+    min(u64(keys / keys_per_group).bit_width(), wanted - cached_slot_bits).clamp(1, bits - 1)
+  PairPlan { group_bits, slot_bits: min(bits - group_bits, max_slot_bits) }
+}
+
+// Returns enough words for these keys or fewer, with room for twice as many halves as a slice of
+// them usually has.
+pub fn PairPlan.words(self, keys: Size) -> Size {
+  halves = max(keys_per_group * keys, min(keys * keys / 2, 1 << cached_slot_bits)) + keys + row
+  pair_sums.words(keys, @group_bits) + (1 << @slot_bits) + halves
 }

@@ -46,12 +46,10 @@ pub inline fn share(
   sets
 }
 
-pub fn indexes_of(keys: [u64], first: Size, key: u64) -> List<Int> {
-  var indexes = List<Int>(), from = first
+pub inline fn each_index_of(keys: [u64], first: Size, key: u64, visit: fn(Int)) {
+  var from = first
   while keys[from..].find(key) is some(offset) {
-    indexes.push(from + offset)
+    visit(from + offset)
     from += offset + 1
   }
-
-  indexes
 }

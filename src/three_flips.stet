@@ -9,11 +9,13 @@ import ./quick { Powers, Unsuited, keep_set, span }
 import ./remainders { times_x }
 import ./workspace { Workspace }
 
-// This leaves room in a word for a power and a window's bits.
-const max_window = 30
+// A longer window than this saves too little to matter.
+const max_window = 32
 
-// Each mark has a word of the filter, and two slots of the table.
-const words_per_mark = 1 + 2 * key_table.words_per_slot
+type Window = Int where 1 <= it <= max_window
+
+// Each mark has a word of the filter, the head of a chain, its remainder, and its link in a chain.
+const words_per_mark = 4
 
 // Returns every set that has the least span, if that's within `reach`.
 pub fn shortest_sets(
@@ -21,8 +23,6 @@ pub fn shortest_sets(
   reach: Size,
   edit workspace: Workspace,
 ) -> List<Powers> {
-  require reach < 1 << 32
-
   // Nearly every polynomial that has a set has one within this span, so that sizes the first
   // tables.
   var walk = min(reach, 3 << (polynomial.width / 2))
@@ -32,8 +32,16 @@ pub fn shortest_sets(
     if marks * words_per_mark > workspace.capacity() { fail Unsuited {} }
 
     sets = workspace.lend(marks * words_per_mark, (edit words) => {
-      words.fill(0)
-      walk_up(polynomial, walk, window, edit words[..marks], edit words[marks..])
+      heads = 2 * marks
+      words[..heads].fill(0)
+      walk_up(
+        polynomial,
+        walk,
+        window,
+        edit words[..marks],
+        edit words[marks..heads],
+        edit words[heads..],
+      )
     })
 
     if walk == reach or not sets.is_empty() { return sets }
@@ -41,44 +49,59 @@ pub fn shortest_sets(
   }
 }
 
+// The marks that share a word of the filter are chained together. Mark n is n windows up, and its
+// remainder and link are marks[2 * n] and marks[2 * n + 1]. There's no mark 0, so that ends a
+// chain.
 simd fn walk_up(
   polynomial: Polynomial,
   reach: Size,
-  window: Int,
+  window: Window,
   edit filter: [u64],
+  edit heads: [u64],
   edit marks: [u64],
 ) -> List<Powers> {
-  require 1 <= window <= max_window
+  var sets = List<Powers>(), limit = reach, remainders = [u64(0); max_window]
+  var mark = 1, at_mark = times_x(polynomial, u64(1) << (window - 1))
+  while (mark - 1) * window < limit {
+    (word, bit) = place_in_filter(at_mark >> window, filter.size)
+    filter[word] |= u64(1) << bit
+    marks[2 * mark] = at_mark
+    marks[2 * mark + 1] = replace(edit heads[word], u64(mark))
 
-  // A mark's value in the table is its power, and then the low bits of its remainder.
-  low_bits = (u64(1) << window) - 1
-  var sets = List<Powers>(), limit = reach
-  var mark = window, remainder = times_x(polynomial, u64(1) << (window - 1))
-  while mark < limit + window {
-    (word, bit) = place_in_filter(remainder >> window, filter.size)
-    filter[word] |= bit
-    key_table.add(edit marks, remainder >> window, (u64(mark) << window) | (remainder & low_bits))
-    for top in mark + 1..=mark + window {
-      remainder = times_x(polynomial, remainder)
-      (top_word, top_bit) = place_in_filter(remainder >> window, filter.size)
-      if filter[top_word] & top_bit != 0 {
-        key_table.each_match(marks, remainder >> window, middle => {
-          rest = (remainder ^ middle) & low_bits
-          if rest.count_ones() == 1 {
-            keep_set(edit sets, [rest.trailing_zeros(), Int(middle >> window), top], 3, limit)
-            if sets.first() is some(shortest) { limit = span(shortest) }
-          }
-        })
-      }
+    // Bit n says whether the power that's n below the next mark passed the filter.
+    var passed: u64 = 0
+    for edit remainder in remainders[..window] {
+      at_mark = times_x(polynomial, at_mark)
+      remainder = at_mark
+      (top_word, top_bit) = place_in_filter(at_mark >> window, filter.size)
+      passed = (passed <<% 1) | ((filter[top_word] >> top_bit) & 1)
     }
 
-    mark += window
+    mark += 1
+    while passed != 0 {
+      below = passed.trailing_zeros()
+      remainder = remainders[window - 1 - below]
+      var middle = Int(heads[place_in_filter(remainder >> window, filter.size).0])
+      while middle != 0 {
+        bottom = remainder ^ marks[2 * middle]
+        if bottom.count_ones() == 1 and bottom >> window == 0 {
+          powers = [bottom.trailing_zeros(), middle * window, mark * window - below]
+          keep_set(edit sets, powers.list(), 3, limit)
+          if sets.first() is some(shortest) { limit = span(shortest) }
+        }
+
+        middle = Int(marks[2 * middle + 1])
+      }
+
+      passed &= passed - 1
+    }
   }
 
   sets
 }
 
-inline fn place_in_filter(key: u64, words: Size) -> (Int, u64) {
-  hashed = hash(key)
-  (slot_of(hashed, words), u64(1) << Int((hashed >> 26) & 63))
+// Returns a word of the filter, and a bit's position in it.
+inline fn place_in_filter(key: u64, words: Size) -> (Int, Int) {
+  place = slot_of(hash(key), 64 * words)
+  (place >> 6, place & 63)
 }

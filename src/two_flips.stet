@@ -8,8 +8,11 @@ import ./quick { Unsuited }
 import ./remainders { times_x }
 import ./workspace { Workspace }
 
-// Half of the table's slots stay empty.
+// At least half of the table's slots stay empty.
 const words_per_step = 2 * key_table.words_per_slot
+
+// Up to this size, it's quicker to clear more empty slots than to step over full ones.
+const cached_words = 4096
 
 // Examines messages of up to `longest` bits, or as far as the workspace allows. It only
 // fails in a share of the cap.
@@ -19,10 +22,9 @@ pub fn search(polynomial: Polynomial, longest: Length, edit workspace: Workspace
   steps = min(widest.isqrt() + 1, workspace.whole_capacity() / words_per_step)
   if steps * words_per_step > workspace.capacity() { fail Unsuited {} }
 
-  found = workspace.lend(
-    steps * words_per_step,
-    (edit table) => find_period(polynomial, steps, edit table),
-  )
+  roomy = min(4 * steps, min(cached_words, workspace.capacity()) / words_per_step)
+  words = max(steps, roomy) * words_per_step
+  found = workspace.lend(words, (edit table) => find_period(polynomial, steps, edit table))
   if found is some(period) {
     Finding.of(Example.from_powers(polynomial, [0, period]))
   } else {
