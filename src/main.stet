@@ -10,11 +10,13 @@ import ./report
 import ./traffic { Messages }
 import ./workspace { Workspace }
 
+const default_memory = "64M"
+
 // Measures how many flipped bits a CRC always catches, and ranks candidate polynomials.
 data Options {
   candidates: Candidates,  // as in 16:0x1021, koopman:0x8810 or x^16+x^12+x^5+1
   lengths: Text,  // in bits, or bytes with B, and each one's share of the traffic: 100,64B:9
-  memory: Text = "64M",  // the cap on the search's tables
+  memory: Text = default_memory,  // the cap on the search's tables
 }
 
 Options is cli.Cli {
@@ -37,19 +39,62 @@ fn parse_memory(argument: Str) -> Int {
   settings.SizeBase.binary.parse_size(argument) else fail BadArgument { argument, problem }
 }
 
-fn run(options: Options) {
-  candidates = options.candidates.map(argument => parse_candidate(argument))
-  sent = options.lengths.split(',').list().map(argument => parse_messages(argument))
-  var workspace = Workspace.new(parse_memory(options.memory), cores.count())
-  field = contest.run(candidates, sent, edit workspace, lines => Console.print(lines))
-  report.print_ranking(candidates, field, sent, lines => Console.print(lines))
+data Request { candidates: List<Polynomial>, sent: List<Messages>, memory: Int }
+
+fn Request.parse(candidates: [Str], lengths: Str, memory: Str) -> Request {
+  Request {
+    candidates: candidates.map(argument => parse_candidate(argument)),
+    sent: lengths.split(',').list().map(argument => parse_messages(argument)),
+    memory: parse_memory(memory),
+  }
+}
+
+// std/cli takes 300 bytes for each argument, which matters when there are thousands. So this reads
+// the usual kind of command line, and returns none for anything else, such as help or a mistake.
+fn usual_request(arguments: [system.Setting]) -> Request? {
+  var candidates = List<Str>(), lengths: Str? = none, memory: Str? = none, at = 0
+  candidates.reserve(arguments.size)
+  while arguments.get(at) is some(setting) {
+    argument: Str = setting
+    if not argument.starts_with("-") {
+      candidates.push(argument)
+      at += 1
+      continue
+    }
+
+    value: Str = try arguments.get(at + 1)
+    if value.is_empty() or value.starts_with("-") { return none }
+    match argument {
+      "-l" | "--lengths" if lengths is none => lengths = value
+      "-m" | "--memory" if memory is none => memory = value
+      else => return none
+    }
+
+    at += 2
+  }
+
+  if candidates.is_empty() { return none }
+  Request.parse(candidates, try lengths, memory else default_memory)
+}
+
+fn read_request() -> Request {
+  if usual_request(Env.args()) is some(request) { return request }
+  options = cli.read<Options>("crcpick", reject_repeats: true)
+  Request.parse(options.candidates.map(text => text[..]), options.lengths, options.memory)
 }
 
 fn main() -> u8 {
-  options = cli.read<Options>("crcpick", reject_repeats: true) catch e { return cli.report(e) }
-  run(options) catch e {
-    return io.report(2, system.unquoted_line("crcpick: \"{e.argument}\": {e.problem}"))
+  request = read_request() catch e {
+    return match e {
+      cli.Error(mistake) => cli.report(mistake)
+      BadArgument(bad) =>
+        io.report(2, system.unquoted_line("crcpick: \"{bad.argument}\": {bad.problem}"))
+    }
   }
 
+  Request { candidates, sent, memory } = request
+  var workspace = Workspace.new(memory, cores.count())
+  field = contest.run(candidates, sent, edit workspace, lines => Console.print(lines))
+  report.print_ranking(candidates, field, sent, lines => Console.print(lines))
   0
 }

@@ -70,3 +70,20 @@ test "a bad argument is refused before anything is printed" with scenarios {
     expect run_command(each("8:0x07", "-l 8", "-l 8 -l 9 8:0x07", "-l 8, 8:0x07")).exit_code == 2
   })
 }
+
+test "every way to write the options gives the same report" with scenarios {
+  with_tool(() => {
+    usual = run_command("-l 200 -m 300 8:0x07 8:0x1D")
+    expect usual.exit_code == 0 and usual != run_command("-l 200 8:0x07 8:0x1D")
+    expect usual == run_command(
+      each(
+        "8:0x07 --memory 300 8:0x1D --lengths 200",
+        "--lengths=200 -m300 8:0x07 8:0x1D",
+        "-l 200 -m 300 -- 8:0x07 8:0x1D",
+      )
+    )
+    expect run_command(
+      each("8:0x07 -l", "-l -m 0 8:0x07", "-l 8 -m 0 -m 0 8:0x07", "-l 8 -x 1 8:0x07")
+    ).exit_code == 2
+  })
+}
