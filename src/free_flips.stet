@@ -303,7 +303,7 @@ inline fn Hunt.meet_slices(
       0,
       (a, b) => {
         ones = (a ^ b ^ basis.forced).count_ones()
-        if ones == free + 2 * Int((a ^ b) >> (width - 1)) {
+        if ones <= free + 2 and ones == (if (a ^ b) & single == 0 { free } else { free + 2 }) {
           @consider_pairs(basis, keys, first, groups, a, b)
         }
       },

@@ -38,9 +38,11 @@ inline fn half_of(flips: Int) -> HalfFlips {
 
 pub inline fn Pass.half(self) -> HalfFlips { half_of(@flips) }
 
-// Returns how many bits it takes for most halves of these keys to collide with none by chance.
+// Returns how many bits it takes for most halves of these keys to collide with none by chance. A
+// collision costs more in a table that has outgrown the nearest cache, so that gets one more.
 pub inline fn bits_to_match(half: HalfFlips, keys: Size) -> Int {
-  max(u64(if half == 1 { keys } else { keys * keys / 2 }).bit_width() + 1, 2)
+  halves = if half == 1 { keys } else { keys * keys / 2 }
+  max(u64(halves).bit_width() + 1, 2) + Int(halves > 2_000_000)
 }
 
 pub fn Pass.mark(self, number: Int) -> Int { @cleared + @window * (number + 1) }
@@ -84,7 +86,7 @@ pub fn Pass.worker_words(self) -> Size {
 pub data PairPlan { group_bits: Int, slot_bits: Int }
 
 // Small groups are slow to list, and large ones need a table that's too large for the cache.
-const keys_per_group = 6
+const keys_per_group = 8
 const cached_slot_bits = 12
 
 // The keys have `bits_left` bits that aren't free.
