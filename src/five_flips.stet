@@ -163,6 +163,7 @@ simd fn Tables.meet(
       loose = groups.list_with(@keys[mark], slice, edit halves, loose) else fail Unsuited {}
     })
 
+    if slice == 0 { loose = merge_zeros(edit halves[..loose]) }
     tight = @tight.list(slice, edit halves[loose..]) else fail Unsuited {}
     fill_filter(edit filter, halves[..loose], shift)
     tight_left = keep_passing(filter, edit halves[loose..loose + tight], shift)
@@ -186,6 +187,19 @@ simd fn Tables.meet(
   }
 
   sets
+}
+
+// Each mark was also added to itself, and so many zeros would all collide. This leaves just the
+// first, and returns how many halves there are then.
+fn merge_zeros(edit halves: [u64]) -> Size {
+  var kept = (halves.find(0) else return halves.size) + 1
+  for at in kept..halves.size {
+    half = halves[at]
+    halves[kept] = half
+    kept += Int(half != 0)
+  }
+
+  kept
 }
 
 inline fn fill_filter(edit filter: [u64], halves: [u64], shift: Int) {

@@ -40,3 +40,14 @@ test "workers that share a step find what one finds alone" {
   alone = sets_within(polynomial, 100, 3000)
   expect not alone.is_empty() and sets_within(polynomial, 100, 3000, 3) == alone
 }
+
+// A narrow window makes hundreds of marks, each of which adds up to 0 with itself.
+test "a step with many marks isn't given up" {
+  polynomial = drawn(26, 7)
+  step = Step { width: 26, cleared: 100, reach: 200, window: 2, group_bits: 4 }
+  shared = step.shared_words()
+  var words = List.filled(shared + step.worker_words(), u64(0))
+  build(polynomial, step, edit words[..shared])
+  expect search(step, words[..shared], edit words[shared..], 1).sorted()
+    == sets_within(polynomial, 100, 200)
+}
