@@ -28,6 +28,12 @@ const halves_per_worker = 16_384.0
 // More slices stop paying when a stem has fewer halves than this in each.
 const halves_per_stem = 2.0
 
+// Beyond this, the table for four flips outgrows the cache, and the plain meeting is quicker.
+const max_quick_reach_of_four = 1 << 17
+
+// Below this, or in a narrower check, five flips are found more quickly by freeing three of them.
+const min_reach_of_five = 800
+
 // Examines the messages that are longer than `cleared` bits, up to `longest` or as far as the
 // workspace allows. There mustn't be an example of this many flips within `cleared`. It only
 // fails in a share of the cap.
@@ -102,7 +108,8 @@ fn quick_sets(
   if flips > polynomial.width { fail Unsuited {} }
   match flips {
     3 => three_flips.shortest_sets(polynomial, reach, edit workspace)
-    5 if polynomial.width > 32 and reach > 800 =>
+    4 if reach > max_quick_reach_of_four => fail Unsuited {}
+    5 if polynomial.width > 32 and reach > min_reach_of_five =>
       five_flips.shortest_sets(polynomial, done, reach, edit workspace)
     else => free_flips.shortest_sets(polynomial, flips, done, reach, edit workspace)
   }
