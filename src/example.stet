@@ -3,7 +3,7 @@
 part proofs/example
 
 import ./polynomial { Polynomial }
-import ./remainders { remainder_of, shifted, ticked, times_x }
+import ./remainders { fits, remainder_of, shifted, ticked, times_x }
 
 // A frame is a message followed by its check. Its bits are numbered from 0, in the order that
 // they're sent. The length is that of the shortest message whose frame holds all the flips.
@@ -18,7 +18,7 @@ pub fn Example.flips(self) -> Int { @positions.size }
 
 // Returns none unless these are different bits, in order, whose flips the check doesn't notice.
 pub fn Example.checked(polynomial: Polynomial, take positions: List<Int>) -> Example? {
-  tested claim (result is not none)
+  claim (result is not none)
     == ((old positions).last() is some(last)
       and last >= polynomial.width
       and cancels(polynomial, old positions, last + 1))
@@ -36,6 +36,15 @@ pub fn Example.checked(polynomial: Polynomial, take positions: List<Int>) -> Exa
   // The flips go through the shift register, as they would at the receiver.
   var change: u64 = 1
   for i in 1..positions.size {
+    invariant change == change_by(polynomial, positions[..i], positions[i - 1] + 1)
+    invariant fits(polynomial, change)
+
+    proof longer_by(
+      polynomial,
+      positions[..i],
+      positions[i - 1] + 1,
+      positions[i] - positions[i - 1],
+    )
     change = shifted(polynomial, change, positions[i] - positions[i - 1]) ^ 1
   }
 

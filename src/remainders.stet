@@ -38,9 +38,13 @@ pub fn multiply(polynomial: Polynomial, a: u64, b: u64) -> u64 {
 // bits from the end of the frame.
 pub fn power_of_x(polynomial: Polynomial, exponent: Int) -> u64 {
   require exponent >= 0
-  tested claim result == ticked(polynomial, 1, exponent)
+  claim result == ticked(polynomial, 1, exponent)
 
-  if exponent < polynomial.width { return u64(1) << exponent }
+  if exponent < polynomial.width {
+    proof low_powers_are_bits(polynomial, exponent)
+    return u64(1) << exponent
+  }
+
   root = power_of_x(polynomial, exponent / 2)
   proof powers_multiply(polynomial, exponent / 2, exponent / 2)
   square = multiply(polynomial, root, root)
@@ -50,13 +54,21 @@ pub fn power_of_x(polynomial: Polynomial, exponent: Int) -> u64 {
 // Multiplies by x^exponent. A few ticks are quicker than the squarings.
 pub inline fn shifted(polynomial: Polynomial, remainder: u64, exponent: Int) -> u64 {
   require exponent >= 0
+  proved require fits(polynomial, remainder)
+  claim result == ticked(polynomial, remainder, exponent) and fits(polynomial, result)
 
+  proof powers_shift(polynomial, remainder, exponent)
   if exponent > 6 * polynomial.width {
     return multiply(polynomial, remainder, power_of_x(polynomial, exponent))
   }
 
   var register = remainder
-  for _ in 0..exponent { register = times_x(polynomial, register) }
+  for ticks in 0..exponent {
+    invariant register == ticked(polynomial, remainder, ticks)
+
+    register = times_x(polynomial, register)
+  }
+
   register
 }
 

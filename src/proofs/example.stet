@@ -29,6 +29,17 @@ proof fn one_bit_longer(polynomial: Polynomial, positions: [Int], frame_size: In
   }
 }
 
+proof fn longer_by(polynomial: Polynomial, positions: [Int], frame_size: Int, extra: Int) {
+  require extra >= 0, every position in positions { position < frame_size }
+  claim change_by(polynomial, positions, frame_size + extra)
+    == ticked(polynomial, change_by(polynomial, positions, frame_size), extra)
+
+  if extra > 0 {
+    longer_by(polynomial, positions, frame_size, extra - 1)
+    one_bit_longer(polynomial, positions, frame_size + extra - 1)
+  }
+}
+
 proof fn still_cancels(polynomial: Polynomial, positions: [Int], shorter: Int, longer: Int) {
   require shorter <= longer, cancels(polynomial, positions, shorter)
   claim change_by(polynomial, positions, longer) == 0

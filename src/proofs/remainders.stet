@@ -1,7 +1,7 @@
 // Lemmas on the shift register: it's linear, and repeated squaring agrees with ticking it.
 part of remainders
 
-spec fn fits(polynomial: Polynomial, remainder: u64) -> Bool {
+pub spec fn fits(polynomial: Polynomial, remainder: u64) -> Bool {
   remainder >> (polynomial.width - 1) <= 1
 }
 
@@ -49,6 +49,30 @@ proof fn product_shifts(polynomial: Polynomial, a: u64, shift: Int) {
   }
 }
 
+proof fn low_powers_are_bits(polynomial: Polynomial, n: Int) {
+  require 0 <= n < polynomial.width
+  claim ticked(polynomial, 1, n) == u64(1) << n
+
+  if n > 0 {
+    low_powers_are_bits(polynomial, n - 1)
+    prove times_x(polynomial, u64(1) << (n - 1)) == u64(1) << n by bits
+  }
+}
+
+proof fn powers_shift(polynomial: Polynomial, remainder: u64, n: Int) {
+  require n >= 0, fits(polynomial, remainder)
+  claim product(polynomial, remainder, ticked(polynomial, 1, n)) == ticked(polynomial, remainder, n)
+  claim fits(polynomial, ticked(polynomial, remainder, n))
+
+  if n == 0 {
+    product_shifts(polynomial, remainder, 0)
+  } else {
+    powers_shift(polynomial, remainder, n - 1)
+    product_ticks(polynomial, remainder, ticked(polynomial, 1, n - 1))
+    tick_fits(polynomial, ticked(polynomial, remainder, n - 1))
+  }
+}
+
 proof fn powers_multiply(polynomial: Polynomial, m: Int, n: Int) {
   require m >= 0, n >= 0
   claim product(polynomial, ticked(polynomial, 1, m), ticked(polynomial, 1, n))
@@ -90,8 +114,10 @@ proof fn tick_keeps_parity(polynomial: Polynomial, remainder: u64) {
 
   top = u64(1) << (polynomial.width - 1)
   if remainder & top == 0 {
+    prove times_x(polynomial, remainder) == remainder <<% 1 by bits
     shift_keeps_parity(remainder)
   } else {
+    prove times_x(polynomial, remainder) == ((remainder ^ top) <<% 1) ^ polynomial.taps by bits
     prove is_odd(top) by bits
     parities_add(remainder, top)
     shift_keeps_parity(remainder ^ top)
