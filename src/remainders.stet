@@ -106,6 +106,8 @@ pub proof fn effect_of_a_flip(polynomial: Polynomial, frame: [Bool], at: Int) {
   if at < last {
     change = ticked(polynomial, 1, last - 1 - at)
     effect_of_a_flip(polynomial, frame[..last], at)
+
+    // The flip changed the register before the last bit, and one more tick carries that along.
     prove damaged[..last] == frame[..last].with_item_at(at, not frame[..last][at])
     prove remainder_of(polynomial, damaged) == shifted_in(polynomial, before ^ change, frame[last])
     prove ticked(polynomial, 1, last - at) == times_x(polynomial, change)

@@ -114,7 +114,6 @@ proof fn tick_keeps_parity(polynomial: Polynomial, remainder: u64) {
 
   top = u64(1) << (polynomial.width - 1)
   if remainder & top == 0 {
-    prove times_x(polynomial, remainder) == remainder <<% 1 by bits
     shift_keeps_parity(remainder)
   } else {
     prove times_x(polynomial, remainder) == ((remainder ^ top) <<% 1) ^ polynomial.taps by bits
