@@ -7,8 +7,11 @@ pub const word_bytes = 8
 
 pub type Cores = Int where it >= 1
 
-// A candidate that needs more than this takes long enough to have all the cores to itself.
-const max_share = 1 << 20
+// A candidate that needs more than this takes long enough to have all the cores to itself. The
+// allocator may keep a share after it's freed, which is another reason for it to be small.
+const max_share = 512 << 10
+
+const max_reserved = 64 << 20
 
 // `cap` is in bytes, and so is `whole_cap`, which is the user's. They only differ in a share. A
 // search may divide its work among `cores`, which never changes its answer.
@@ -48,7 +51,13 @@ pub fn Workspace.lend<R, E>(edit self, count: Size, use: fn(edit [u64]) -> R fai
   proved require count <= @capacity()
   claim @cap == old @cap
 
-  @words.grow_to(count, 0)
+  if count > @words.size {
+    // Room takes no memory until it's used, and a block that has to move leaves the old one behind.
+    room = min(@cap, if count * word_bytes <= max_share { max_share } else { max_reserved })
+    @words.reserve(max(room / word_bytes - @words.size, 0))
+    @words.grow_to(count, 0)
+  }
+
   use(edit @words[..count])
 }
 

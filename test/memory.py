@@ -20,3 +20,11 @@ def peak_kb(arguments):
 for cap_mb, lengths, candidates in [(16, LONGEST, [ECMA, ISO]), (24, LONGEST, [ISO, ISO]), (24, "1500B", [JONES])]:
     peak = peak_kb(["--memory", f"{cap_mb}M", "--lengths", lengths, *candidates])
     assert peak <= cap_mb * 1024 + OVERHEAD_KB, f"{candidates} took {peak} KB under a cap of {cap_mb} MB"
+
+# With many candidates, each core has a share of the cap, and those that need all of it come in
+# between. The allocator may keep the shares after they're freed.
+SHARES_KB = 512 * len(os.sched_getaffinity(0))
+narrow = [f"32:{0x04C11DB7 + 0x01010100 * i:#x}" for i in range(150)]
+for lengths in ["9000B", "40000B", LONGEST]:
+    peak = peak_kb(["--memory", "16M", "--lengths", lengths, *narrow, ISO, *narrow, "64:0xAD93D23594C93651"])
+    assert peak <= 16 * 1024 + OVERHEAD_KB + SHARES_KB, f"many candidates took {peak} KB at {lengths}"
