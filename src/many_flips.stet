@@ -28,8 +28,12 @@ const halves_per_worker = 16_384.0
 // More slices stop paying when a stem has fewer halves than this in each.
 const halves_per_stem = 2.0
 
-// Beyond this, the table for four flips outgrows the cache, and the plain meeting is quicker.
-const max_quick_reach_of_four = 1 << 17
+// Beyond this, a quick search's table outgrows the cache, and the plain meeting is quicker.
+table max_quick_reach(flips: Int) -> Int {
+  3    => 1 << 21
+  4    => 1 << 17
+  else => half.max_count
+}
 
 // Below this, or in a narrower check, five flips are found more quickly by freeing three of them.
 const min_reach_of_five = 800
@@ -52,8 +56,10 @@ pub fn search(
   var done = cleared + extra, goal = longest + extra, is_quick = true
   while done < goal {
     // A quick search takes all the rounds that are sure to fit at once.
-    reach =
-      next_reach(flips, done, goal, reach => is_quick and surely_fits(flips, reach, max_words))
+    reach = next_reach(flips, done, goal, end => {
+      is_quick and end <= max_quick_reach(flips) and surely_fits(flips, end, max_words)
+    })
+
     if not surely_fits(flips, reach, max_words)
         and affordable_round(flips, done, reach, max_words) is none {
       goal = furthest_reach(flips, done, reach, max_words)
@@ -105,10 +111,9 @@ fn quick_sets(
   reach: Size,
   edit workspace: Workspace,
 ) -> List<Powers> {
-  if flips > polynomial.width { fail Unsuited {} }
+  if flips > polynomial.width or reach > max_quick_reach(flips) { fail Unsuited {} }
   match flips {
     3 => three_flips.shortest_sets(polynomial, reach, edit workspace)
-    4 if reach > max_quick_reach_of_four => fail Unsuited {}
     5 if polynomial.width > 32 and reach > min_reach_of_five =>
       five_flips.shortest_sets(polynomial, done, reach, edit workspace)
     else => free_flips.shortest_sets(polynomial, flips, done, reach, edit workspace)
