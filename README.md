@@ -63,13 +63,21 @@ A smaller cap is also quicker, since less gets examined. With the default, on fo
 
 | Candidates | Lengths | Time |
 |-|-|-|
-| One of 32 bits | any | under 0.2 s |
-| All 32,768 of 16 bits | up to 256 bytes | 2 s |
-| One of 64 bits | up to 1,500 bytes | 10 s |
-| One of 64 bits | up to 2^60 bits | 10 s to 7 min |
+| One of 32 bits | any | about 0.01 s |
+| All 32,768 of 16 bits | up to 256 bytes | 0.15 s |
+| 2,000 of 24 bits | up to 256 bytes | 0.05 s |
+| 300 of 32 bits | up to 9,000 bytes | 0.1 s |
+| One of 64 bits | up to 1,500 bytes | 0.12 s |
+| ECMA-182's, ISO's or Jones's, of 64 bits | up to 2^60 bits | 0.5 to 23 s |
 
-src/survey.stet runs the searches: short messages are all tried, two flips are found from the
-polynomial's period, and src/meeting.stet meets in the middle for the rest.
+src/contest.stet shares the candidates among the cores, and src/survey.stet runs the searches for
+each. Short messages are all tried, and two flips are found from the polynomial's period. The rest
+meet in the middle, and src/many_flips.stet chooses how:
+- src/meeting.stet is the plain meeting, which copes with any polynomial. Its tables decide how far
+  a cap reaches, and its order decides which of several equally short examples is shown.
+- src/three_flips.stet, src/five_flips.stet and src/free_flips.stet give the same answers with far
+  less work, by letting spare bits of a remainder stand for some of the flips. They leave very long
+  frames, tiny caps and very regular polynomials to the plain meeting.
 
 ## What's proved
 - Each example is checked when it's found, on every run. That check is proved right: flips that pass
@@ -78,11 +86,14 @@ polynomial's period, and src/meeting.stet meets in the middle for the rest.
   counts that the searches cleared for its whole range, and its example fits its shortest message.
 - The counts that are skipped have no example: one flip, and any odd number of flips if the
   polynomial has an even number of terms.
-- The block of memory that holds the search's tables never grows past the cap.
+- The block of memory that holds the search's tables never grows past the cap. With many candidates,
+  the cores have smaller blocks too, and one for each core fits in what that block has left of it.
 
 ## What's only tested
 - That the searches miss nothing in the lengths that they clear. They're compared with a slow model
   for checks of up to 12 bits, and with published figures for 32 and 64 bits.
+- That the quick searches print what the plain meeting would, on any number of cores.
 - The ranking, reading the arguments and printing the report. Printed examples are tried on the CRCs
   of zlib and Python.
-- That the whole process stays within 4 MB of the cap, with a few candidates.
+- That a core holds only one block at a time, and that the whole process stays within 4 MB of the
+  cap with a few candidates. With hundreds, it may take 512 KB more for each core.
