@@ -1,4 +1,6 @@
+import random
 import ./model { NarrowWidth }
+import ./planting { plant }
 import ./samples { drawn, ethernet }
 
 type Few = Int where 1 <= it <= 12
@@ -51,3 +53,27 @@ test "a step with many marks isn't given up" {
   expect search(step, words[..shared], edit words[shared..], 1).sorted()
     == sets_within(polynomial, 100, 200)
 }
+
+// This search is only chosen for checks of over 32 bits, and beyond a reach of 800. Returns false
+// if it gave up, as it may on a very regular polynomial.
+fn expect_planted_set(seed: u64) -> Bool {
+  var rng = random.new(seed)
+  planted = plant(5, 300, 3000, edit rng)
+  for _ in 0..6 {
+    (cleared, reach) = planted.range_around(edit rng)
+    sets = sets_within(planted.polynomial, cleared, reach, 1 + rng.below(4)) catch _ {
+      return false
+    }
+
+    expect planted.is_matched_by(sets)
+  }
+
+  true
+}
+
+test "it never misses five flips that were planted in a wide check" (seed: u64) {
+  set_time_limit(120s)
+  _ = expect_planted_set(seed)
+}
+
+test "it doesn't give up on ordinary planted sets" { expect expect_planted_set(u64(each(0..8))) }

@@ -1,4 +1,6 @@
+import random
 import ./model { NarrowWidth }
+import ./planting { plant }
 import ./samples { drawn, ethernet }
 
 type Flips = Int where 4 <= it <= 9
@@ -48,4 +50,37 @@ test "workers that share a pass find what one finds alone" {
 test "it gives up when its tables don't fit" {
   var workspace = Workspace.new(4096)
   expect shortest_sets(ethernet, 4, 40, 4000, edit workspace) fails Unsuited {}
+}
+
+// Longer spans than these take too long in a test.
+table longest_planted(flips: Int) -> Int {
+  4     => 3000
+  5     => 900
+  6     => 600
+  7     => 250
+  8..=9 => 130
+  else  => 80
+}
+
+// Returns false if the search gave up, as it may on a very regular polynomial.
+fn expect_planted_set(flips: Int, seed: u64) -> Bool {
+  var rng = random.new(seed)
+  planted = plant(flips, 65, longest_planted(flips), edit rng)
+  for _ in 0..6 {
+    (cleared, reach) = planted.range_around(edit rng)
+    sets = sets_within(planted.polynomial, flips, cleared, reach) catch _ { return false }
+    expect planted.is_matched_by(sets)
+  }
+
+  true
+}
+
+test "it never misses flips that were planted in a wide check" (seed: u64) {
+  set_time_limit(120s)
+  for flips in 4..=10 { _ = expect_planted_set(flips, seed) }
+}
+
+test "it doesn't give up on ordinary planted sets" {
+  set_time_limit(120s)
+  expect expect_planted_set(each(4..=12), u64(each(0..3)))
 }

@@ -1,4 +1,6 @@
+import random
 import ./model { NarrowWidth }
+import ./planting { plant }
 import ./samples { drawn, ethernet }
 
 fn span_within(polynomial: Polynomial, reach: Size) -> Int? {
@@ -33,4 +35,13 @@ test "every 9-bit polynomial, though some need a second walk" {
   polynomial = Polynomial { width: 9, taps: 2 * u64(each(0..256)) + 1 }
   expect span_within(polynomial, 108)
     == model.shortest_lengths(polynomial, 100).get(3).map(length => length + 8)
+}
+
+test "it finds three flips that were planted in a wide check" (seed: u64) {
+  var rng = random.new(seed), workspace = Workspace.new(1 << 20)
+  planted = plant(3, 100, 600, edit rng)
+  for _ in 0..6 {
+    (_, reach) = planted.range_around(edit rng)
+    expect planted.is_matched_by(shortest_sets(planted.polynomial, reach, edit workspace))
+  }
 }
