@@ -4,6 +4,10 @@ import ./two_flips
 
 type Flips = Int where 3 <= it <= 9
 type QuickWidth = Int where 8 <= it <= 22
+type WideWidth = Int where 23 <= it <= 64
+
+// Checks of these widths often miss five flips just beyond the reach where five_flips takes over.
+type FiveFlipsWidth = Int where 33 <= it <= 38
 
 fn search_within(
   polynomial: Polynomial,
@@ -100,6 +104,24 @@ test "it reaches as far as the plain search, and shows the same example" (
 ) {
   memory = (1024 + Int(seed % 1024)) << (memory_bits % 12)
   expect_plain_findings(drawn(width, seed), 1 + Int(longest *% 40_503), memory)
+}
+
+test "it agrees with the plain search on wide, dense checks" (width: WideWidth, seed: u64) {
+  set_time_limit(120s)
+  expect_plain_findings(drawn(width, seed), 1 << 14, 1 << 16)
+}
+
+test "so does the search for five flips, where it's chosen" (width: FiveFlipsWidth, seed: u64) {
+  set_time_limit(120s)
+  drawn_one = drawn(width, seed)
+
+  // With an even number of terms, there would be nothing to find.
+  taps = drawn_one.taps ^ (if drawn_one.term_count() % 2 == 0 { 2 } else { 0 })
+  polynomial = Polynomial { width, taps }
+  if polynomial.term_count() < 9 { return }
+  plain = plain_search(polynomial, 5, 1, 3000, 4 << 20)
+  found = search_within(polynomial, 5, 1, 3000, 4 << 20)
+  expect found.cleared == plain.cleared and found.example?.positions == plain.example?.positions
 }
 
 // The halves of a sparse polynomial collide far more often than chance would have it.
