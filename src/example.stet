@@ -83,12 +83,16 @@ pub spec fn flipped(frame: [Bool], positions: [Int]) -> [Bool] {
   if 0 <= at < before.size { before.with_item_at(at, not before[at]) } else { before }
 }
 
-// There's at least one flip, each is on its own bit of the frame, and their changes cancel out.
+// The flips' changes cancel out.
 pub spec fn cancels(polynomial: Polynomial, positions: [Int], frame_size: Int) -> Bool {
+  are_in_frame(positions, frame_size) and change_by(polynomial, positions, frame_size) == 0
+}
+
+// There's at least one flip, and each is on its own bit of the frame.
+pub spec fn are_in_frame(positions: [Int], frame_size: Int) -> Bool {
   positions.size > 0
     and (every position in positions { 0 <= position < frame_size })
     and (every i in 1..positions.size { positions[i - 1] < positions[i] })
-    and change_by(polynomial, positions, frame_size) == 0
 }
 
 pub spec fn change_by(polynomial: Polynomial, positions: [Int], frame_size: Int) -> u64 {

@@ -1,6 +1,8 @@
 // What's known about a polynomial, and the protection that follows from it. Every figure in a
 // report comes from here.
-import ./example { Example }
+import ./example { Example, are_in_frame, flipped }
+import ./protection { catches }
+import ./remainders { remainder_of }
 
 // This leaves room to add a check's width, or to double a length, in an Int.
 pub const max_length = 1 << 60
@@ -92,6 +94,28 @@ fn Profile.stretch_from(self, first: Length, longest: Length) -> Stretch {
   }
 
   Stretch { first, last, caught, example }
+}
+
+// Each count is really caught as far as its finding says.
+pub spec fn Profile.is_true(self) -> Bool {
+  every i, finding in @findings { catches(@itself.polynomial, i + 1, finding.cleared) }
+}
+
+// What a row calls always caught is noticed by the receiver, in any frame of the row's lengths.
+pub proof fn rows_keep_their_promise(
+  profile: Profile,
+  stretch: Stretch,
+  frame: [Bool],
+  positions: [Int],
+) {
+  require profile.is_true(), profile.supports(stretch)
+  require frame.size <= stretch.last + profile.itself.polynomial.width
+  require are_in_frame(positions, frame.size), positions.size <= stretch.caught
+  claim remainder_of(profile.itself.polynomial, flipped(frame, positions))
+    != remainder_of(profile.itself.polynomial, frame)
+
+  cleared = profile.findings[positions.size - 1].cleared
+  protection.is_noticed(profile.itself.polynomial, cleared, frame, positions)
 }
 
 pub proof fn protection_never_rises(profile: Profile, shorter: Length, longer: Length) {

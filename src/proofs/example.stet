@@ -1,7 +1,7 @@
 // Why flips whose changes cancel out go unnoticed in any frame that holds them.
 part of example
 
-proof fn changes_add_up(polynomial: Polynomial, frame: [Bool], positions: [Int]) {
+pub proof fn changes_add_up(polynomial: Polynomial, frame: [Bool], positions: [Int]) {
   require every position in positions { 0 <= position < frame.size }
   claim remainder_of(polynomial, flipped(frame, positions))
     == remainder_of(polynomial, frame) ^ change_by(polynomial, positions, frame.size)
@@ -29,7 +29,7 @@ proof fn one_bit_longer(polynomial: Polynomial, positions: [Int], frame_size: In
   }
 }
 
-proof fn longer_by(polynomial: Polynomial, positions: [Int], frame_size: Int, extra: Int) {
+pub proof fn longer_by(polynomial: Polynomial, positions: [Int], frame_size: Int, extra: Int) {
   require extra >= 0, every position in positions { position < frame_size }
   claim change_by(polynomial, positions, frame_size + extra)
     == ticked(polynomial, change_by(polynomial, positions, frame_size), extra)
@@ -40,7 +40,7 @@ proof fn longer_by(polynomial: Polynomial, positions: [Int], frame_size: Int, ex
   }
 }
 
-proof fn still_cancels(polynomial: Polynomial, positions: [Int], shorter: Int, longer: Int) {
+pub proof fn still_cancels(polynomial: Polynomial, positions: [Int], shorter: Int, longer: Int) {
   require shorter <= longer, cancels(polynomial, positions, shorter)
   claim change_by(polynomial, positions, longer) == 0
 
@@ -69,7 +69,7 @@ pub proof fn keeps_parity(example: Example) {
   }
 }
 
-proof fn parity_of_change(polynomial: Polynomial, positions: [Int], frame_size: Int) {
+pub proof fn parity_of_change(polynomial: Polynomial, positions: [Int], frame_size: Int) {
   require remainders.is_odd(polynomial.taps)
   claim remainders.is_odd(change_by(polynomial, positions, frame_size)) == (positions.size % 2 == 1)
 
