@@ -7,7 +7,7 @@
 import ./collisions { Bucket }
 import ./pair_sums { Groups, row }
 import ./polynomial { Polynomial }
-import ./quick { Powers, Unsuited, each_index_of, keep_set }
+import ./quick { Powers, Shortest, Unsuited, each_index_of }
 import ./remainders { over_x, times_x }
 import ./workspace { Workspace }
 
@@ -34,12 +34,12 @@ pub fn shortest_sets(
     needed = shared + team * step.worker_words()
     if team < 1 or needed > workspace.capacity() { fail Unsuited {} }
 
-    sets = workspace.lend(needed, (edit words) => {
+    shortest = workspace.lend(needed, (edit words) => {
       build(polynomial, step, edit words[..shared])
       search(step, words[..shared], edit words[shared..], team)
     })
 
-    if not sets.is_empty() { return sets }
+    if not shortest.sets.is_empty() { return shortest.all_sets() }
     done = step.reach
   }
 
@@ -110,7 +110,7 @@ simd fn build(polynomial: Polynomial, step: Step, edit words: [u64]) {
 
 type Tables { step: Step, keys: [u64], below: Groups, above: Groups, tight: Groups }
 
-fn search(step: Step, shared: [u64], edit scratch: [u64], workers: Int) -> List<Powers> {
+fn search(step: Step, shared: [u64], edit scratch: [u64], workers: Int) -> Shortest {
   tables = Tables {
     step,
     keys: shared[..step.part_at(0)],
@@ -151,11 +151,11 @@ simd fn Tables.meet(
   edit filter: [u64],
   edit table: [u64],
   edit halves: [u64],
-) -> List<Powers> {
+) -> Shortest {
   Step { width, window, group_bits, .. } = @step
   shift = width - group_bits - @step.filter_bits()
   bucket = Bucket.below(width, group_bits + @step.table_bits(), @step.table_bits())
-  var sets = List<Powers>()
+  var shortest = Shortest.within(5, @step.reach)
   collisions.clear(edit table)
   for slice in worker..@tight.count() by workers {
     var loose = 0
@@ -179,14 +179,14 @@ simd fn Tables.meet(
       bucket,
       window.pow(4),
       (a, b) => {
-        if (a ^ b).count_ones() == 1 and (a ^ b) >> window == 0 { @consider(a, b, edit sets) }
+        if (a ^ b).count_ones() == 1 and (a ^ b) >> window == 0 { @consider(a, b, edit shortest) }
       },
     )
 
     if not is_done { fail Unsuited {} }
   }
 
-  sets
+  shortest
 }
 
 // Each mark was also added to itself, and so many zeros would all collide. This leaves just the
@@ -223,28 +223,24 @@ inline fn keep_passing(filter: [u64], edit halves: [u64], shift: Int) -> Size {
   kept
 }
 
-fn Tables.consider(self, a: u64, b: u64, edit sets: List<Powers>) {
+simd fn Tables.consider(self, a: u64, b: u64, edit shortest: Shortest) {
   in_window = @step.reach + (a ^ b).trailing_zeros()
-  others = @halves_with(b)
-  for (i, j) in @halves_with(a) {
-    for (k, l) in others { keep_set(edit sets, [in_window, i, j, k, l], 5, @step.reach) }
-  }
+  @each_half_with(a, (i, j) => {
+    @each_half_with(b, (k, l) => shortest.keep([in_window, i, j, k, l]))
+  })
 }
 
 // The tables only keep a half's key, so this works out the indexes of its flips.
-simd fn Tables.halves_with(self, key: u64) -> List<(Int, Int)> {
-  var firsts = List<Int>(), halves = List<(Int, Int)>()
+inline fn Tables.each_half_with(self, key: u64, visit: fn(Int, Int)) {
   for i in @step.reach..@step.reach + @step.tight() {
-    if @tight.may_have(@keys[i] ^ key) { firsts.push(i) }
+    if @tight.may_have(@keys[i] ^ key) {
+      each_index_of(@keys, i + 1, @keys[i] ^ key, j => visit(i, j))
+    }
   }
 
   @each_mark((mark, groups) => {
-    if groups.may_have(@keys[mark] ^ key) { firsts.push(mark) }
+    if groups.may_have(@keys[mark] ^ key) {
+      each_index_of(@keys, 0, @keys[mark] ^ key, j => visit(mark, j))
+    }
   })
-
-  for i in firsts {
-    each_index_of(@keys, 0, @keys[i] ^ key, j => halves.push_unique((min(i, j), max(i, j))))
-  }
-
-  halves
 }

@@ -50,7 +50,7 @@ test "a step with many marks isn't given up" {
   shared = step.shared_words()
   var words = List.filled(shared + step.worker_words(), u64(0))
   build(polynomial, step, edit words[..shared])
-  expect search(step, words[..shared], edit words[shared..], 1).sorted()
+  expect search(step, words[..shared], edit words[shared..], 1).sets.sorted()
     == sets_within(polynomial, 100, 200)
 }
 

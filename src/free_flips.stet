@@ -7,13 +7,12 @@
 //
 // A pass frees the powers that a set's two ends can be on. If the set has more flips than its ends
 // and two halves, then each block of powers that could hold its next flip is freed in turn.
-import parallel
 import ./collisions { Bucket }
 import ./key_table { hash }
 import ./pair_sums { Groups, row }
 import ./pass { Pass, PairPlan, bits_to_match }
 import ./polynomial { Polynomial }
-import ./quick { Powers, Unsuited, each_index_of, keep_set, keep_shortest, span }
+import ./quick { Powers, Shortest, Unsuited, each_index_of }
 import ./remainders { times_x }
 import ./workspace { Workspace }
 
@@ -37,13 +36,13 @@ pub fn shortest_sets(
     if team < 1 or needed > workspace.capacity() { fail Unsuited {} }
 
     // The remainders that the last pass listed are still there.
-    found = workspace.lend(needed, (edit words) => {
+    shortest = workspace.lend(needed, (edit words) => {
       list_remainders(polynomial, edit words[..powers], min(listed, powers))
       share(pass, words[..powers], edit words[powers..], team)
     })
 
-    if not found.sets.is_empty() { return found.sets }
-    (done, listed) = (found.reach, powers)
+    if not shortest.sets.is_empty() { return shortest.all_sets() }
+    (done, listed) = (shortest.limit, powers)
   }
 
   []
@@ -57,19 +56,11 @@ fn list_remainders(polynomial: Polynomial, edit remainders: [u64], listed: Size)
   }
 }
 
-// The shortest sets within `reach`, which may be less than the pass planned.
-type Found { reach: Size, sets: List<Powers> }
-
-fn share(pass: Pass, remainders: [u64], edit scratch: [u64], workers: Int) -> Found {
-  if workers == 1 { return run(pass, remainders, edit scratch, 0, 1) }
-  bounds = List.filled_by(workers + 1, worker => worker * pass.worker_words())
-  shares = parallel.map_parts(edit scratch, bounds, (worker, edit own) => {
+// If there are no sets, the result's limit is how far it got, which may be less than was planned.
+fn share(pass: Pass, remainders: [u64], edit scratch: [u64], workers: Int) -> Shortest {
+  quick.share(edit scratch, workers, (worker, edit own) => {
     run(pass, remainders, edit own, worker, workers)
   })
-
-  var sets = List<Powers>()
-  for powers in shares.flat_map(found => found.sets) { keep_shortest(edit sets, powers) }
-  Found { reach: shares[0].reach, sets }
 }
 
 // One worker's progress through a pass. All of them take the same steps, and take turns at the
@@ -81,11 +72,10 @@ type Hunt {
   worker: Int,
   workers: Int,
   max_slot_bits: Int,
-  limit: Size,  // Sets with a longer span than this aren't wanted.
+  shortest: Shortest,
   turn: Int = 0,
   freed: [Int; 64] = [0; 64],  // The power that each low bit stands for.
   forced: List<Int> = [],
-  sets: List<Powers> = [],
 }
 
 // How many low bits are in use, and the sum of the forced powers' keys.
@@ -93,13 +83,14 @@ data Basis { used: Int, forced: u64 }
 
 inline fn Basis.spans(self, key: u64) -> Bool { key >> @used == 0 }
 
-fn run(pass: Pass, remainders: [u64], edit words: [u64], worker: Int, workers: Int) -> Found {
+fn run(pass: Pass, remainders: [u64], edit words: [u64], worker: Int, workers: Int) -> Shortest {
   size = pass.list_words()
   max_slot_bits = PairPlan.of(size, pass.width, pass.width).slot_bits
-  var hunt = Hunt { pass, worker, workers, max_slot_bits, limit: pass.reach }
+  shortest = Shortest.within(pass.flips, pass.reach)
+  var hunt = Hunt { pass, worker, workers, max_slot_bits, shortest }
   (basis, count) = hunt.free_ends(remainders, edit words[..size])
   hunt.descend(pass.depth(), basis, words[..size], 0, count, edit words[size..])
-  Found { reach: hunt.pass.reach, sets: take hunt.sets }
+  take hunt.shortest
 }
 
 // Makes the first list of keys, and returns its basis and size. The remainders of the window's
@@ -114,7 +105,7 @@ simd fn Hunt.free_ends(edit self, remainders: [u64], edit keys: [u64]) -> (Basis
     key = keys[mark - window]
     if basis.spans(key) {
       @pass = @pass.cut_to(max(number, 1))
-      @limit = @pass.reach
+      @shortest = Shortest.within(@pass.flips, @pass.reach)
       if number == 0 { @force(edit basis, mark, key) }
       break
     }
@@ -363,7 +354,7 @@ inline fn Hunt.is_promising(self, basis: Basis, sum: u64) -> Bool {
   bottom = bits.trailing_zeros()
   marks = (bits >> @pass.window) & ((u64(1) << @pass.marks) - 1)
   top = @pass.mark((marks | 1).bit_width() - 1)
-  basis.spans(bits) and bottom < @pass.window and top - bottom <= @limit
+  basis.spans(bits) and bottom < @pass.window and top - bottom <= @shortest.limit
 }
 
 // Keeps the set that free flips make of the forced powers and these, whose keys add up to `sum`.
@@ -380,6 +371,5 @@ fn Hunt.consider(edit self, basis: Basis, sum: u64, indexes: [Int]) {
     bits &= bits - 1
   }
 
-  keep_set(edit @sets, powers, @pass.flips, @limit)
-  if @sets.first() is some(shortest) { @limit = span(shortest) }
+  @shortest.keep(powers)
 }

@@ -1,6 +1,7 @@
 // What the quick searches have in common. Each returns all the sets that have the least span, or
 // gives up and leaves the job to the plain meeting.
 import parallel
+import ./polynomial { max_width }
 
 // A set of flips, as rising powers of x that start at 0.
 pub type Powers = List<Int>
@@ -10,40 +11,67 @@ pub data Unsuited {}
 
 pub fn span(powers: [Int]) -> Int { powers[powers.size - 1] }
 
-// Adds a set unless it's there already, and keeps only those with the least span.
-pub fn keep_shortest(edit sets: List<Powers>, take powers: Powers) {
-  if sets.first() is some(known) {
-    if span(known) < span(powers) { return }
-    if span(known) > span(powers) { sets.clear() }
-  }
+// Sets are kept outside the workspace, so there's a limit on them.
+pub const max_sets = 128
 
-  sets.push_unique(powers)
+// The shortest sets so far. Those with a longer span than `limit` aren't wanted.
+pub type Shortest {
+  pub readonly flips: Int where 1 <= it <= max_width,
+  pub readonly limit: Size,
+  pub readonly sets: List<Powers>,
+}
+  claim @sets.size <= max_sets
+  claim every powers in @sets { is_set(powers, @flips, @limit) }
+
+pub spec fn is_set(powers: [Int], flips: Int, its_span: Int) -> Bool {
+  powers.size == flips and flips >= 1 and powers[0] == 0 and powers[flips - 1] == its_span
 }
 
-// Keeps a multiple of the polynomial if it's a set of this many flips, within the reach. Its powers
-// may be in any order and start anywhere.
-pub fn keep_set(edit sets: List<Powers>, take powers: List<Int>, flips: Int, reach: Size) {
+pub fn Shortest.within(flips: Int, reach: Size) -> Shortest {
+  Shortest { flips, limit: reach, sets: [] }
+}
+
+// Keeps a multiple of the polynomial if it has the right number of flips, and is short enough. Its
+// powers may be in any order and start anywhere.
+pub fn Shortest.keep(edit self, take powers: List<Int>) {
   powers.sort()
   powers.dedup()
+  if powers.size != @flips { return }
   bottom = powers[0]
+  its_span = powers[powers.size - 1] - bottom
+  if its_span > @limit { return }
+  if its_span < @limit {
+    @sets.clear()
+    @limit = its_span
+  }
+
   for edit power in powers { power -= bottom }
-  if powers.size == flips and span(powers) <= reach { keep_shortest(edit sets, powers) }
+  if @sets.size < max_sets { @sets.push_unique(powers) }
+}
+
+// Takes in what another worker has found.
+pub fn Shortest.merge(edit self, other: Shortest) {
+  for powers in other.sets { @keep(powers) }
+}
+
+// Fails if there wasn't room for them all, since the one to show may have been left out.
+pub fn Shortest.all_sets(take self) -> List<Powers> {
+  if @sets.size == max_sets { fail Unsuited {} }
+  take @sets
 }
 
 // Gives each worker an equal part of `scratch`, and returns the shortest sets that they find.
 pub inline fn share(
   edit scratch: [u64],
   workers: Int,
-  work: pure fn(Int, edit [u64]) -> List<Powers> fails Unsuited,
-) -> List<Powers> {
+  work: pure fn(Int, edit [u64]) -> Shortest fails Unsuited,
+) -> Shortest {
   if workers == 1 { return work(0, edit scratch) }
   bounds = List.filled_by(workers + 1, worker => worker * (scratch.size / workers))
-  var sets = List<Powers>()
-  for powers in parallel.map_parts(edit scratch, bounds, work).flatten() {
-    keep_shortest(edit sets, powers)
-  }
-
-  sets
+  found = parallel.map_parts(edit scratch, bounds, work)
+  var shortest = copy found[0]
+  for other in found[1..] { shortest.merge(other) }
+  shortest
 }
 
 pub inline fn each_index_of(keys: [u64], first: Size, key: u64, visit: fn(Int)) {

@@ -5,7 +5,7 @@
 // remainder, so each top flip only has to be looked up among the marks below it, by its other bits.
 import ./key_table { hash, slot_of }
 import ./polynomial { Polynomial }
-import ./quick { Powers, Unsuited, keep_set, span }
+import ./quick { Powers, Shortest, Unsuited }
 import ./remainders { times_x }
 import ./workspace { Workspace }
 
@@ -31,7 +31,7 @@ pub fn shortest_sets(
     marks = walk / window + 2
     if marks * words_per_mark > workspace.capacity() { fail Unsuited {} }
 
-    sets = workspace.lend(marks * words_per_mark, (edit words) => {
+    shortest = workspace.lend(marks * words_per_mark, (edit words) => {
       heads = 2 * marks
       words[..heads].fill(0)
       walk_up(
@@ -44,7 +44,7 @@ pub fn shortest_sets(
       )
     })
 
-    if walk == reach or not sets.is_empty() { return sets }
+    if walk == reach or not shortest.sets.is_empty() { return shortest.all_sets() }
     walk = min(4 * walk, reach)
   }
 }
@@ -59,10 +59,10 @@ simd fn walk_up(
   edit filter: [u64],
   edit heads: [u64],
   edit marks: [u64],
-) -> List<Powers> {
-  var sets = List<Powers>(), limit = reach, remainders = [u64(0); max_window]
+) -> Shortest {
+  var shortest = Shortest.within(3, reach), remainders = [u64(0); max_window]
   var mark = 1, at_mark = times_x(polynomial, u64(1) << (window - 1))
-  while (mark - 1) * window < limit {
+  while (mark - 1) * window < shortest.limit {
     (word, bit) = place_in_filter(at_mark >> window, filter.size)
     filter[word] |= u64(1) << bit
     marks[2 * mark] = at_mark
@@ -86,8 +86,7 @@ simd fn walk_up(
         bottom = remainder ^ marks[2 * middle]
         if bottom.count_ones() == 1 and bottom >> window == 0 {
           powers = [bottom.trailing_zeros(), middle * window, mark * window - below]
-          keep_set(edit sets, powers.list(), 3, limit)
-          if sets.first() is some(shortest) { limit = span(shortest) }
+          shortest.keep(powers.list())
         }
 
         middle = Int(marks[2 * middle + 1])
@@ -97,7 +96,7 @@ simd fn walk_up(
     }
   }
 
-  sets
+  shortest
 }
 
 // Returns a word of the filter, and a bit's position in it.
