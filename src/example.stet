@@ -16,6 +16,9 @@ pub type Example {
 
 pub fn Example.flips(self) -> Int { @positions.size }
 
+// How far the last flip is from the frame's first bit.
+pub spec fn Example.span(self) -> Int { @length + @polynomial.width - 1 }
+
 // Returns none unless these are different bits, in order, whose flips the check doesn't notice.
 pub fn Example.checked(polynomial: Polynomial, take positions: List<Int>) -> Example? {
   claim (result is not none)
@@ -25,6 +28,8 @@ pub fn Example.checked(polynomial: Polynomial, take positions: List<Int>) -> Exa
   claim if result is some(example) {
     example.polynomial == polynomial and example.positions == old positions
   }
+
+  claim if result is some(example) { example.positions.last() == example.span() }
 
   last = try positions.last()
   if last < polynomial.width { return none }
@@ -54,6 +59,9 @@ pub fn Example.checked(polynomial: Polynomial, take positions: List<Int>) -> Exa
 
 // Takes a multiple of the polynomial, as its rising powers of x. The highest power is sent first.
 pub fn Example.from_powers(polynomial: Polynomial, powers: [Int]) -> Example {
+  claim result.polynomial == polynomial and result.flips() == powers.size
+  claim result.span() == powers[powers.size - 1] - powers[0]
+
   top = powers.last() else panic("a search proposed no flips")
   positions = List.filled_by(powers.size, i => top - powers[powers.size - 1 - i])
   Example.checked(polynomial, positions) else panic("a search proposed flips that are noticed")

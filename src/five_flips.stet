@@ -23,6 +23,7 @@ pub fn shortest_sets(
   edit workspace: Workspace,
 ) -> List<Powers> {
   require polynomial.width >= 5
+  claim if succeeds { quick.are_alike(result) }
 
   // Three in four polynomials have a set within this span, so the first step goes straight there.
   usual = (35.0 * 2.0.powi(polynomial.width)).sqrt().sqrt().to_int() else panic("it's under 2^18")

@@ -26,6 +26,7 @@ pub fn shortest_sets(
   edit workspace: Workspace,
 ) -> List<Powers> {
   require 4 <= flips <= polynomial.width
+  claim if succeeds { quick.are_alike(result) }
 
   var done = cleared, listed = 0
   while done < reach {

@@ -10,7 +10,8 @@ import ./half { SliceBits }
 import ./meeting { Round }
 import ./polynomial { Polynomial }
 import ./profile { Finding, Length }
-import ./quick { Powers, Unsuited, span }
+import ./protection { catches, is_clear }
+import ./quick { Powers, Unsuited, are_alike, are_shortest, span }
 import ./three_flips
 import ./ties
 import ./workspace { Workspace }
@@ -38,6 +39,30 @@ table max_quick_reach(flips: Int) -> Int {
 // Below this, or in a narrower check, five flips are found more quickly by freeing three of them.
 const min_reach_of_five = 800
 
+// These searches are only tested. The claims that name this suppose that each call of one was
+// right, if it was told the truth about what had been cleared.
+pub spec fn tested_searches_missed_nothing() -> Bool {
+  (every three_flips.shortest_sets(polynomial, reach, _) returned sets {
+    are_shortest(polynomial, 3, reach, sets)
+  })
+    and (every five_flips.shortest_sets(polynomial, cleared, reach, _) returned sets {
+      not is_clear(polynomial, 5, cleared) or are_shortest(polynomial, 5, reach, sets)
+    })
+    and (every free_flips.shortest_sets(polynomial, flips, cleared, reach, _) returned sets {
+      not is_clear(polynomial, flips, cleared) or are_shortest(polynomial, flips, reach, sets)
+    })
+    and (every meeting.shortest(polynomial, round, _) returned found {
+      not is_clear(polynomial, round.flips, round.cleared)
+        or is_shortest(polynomial, round.flips, round.reach, found)
+    })
+}
+
+// No set is shorter than the example. If there's none, there's no set within `reach`.
+spec fn is_shortest(polynomial: Polynomial, flips: Int, reach: Int, found: Example?) -> Bool {
+  example = found else return is_clear(polynomial, flips, reach)
+  catches(polynomial, flips, example.length - 1)
+}
+
 // Examines the messages that are longer than `cleared` bits, up to `longest` or as far as the
 // workspace allows. There mustn't be an example of this many flips within `cleared`. It only
 // fails in a share of the cap.
@@ -49,12 +74,19 @@ pub fn search(
   edit workspace: Workspace,
 ) -> Finding {
   require 3 <= flips <= polynomial.term_count()
+  claim if succeeds and catches(polynomial, flips, cleared) and tested_searches_missed_nothing() {
+    catches(polynomial, flips, result.cleared)
+  }
 
   // A frame's span is from its first bit to its last.
   extra = polynomial.width - 1
   max_words = workspace.whole_capacity()
   var done = cleared + extra, goal = longest + extra, is_quick = true
   while done < goal {
+    invariant if catches(polynomial, flips, cleared) and tested_searches_missed_nothing() {
+      is_clear(polynomial, flips, done)
+    }
+
     // A quick search takes all the rounds that are sure to fit at once.
     reach = next_reach(flips, done, goal, end => {
       is_quick and end <= max_quick_reach(flips) and surely_fits(flips, end, max_words)
@@ -93,6 +125,10 @@ fn quick_example(
   reach: Size,
   edit workspace: Workspace,
 ) -> Example? {
+  claim if succeeds and is_clear(polynomial, flips, done) and tested_searches_missed_nothing() {
+    is_shortest(polynomial, flips, reach, result)
+  }
+
   sets = quick_sets(polynomial, flips, done, reach, edit workspace)
   first = try sets.first()
   if sets.size == 1 { return Example.from_powers(polynomial, first) }
@@ -111,6 +147,11 @@ fn quick_sets(
   reach: Size,
   edit workspace: Workspace,
 ) -> List<Powers> {
+  claim if succeeds { are_alike(result) }
+  claim if succeeds and is_clear(polynomial, flips, done) and tested_searches_missed_nothing() {
+    are_shortest(polynomial, flips, reach, result)
+  }
+
   if flips > polynomial.width or reach > max_quick_reach(flips) { fail Unsuited {} }
   match flips {
     3 => three_flips.shortest_sets(polynomial, reach, edit workspace)

@@ -1,7 +1,8 @@
 // What the quick searches have in common. Each returns all the sets that have the least span, or
 // gives up and leaves the job to the plain meeting.
 import parallel
-import ./polynomial { max_width }
+import ./polynomial { Polynomial, max_width }
+import ./protection { is_clear }
 
 // A set of flips, as rising powers of x that start at 0.
 pub type Powers = List<Int>
@@ -10,6 +11,17 @@ pub type Powers = List<Int>
 pub data Unsuited {}
 
 pub fn span(powers: [Int]) -> Int { powers[powers.size - 1] }
+
+// No set is shorter than these. If there are none, there's no set within `reach`.
+pub spec fn are_shortest(polynomial: Polynomial, flips: Int, reach: Int, sets: [Powers]) -> Bool {
+  first = sets.first() else return is_clear(polynomial, flips, reach)
+  is_clear(polynomial, flips, (first.last() else 0) - 1)
+}
+
+// They all start at 0, and have the same span.
+pub spec fn are_alike(sets: [Powers]) -> Bool {
+  every powers in sets { powers.first() == 0 and powers.last() == sets[0].last() }
+}
 
 // Sets are kept outside the workspace, so there's a limit on them.
 pub const max_sets = 128
@@ -56,6 +68,8 @@ pub fn Shortest.merge(edit self, other: Shortest) {
 
 // Fails if there wasn't room for them all, since the one to show may have been left out.
 pub fn Shortest.all_sets(take self) -> List<Powers> {
+  claim if succeeds { result == old @sets and are_alike(result) }
+
   if @sets.size == max_sets { fail Unsuited {} }
   take @sets
 }

@@ -23,6 +23,8 @@ pub fn shortest_sets(
   reach: Size,
   edit workspace: Workspace,
 ) -> List<Powers> {
+  claim if succeeds { quick.are_alike(result) }
+
   // Nearly every polynomial that has a set has one within this span, so that sizes the first
   // tables.
   var walk = min(reach, 3 << (polynomial.width / 2))

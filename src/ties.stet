@@ -18,6 +18,8 @@ pub fn first_met(
   sets: [Powers],
   edit workspace: Workspace,
 ) -> Powers {
+  claim if succeeds { sets.has(result) }
+
   var placed = sets.map(powers => place(polynomial, round, powers))
   placed.sort_by(it => (it.slice % round.workers(), it.slice, listing_order(it.high)))
   slice = placed[0].slice
@@ -40,6 +42,8 @@ pub fn first_met(
 }
 
 fn place(polynomial: Polynomial, round: Round, powers: Powers) -> Placed {
+  claim result.powers == powers
+
   bottom = (round.reach - span(powers)) % round.stride
   low = powers[..round.low().flips].map(power => bottom + power)
   high = powers[low.size..].reversed().map(power => round.reach - bottom - power)
