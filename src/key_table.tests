@@ -11,5 +11,6 @@ test "a lookup gives every value that was added under the key" (keys: List<u8>, 
 
     each_match(table, u64(wanted), value => values.push(value))
     expect values.sorted() == expected
+    expect greatest(table, u64(wanted)) == (expected.last() else 0)
   }
 }

@@ -56,6 +56,25 @@ pub proof fn shorter_is_clear(polynomial: Polynomial, flips: Int, shorter: Int, 
   }
 }
 
+// Flips that cancel out also do so in a frame that ends with the last of them.
+pub proof fn ends_cancel(polynomial: Polynomial, positions: [Int], frame_size: Int) {
+  require cancels(polynomial, positions, frame_size)
+  claim cancels(polynomial, positions, positions[positions.size - 1] + 1)
+
+  end = positions[positions.size - 1] + 1
+  prove every i in 0..positions.size {
+    every j in 0..i { positions[j] < positions[i] }
+  }
+
+  example.longer_by(polynomial, positions, end, frame_size - end)
+  example.changes_fit(polynomial, positions, end)
+  remainders.ticks_keep_zero(
+    polynomial,
+    example.change_by(polynomial, positions, end),
+    frame_size - end,
+  )
+}
+
 pub proof fn one_flip_is_caught(polynomial: Polynomial, span: Int) {
   claim is_clear(polynomial, 1, span)
 

@@ -17,10 +17,22 @@ fn ranked(candidates: [List<Cover>]) -> List<Ranked> {
   })
 }
 
+// The share of the traffic at each level of protection that it has, from the weakest up. Levels are
+// negated, so that when these compare like words in a dictionary, the lesser one is the better.
+fn plain_exposure(own: [Cover], level_of: fn(Cover) -> Caught) -> List<(Int, i128)> {
+  var shares = [i128(0); max_width + 1], found = List<(Int, i128)>()
+  for cover in own { shares[level_of(cover)] += cover.share }
+  for level, share in shares {
+    if share > 0 { found.push((-level, share)) }
+  }
+
+  found
+}
+
 // The plain version, which compares every two candidates.
 fn plain_ranked(candidates: [List<Cover>]) -> List<Ranked> {
-  certain = candidates.map(own => exposure(own, cover => cover.caught))
-  hoped = candidates.map(own => exposure(own, cover => cover.at_best))
+  certain = candidates.map(own => plain_exposure(own, cover => cover.caught))
+  hoped = candidates.map(own => plain_exposure(own, cover => cover.at_best))
   places = List.filled_by(candidates.size, i => Ranked {
     candidate: i,
     rank: 1 + certain.count(other => other < certain[i]),

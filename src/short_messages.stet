@@ -2,6 +2,7 @@
 // messages and would need huge tables.
 import ./example { Example }
 import ./polynomial { Polynomial }
+import ./protection { catches }
 import ./remainders { times_x }
 
 const max_bits = 24
@@ -17,6 +18,23 @@ pub fn worthwhile_length(polynomial: Polynomial) -> ShortLength {
 // The low bits of a message are tried from a table, which has this many of them.
 const table_bits = 8
 
+// Each example has fewer flips than the one before. Fewer flips than it has are all caught until
+// the next one begins, or after the last one, up to `longest`.
+pub spec fn are_all_drops(polynomial: Polynomial, longest: Int, drops: [Example]) -> Bool {
+  (every i in 1..drops.size { drops[i].flips() < drops[i - 1].flips() })
+    and every i in 0..drops.size {
+      catches_fewer(
+        polynomial,
+        drops[i].flips(),
+        if i + 1 < drops.size { drops[i + 1].length - 1 } else { longest },
+      )
+    }
+}
+
+pub spec fn catches_fewer(polynomial: Polynomial, than: Int, length: Int) -> Bool {
+  every flips in 1..than { catches(polynomial, flips, length) }
+}
+
 // Returns the examples where protection drops within `longest` bits. Each has fewer flips than the
 // one before, and the first is the polynomial itself.
 //
@@ -24,6 +42,8 @@ const table_bits = 8
 // it's a shorter set that has been moved, so the message's last bit follows from the rest, which
 // are called its head. Of equal examples, the one that's shown has the first head in Gray code.
 pub simd fn drops(polynomial: Polynomial, longest: ShortLength) -> List<Example> {
+  claim every drop in result { drop.polynomial == polynomial }
+
   // A head's tail is its check, with the message's last bit in place of the final 1. That's the
   // taps for the head 0, and each bit of the head changes it by a fixed amount.
   var changes = [u64(0); max_bits], power = polynomial.taps
@@ -89,6 +109,8 @@ inline fn best_score(tails: [u64], low_scores: [u64], high_tail: u64, high_score
 }
 
 fn example_of(polynomial: Polynomial, head: u64, changes: [u64]) -> Example {
+  claim result.polynomial == polynomial
+
   var tail = polynomial.taps
   for bit in 0..head.bit_width() {
     tail ^= if (head >> bit) & 1 == 1 { changes[bit] } else { 0 }

@@ -13,6 +13,21 @@ pub proof fn changes_add_up(polynomial: Polynomial, frame: [Bool], positions: [I
   }
 }
 
+pub proof fn changes_fit(polynomial: Polynomial, positions: [Int], frame_size: Int) {
+  claim fits(polynomial, change_by(polynomial, positions, frame_size))
+
+  if positions.last() is some(at) {
+    earlier = positions[..positions.size - 1]
+    changes_fit(polynomial, earlier, frame_size)
+    remainders.powers_fit(polynomial, frame_size - 1 - at)
+    remainders.sum_fits(
+      polynomial,
+      change_by(polynomial, earlier, frame_size),
+      ticked(polynomial, 1, frame_size - 1 - at),
+    )
+  }
+}
+
 proof fn one_bit_longer(polynomial: Polynomial, positions: [Int], frame_size: Int) {
   require every position in positions { position < frame_size }
   claim change_by(polynomial, positions, frame_size + 1)

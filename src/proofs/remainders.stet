@@ -14,17 +14,89 @@ proof fn changes_are_carried(polynomial: Polynomial, register: u64, change: u64,
     == shifted_in(polynomial, register, bit) ^ times_x(polynomial, change) by bits
 }
 
-proof fn tick_fits(polynomial: Polynomial, remainder: u64) {
+pub proof fn tick_fits(polynomial: Polynomial, remainder: u64) {
   require fits(polynomial, remainder)
   claim fits(polynomial, times_x(polynomial, remainder)) by bits
 }
 
-proof fn powers_fit(polynomial: Polynomial, n: Int) {
+pub proof fn powers_fit(polynomial: Polynomial, n: Int) {
   claim fits(polynomial, ticked(polynomial, 1, n))
 
   if n > 0 {
     powers_fit(polynomial, n - 1)
     tick_fits(polynomial, ticked(polynomial, 1, n - 1))
+  }
+}
+
+pub proof fn ticks_add_up(polynomial: Polynomial, start: u64, m: Int, n: Int) {
+  require m >= 0, n >= 0
+  claim ticked(polynomial, ticked(polynomial, start, m), n) == ticked(polynomial, start, m + n)
+
+  if n > 0 { ticks_add_up(polynomial, start, m, n - 1) }
+}
+
+pub proof fn many_ticks_are_linear(polynomial: Polynomial, a: u64, b: u64, n: Int) {
+  claim ticked(polynomial, a ^ b, n) == ticked(polynomial, a, n) ^ ticked(polynomial, b, n)
+
+  if n > 0 {
+    many_ticks_are_linear(polynomial, a, b, n - 1)
+    ticks_are_linear(polynomial, ticked(polynomial, a, n - 1), ticked(polynomial, b, n - 1))
+  }
+}
+
+pub proof fn sum_fits(polynomial: Polynomial, a: u64, b: u64) {
+  require fits(polynomial, a), fits(polynomial, b)
+  claim fits(polynomial, a ^ b) by bits
+}
+
+proof fn tick_keeps_zero(polynomial: Polynomial, remainder: u64) {
+  require fits(polynomial, remainder)
+  claim (times_x(polynomial, remainder) == 0) == (remainder == 0) by bits
+}
+
+// So moving a set of flips doesn't change whether it's noticed.
+pub proof fn ticks_keep_zero(polynomial: Polynomial, remainder: u64, n: Int) {
+  require fits(polynomial, remainder)
+  claim (ticked(polynomial, remainder, n) == 0) == (remainder == 0)
+  claim fits(polynomial, ticked(polynomial, remainder, n))
+
+  if n > 0 {
+    ticks_keep_zero(polynomial, remainder, n - 1)
+    tick_keeps_zero(polynomial, ticked(polynomial, remainder, n - 1))
+    tick_fits(polynomial, ticked(polynomial, remainder, n - 1))
+  }
+}
+
+spec fn if_odd(bits: u64, term: u64) -> u64 {
+  if bits & 1 == 1 { term } else { 0 }
+}
+
+pub proof fn products_are_linear(polynomial: Polynomial, a: u64, b: u64, factor: u64) {
+  decreases a | b
+  claim product(polynomial, a ^ b, factor)
+    == product(polynomial, a, factor) ^ product(polynomial, b, factor)
+
+  if a != 0 and b != 0 and a != b {
+    prove (a ^ b) >> 1 == (a >> 1) ^ (b >> 1) and (a >> 1) | (b >> 1) < a | b by bits
+    products_are_linear(polynomial, a >> 1, b >> 1, times_x(polynomial, factor))
+    x = product(polynomial, a >> 1, times_x(polynomial, factor))
+    y = product(polynomial, b >> 1, times_x(polynomial, factor))
+    prove product(polynomial, a ^ b, factor) == if_odd(a ^ b, factor) ^ (x ^ y)
+    prove product(polynomial, a, factor) == if_odd(a, factor) ^ x
+    prove product(polynomial, b, factor) == if_odd(b, factor) ^ y
+    prove if_odd(a ^ b, factor) ^ (x ^ y)
+      == (if_odd(a, factor) ^ x) ^ (if_odd(b, factor) ^ y) by bits
+  }
+}
+
+pub proof fn product_of_a_bit(polynomial: Polynomial, n: Int, factor: u64) {
+  require 0 <= n < 64
+  claim product(polynomial, u64(1) << n, factor) == ticked(polynomial, factor, n)
+
+  if n > 0 {
+    prove (u64(1) << n) >> 1 == u64(1) << (n - 1) and (u64(1) << n) & 1 == 0 by bits
+    product_of_a_bit(polynomial, n - 1, factor)
+    product_ticks(polynomial, u64(1) << (n - 1), factor)
   }
 }
 
@@ -49,7 +121,7 @@ proof fn product_shifts(polynomial: Polynomial, a: u64, shift: Int) {
   }
 }
 
-proof fn low_powers_are_bits(polynomial: Polynomial, n: Int) {
+pub proof fn low_powers_are_bits(polynomial: Polynomial, n: Int) {
   require 0 <= n < polynomial.width
   claim ticked(polynomial, 1, n) == u64(1) << n
 
@@ -73,7 +145,7 @@ proof fn powers_shift(polynomial: Polynomial, remainder: u64, n: Int) {
   }
 }
 
-proof fn powers_multiply(polynomial: Polynomial, m: Int, n: Int) {
+pub proof fn powers_multiply(polynomial: Polynomial, m: Int, n: Int) {
   require m >= 0, n >= 0
   claim product(polynomial, ticked(polynomial, 1, m), ticked(polynomial, 1, n))
     == ticked(polynomial, 1, m + n)

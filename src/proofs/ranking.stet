@@ -1,0 +1,287 @@
+// Why exposures are in order, why a tally counts the candidates that are ahead, and why a better
+// protection can only help.
+part of ranking
+
+spec fn share_at(own: [Cover], is_hoped: Bool, level: Int) -> Int {
+  own.sum(cover => if cover.level(is_hoped) == level { cover.share } else { 0 })
+}
+
+proof fn levels_add_up(own: [Cover], is_hoped: Bool, level: Int) {
+  claim exposed(own, is_hoped, level)
+    == exposed(own, is_hoped, level - 1) + share_at(own, is_hoped, level)
+  claim exposed(own, is_hoped, -1) == 0
+
+  if own.size > 0 { levels_add_up(own[..own.size - 1], is_hoped, level) }
+}
+
+// The lowest level from `level` up at which they differ, or else `level_count`.
+spec fn first_difference(a: Exposure, b: Exposure, level: Int) -> Int {
+  require 0 <= level <= level_count
+  decreases level_count - level
+  claim level <= result <= level_count and (result == level_count or a[result] != b[result])
+  claim every lower in level..result { a[lower] == b[lower] }
+
+  if level == level_count or a[level] != b[level] {
+    level
+  } else {
+    first_difference(a, b, level + 1)
+  }
+}
+
+proof fn first_difference_decides(a: Exposure, b: Exposure) {
+  spec level = first_difference(a, b, 0)
+  claim is_less(a, b) == (level < level_count and a[level] < b[level])
+  claim is_less(b, a) == (level < level_count and b[level] < a[level])
+
+  unfold is_less(a, b)
+  unfold is_less(b, a)
+}
+
+proof fn less_is_an_order(a: Exposure, b: Exposure, c: Exposure) {
+  claim not (is_less(a, b) and is_less(b, a))
+  claim not is_less(a, c) or is_less(a, b) or is_less(b, c)
+
+  first_difference_decides(a, b)
+  first_difference_decides(a, c)
+  first_difference_decides(b, c)
+}
+
+proof fn better_is_an_order(exposures: [Exposure]) {
+  claim is_strict_weak_order(exposures, (a, b) => is_better(a, b))
+
+  prove every a in exposures {
+    every b in exposures {
+      every c in exposures {
+        not (is_less(a, b) and is_less(b, a))
+          and (not is_less(a, c) or is_less(a, b) or is_less(b, c))
+      }
+    }
+  } by {
+    less_is_an_order(a, b, c)
+  }
+}
+
+proof fn less_exposed_beats(
+  x: Exposure,
+  a: [Cover],
+  is_a_hoped: Bool,
+  y: Exposure,
+  b: [Cover],
+  is_b_hoped: Bool,
+) {
+  require is_exposure_of(x, a, is_a_hoped), is_exposure_of(y, b, is_b_hoped)
+  claim is_less(x, y) == beats(a, is_a_hoped, b, is_b_hoped)
+
+  unfold is_less(x, y)
+  unfold beats(a, is_a_hoped, b, is_b_hoped)
+}
+
+spec fn members(kind_of: [Size], kind: Int) -> Int { kind_of.count(other => other == kind) }
+
+spec fn members_of_all(kind_of: [Size], kinds: [Int]) -> Int {
+  kinds.sum(kind => members(kind_of, kind))
+}
+
+proof fn members_add_up(kind_of: [Size], kinds: [Int]) {
+  require every i in 0..kinds.size {
+    every j in 0..i { kinds[j] != kinds[i] }
+  }
+
+  claim members_of_all(kind_of, kinds) == kind_of.count(kind => kinds.has(kind))
+
+  if kinds.size > 0 {
+    members_add_up(kind_of, kinds[..kinds.size - 1])
+    one_more_kind(kind_of, kinds)
+  }
+}
+
+proof fn one_more_kind(kind_of: [Size], kinds: [Int]) {
+  spec earlier = kinds[..kinds.size - 1]
+
+  require kinds.size > 0, not earlier.has(kinds[kinds.size - 1])
+
+  claim kind_of.count(kind => kinds.has(kind))
+    == kind_of.count(kind => earlier.has(kind)) + members(kind_of, kinds[kinds.size - 1])
+
+  if kind_of.size > 0 { one_more_kind(kind_of[..kind_of.size - 1], kinds) }
+}
+
+spec fn Tally.is_of(self, kinds: [List<Cover>], kind_of: [Size], is_hoped: Bool) -> Bool {
+  @exposures.size == kinds.size
+    and @sorted.size == kinds.size
+    and @before.size == kinds.size + 1
+    and (every kind, own in kinds { is_exposure_of(@exposures[kind], own, is_hoped) })
+    and (every kind in @sorted { 0 <= kind < kinds.size })
+    and (every kind in 0..kinds.size { @sorted.has(kind) })
+    and (every i in 0..@sorted.size {
+      every j in 0..i {
+        @sorted[j] != @sorted[i] and not is_less(@exposures[@sorted[i]], @exposures[@sorted[j]])
+      }
+    })
+    and every i, count in @before { count == members_of_all(kind_of, @sorted[..i]) }
+}
+
+spec fn Tally.is_below(self, i: Int, limit: Exposure) -> Bool {
+  0 <= i < @sorted.size
+    and 0 <= @sorted[i] < @exposures.size
+    and is_less(@exposures[@sorted[i]], limit)
+}
+
+spec fn Tally.splits_at(self, end: Int, limit: Exposure) -> Bool {
+  (end == 0 or @is_below(end - 1, limit)) and not @is_below(end, limit)
+}
+
+proof fn counts_those_ahead(
+  tally: Tally,
+  kinds: [List<Cover>],
+  kind_of: [Size],
+  are_hoped: Bool,
+  limit: Exposure,
+  own: [Cover],
+  is_hoped: Bool,
+) {
+  require tally.is_of(kinds, kind_of, are_hoped), is_exposure_of(limit, own, is_hoped)
+  claim every end in 0..kinds.size + 1 {
+    if tally.splits_at(end, limit) {
+      tally.before[end] == ahead(kinds, kind_of, are_hoped, own, is_hoped)
+    }
+  } by {
+    prove every i in 0..kinds.size { tally.is_below(i, limit) == (i < end) } by {
+      if i < end {
+        less_is_an_order(
+          tally.exposures[tally.sorted[end - 1]],
+          tally.exposures[tally.sorted[i]],
+          limit,
+        )
+      } else {
+        less_is_an_order(
+          tally.exposures[tally.sorted[i]],
+          tally.exposures[tally.sorted[end]],
+          limit,
+        )
+      }
+    }
+
+    prove every kind in 0..kinds.size {
+      tally.sorted[..end].has(kind) == beats(kinds[kind], are_hoped, own, is_hoped)
+    } by {
+      less_exposed_beats(tally.exposures[kind], kinds[kind], are_hoped, limit, own, is_hoped)
+      if tally.sorted.find(kind) is some(i) { prove tally.is_below(i, limit) == (i < end) }
+    }
+
+    members_add_up(kind_of, tally.sorted[..end])
+    count_same(
+      kind_of,
+      kind => tally.sorted[..end].has(kind),
+      kind => kind < kinds.size and beats(kinds[kind], are_hoped, own, is_hoped),
+    )
+  }
+}
+
+proof fn as_good_is_less_exposed(
+  a: [Cover],
+  is_a_hoped: Bool,
+  b: [Cover],
+  is_b_hoped: Bool,
+  level: Int,
+) {
+  require is_as_good(a, is_a_hoped, b, is_b_hoped)
+  claim exposed(a, is_a_hoped, level) <= exposed(b, is_b_hoped, level)
+
+  if a.size > 0 {
+    as_good_is_less_exposed(a[..a.size - 1], is_a_hoped, b[..b.size - 1], is_b_hoped, level)
+  }
+}
+
+// If a beats b, then anything as good as a beats anything that b is as good as.
+proof fn still_beats(
+  better: [Cover],
+  is_better_hoped: Bool,
+  a: [Cover],
+  is_a_hoped: Bool,
+  b: [Cover],
+  is_b_hoped: Bool,
+  worse: [Cover],
+  is_worse_hoped: Bool,
+) {
+  require is_as_good(better, is_better_hoped, a, is_a_hoped),
+    is_as_good(b, is_b_hoped, worse, is_worse_hoped)
+  claim if beats(a, is_a_hoped, b, is_b_hoped) {
+    beats(better, is_better_hoped, worse, is_worse_hoped)
+  }
+
+  prove every level in 0..level_count {
+    exposed(better, is_better_hoped, level) <= exposed(a, is_a_hoped, level)
+      and exposed(b, is_b_hoped, level) <= exposed(worse, is_worse_hoped, level)
+  } by {
+    as_good_is_less_exposed(better, is_better_hoped, a, is_a_hoped, level)
+    as_good_is_less_exposed(b, is_b_hoped, worse, is_worse_hoped, level)
+  }
+
+  first = first_unequal(better, is_better_hoped, worse, is_worse_hoped, 0)
+  prove first == level_count
+    or exposed(better, is_better_hoped, first) != exposed(worse, is_worse_hoped, first)
+  unfold beats(a, is_a_hoped, b, is_b_hoped)
+  unfold beats(better, is_better_hoped, worse, is_worse_hoped)
+}
+
+spec fn first_unequal(
+  a: [Cover],
+  is_a_hoped: Bool,
+  b: [Cover],
+  is_b_hoped: Bool,
+  level: Int,
+) -> Int {
+  require 0 <= level <= level_count
+  decreases level_count - level
+  claim level <= result <= level_count
+  claim result == level_count or exposed(a, is_a_hoped, result) != exposed(b, is_b_hoped, result)
+  claim every lower in level..result {
+    exposed(a, is_a_hoped, lower) == exposed(b, is_b_hoped, lower)
+  }
+
+  if level == level_count or exposed(a, is_a_hoped, level) != exposed(b, is_b_hoped, level) {
+    return level
+  }
+
+  first_unequal(a, is_a_hoped, b, is_b_hoped, level + 1)
+}
+
+proof fn fewer_are_ahead(kinds: [List<Cover>], kind_of: [Size], a: [Cover], b: [Cover]) {
+  require is_as_good(a, false, b, false)
+  claim ahead(kinds, kind_of, false, a, false) <= ahead(kinds, kind_of, false, b, false)
+
+  if kind_of.last() is some(kind) {
+    fewer_are_ahead(kinds, kind_of[..kind_of.size - 1], a, b)
+    if kind < kinds.size {
+      still_beats(kinds[kind], false, kinds[kind], false, a, false, b, false)
+    }
+  }
+}
+
+// This is about the first `count` candidates.
+proof fn truth_is_between(
+  kinds: [List<Cover>],
+  kind_of: [Size],
+  truths: [List<Cover>],
+  candidate: Size,
+  count: Int,
+) {
+  spec own = kinds[kind_of[candidate]]
+  spec truly_ahead = truths[..count].count(other => beats(other, false, truths[candidate], false))
+
+  require candidate < kind_of.size, 0 <= count <= kind_of.size, could_be(kinds, kind_of, truths)
+
+  claim ahead(kinds, kind_of[..count], false, own, true) <= truly_ahead
+  claim truly_ahead
+    <= ahead(kinds, kind_of[..count], true, own, false)
+      - Int(candidate < count and beats(own, true, own, false))
+
+  if count > 0 {
+    other = kinds[kind_of[count - 1]]
+    truth_is_between(kinds, kind_of, truths, candidate, count - 1)
+    still_beats(truths[count - 1], false, other, false, own, true, truths[candidate], false)
+    still_beats(other, true, truths[count - 1], false, truths[candidate], false, own, false)
+    unfold beats(truths[candidate], false, truths[candidate], false)
+  }
+}
