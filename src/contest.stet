@@ -23,8 +23,11 @@ pub fn run(
   candidates: [Polynomial],
   sent: [Messages],
   edit workspace: Workspace,
-  print: nonblocking fn(Str),
+  print: fn(Str),
 ) -> Field {
+  claim never uses Workspace.new
+  claim never uses Workspace.shares except [on_all_cores]
+
   var field = Field.new()
   if candidates.size < 2 * workspace.cores {
     one_by_one(candidates, sent, edit workspace, edit field, print)
@@ -32,34 +35,51 @@ pub fn run(
   }
 
   size = job_size(candidates)
-  var unprinted = List<Sheet>()
   for batch in candidates.chunks(size * jobs_per_batch) {
     jobs = batch.chunks(size).list()
-    (_, sheets) = parallel.both_complete(
-      () => {
-        for sheet in unprinted { print(sheet.text) }
-      },
-      () => parallel.map(jobs, job => {
-        var share = workspace.share()
-        Sheet.of(job, sent, edit share) catch _ { return none }
-      }),
-    )
-
-    unprinted.clear()
-    for i, result in take sheets {
-      if take result is some(sheet) {
+    for i, result in on_all_cores(jobs, sent, workspace) {
+      if result is some(sheet) {
+        print(sheet.text)
         sheet.enter(sent, edit field)
-        unprinted.push(sheet)
       } else {
-        for sheet in unprinted { print(sheet.text) }
-        unprinted.clear()
         one_by_one(jobs[i], sent, edit workspace, edit field, print)
       }
     }
   }
 
-  for sheet in unprinted { print(sheet.text) }
   field
+}
+
+// A job has to hold one of the shares while it runs, so no more of them are ever alive.
+type Agenda { idle: List<Workspace>, started: Size, sheets: List<Sheet?> }
+type Job { number: Size, share: Workspace, sheet: Sheet? = none }
+
+// Returns each job's sheet, or none if it needs more than a share. The workspace can't grow
+// meanwhile, and the shares are gone when this returns.
+fn on_all_cores(jobs: [[Polynomial]], sent: [Messages], workspace: Workspace) -> List<Sheet?> {
+  claim Workspace.shares.calls.size <= 1
+
+  agenda = parallel.work_through(
+    Agenda { idle: workspace.shares(), started: 0, sheets: List.filled_by(jobs.size, _ => none) },
+    at_once: workspace.cores,
+    next: (edit plan) => {
+      if plan.started == jobs.size { return none }
+      share = try plan.idle.pop()
+      plan.started += 1
+      Job { number: plan.started - 1, share }
+    },
+    run: (take job) => {
+      job.sheet = Sheet.of(jobs[job.number], sent, edit job.share) catch _ { none }
+      job
+    },
+    finish: (edit plan, take job) => {
+      Job { number, share, sheet } = take job
+      plan.sheets[number] = sheet
+      plan.idle.push(share)
+    },
+  )
+
+  take agenda.sheets
 }
 
 fn one_by_one(
@@ -67,7 +87,7 @@ fn one_by_one(
   sent: [Messages],
   edit workspace: Workspace,
   edit field: Field,
-  print: nonblocking fn(Str),
+  print: fn(Str),
 ) {
   for job in candidates.chunks(1) {
     sheet = Sheet.of(job, sent, edit workspace) catch _ { panic("only a share can be too small") }

@@ -14,8 +14,9 @@ const max_share = 512 << 10
 const max_reserved = 64 << 20
 
 // `cap` is in bytes, and so is `whole_cap`, which is the user's. They only differ in a share. A
-// search may divide its work among `cores`, which never changes its answer.
-pub type Workspace {
+// search may divide its work among `cores`, which never changes its answer. A copy would double the
+// memory, so there can't be one.
+pub unique type Workspace {
   words: List<u64>,
   pub readonly cap: Int,
   pub readonly whole_cap: Int,
@@ -30,12 +31,19 @@ pub fn Workspace.new(cap: Int, cores: Cores = 1) -> Workspace {
   Workspace { words: [], cap, whole_cap: cap, cores }
 }
 
-// Returns a workspace for one core, to use while this one is idle.
-pub fn Workspace.share(self) -> Workspace {
-  claim @words.size * word_bytes + @cores * result.cap <= @cap
+// Returns a workspace for each core, to use while this one is idle.
+pub fn Workspace.shares(self) -> List<Workspace> {
+  claim @words.size * word_bytes + result.sum(share => share.cap) <= @cap
 
   cap = min((@cap - @words.size * word_bytes) / @cores, max_share)
-  Workspace { words: [], cap, whole_cap: @whole_cap, cores: 1 }
+  var shares = List<Workspace>()
+  for count in 0..@cores {
+    invariant shares.sum(share => share.cap) == count * cap
+
+    shares.push(Workspace { words: [], cap, whole_cap: @whole_cap, cores: 1 })
+  }
+
+  shares
 }
 
 pub fn Workspace.is_share(self) -> Bool { @cap < @whole_cap }

@@ -10,7 +10,9 @@ test "it grows only as far as it's asked to" {
 test "the cores share what it hasn't taken" {
   var workspace = Workspace.new(1000, 4)
   workspace.lend(25, (edit _) => {})
-  share = workspace.share()
-  expect share.capacity() == 25 and share.whole_capacity() == 125
-  expect share.is_share() and not workspace.is_share()
+  shares = workspace.shares()
+  expect shares.size == 4 and not workspace.is_share()
+  for share in shares {
+    expect share.capacity() == 25 and share.whole_capacity() == 125 and share.is_share()
+  }
 }
