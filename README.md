@@ -80,20 +80,38 @@ meet in the middle, and src/many_flips.stet chooses how:
   frames, tiny caps and very regular polynomials to the plain meeting.
 
 ## What's proved
-- Each example is checked when it's found, on every run. That check is proved right: flips that pass
-  it leave the receiver's remainder unchanged, in every frame that's long enough to hold them.
+**Examples.** Each is checked when it's found, on every run. That check is proved right: flips that
+pass it leave the receiver's remainder unchanged, in every frame that's long enough to hold them.
+
+**Protection.** What a row calls always caught changes the receiver's remainder, whatever the frame
+holds, *provided that the searches under "What's only tested" miss nothing*. The claim on `survey`
+states that condition, as `tested_searches_missed_nothing`. The rest of the way is proved:
+- One flip is always caught, and so is any odd number if the polynomial has an even number of terms.
+- The search for two flips misses nothing in the lengths that it clears.
+- Each finding is for its own flip count, and clears only what was searched or soundly skipped. The
+  rounds leave no length out, wherever a cap stops them or a quick search gives up.
 - A table's rows cover each length once, and their protection never rises. A row promises only flip
-  counts that the searches cleared for its whole range, and its example fits its shortest message.
-- The counts that are skipped have no example: one flip, and any odd number of flips if the
-  polynomial has an even number of terms.
-- The block of memory that holds the search's tables never grows past the cap. With many candidates,
-  the cores have smaller blocks too, and one for each core fits in what that block has left of it.
+  counts that were cleared for its whole range, and its example fits its shortest message.
+
+**Memory.** A block that holds the search's tables never grows past its cap, and can't be copied.
+With many candidates, the cores take their blocks from one pool, which fits in what the main block
+has left of the cap. Outside the blocks, each worker of a quick search keeps at most 128 sets.
+
+**Ranking.** A rank is 1 plus the number of candidates that are better by the worst-case rule, and
+the candidates are listed once each, by rank. A candidate never ranks below one that protects no
+length better. However each candidate's unknowns turn out, its true rank is in the "could be" range.
+Packing a candidate's levels, finding its kind and unpacking them are each proved to keep them.
 
 ## What's only tested
-- That the searches miss nothing in the lengths that they clear. They're compared with a slow model
-  for checks of up to 12 bits, and with published figures for 32 and 64 bits.
+- That these miss nothing: trying short messages, the quick searches for three or more flips, and
+  the plain meeting. Nothing at run time would notice a miss. They're compared with:
+  - a slow model, for checks of up to 12 bits, and published figures for 32 and 64 bits
+  - each other, on dense and sparse checks of up to 64 bits
+  - sets of flips that were planted in dense checks of 33 to 64 bits (src/planting.tests)
+  - a script's own search and planted sets, through the built program (test/wide_checks.py)
+- That enough memory leaves nothing unknown. The proofs would allow a search that cleared too little.
 - That the quick searches print what the plain meeting would, on any number of cores.
-- The ranking, reading the arguments and printing the report. Printed examples are tried on the CRCs
-  of zlib and Python.
-- That a core holds only one block at a time, and that the whole process stays within 4 MB of the
-  cap with a few candidates. With hundreds, it may take 512 KB more for each core.
+- Reading the arguments, passing each candidate's levels to the ranking, and printing the report.
+  Printed examples are tried on the CRCs of zlib and Python.
+- That the searches keep no large table outside the blocks, and that the whole process stays within
+  4 MB of the cap with a few candidates. With hundreds, it may take 512 KB more for each core.
