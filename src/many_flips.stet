@@ -42,12 +42,9 @@ const min_reach_of_five = 800
 // These searches are only tested. The claims that name this suppose that each call of one was
 // right, if it was told the truth about what had been cleared.
 pub spec fn tested_searches_missed_nothing() -> Bool {
-  (every three_flips.shortest_sets(polynomial, reach, _) returned sets {
-    are_shortest(polynomial, 3, reach, sets)
+  (every five_flips.shortest_sets(polynomial, cleared, reach, _) returned sets {
+    not is_clear(polynomial, 5, cleared) or are_shortest(polynomial, 5, reach, sets)
   })
-    and (every five_flips.shortest_sets(polynomial, cleared, reach, _) returned sets {
-      not is_clear(polynomial, 5, cleared) or are_shortest(polynomial, 5, reach, sets)
-    })
     and (every free_flips.shortest_sets(polynomial, flips, cleared, reach, _) returned sets {
       not is_clear(polynomial, flips, cleared) or are_shortest(polynomial, flips, reach, sets)
     })

@@ -39,6 +39,18 @@ pub spec fn is_set(powers: [Int], flips: Int, its_span: Int) -> Bool {
   powers.size == flips and flips >= 1 and powers[0] == 0 and powers[flips - 1] == its_span
 }
 
+// The longest span that has no set so far.
+pub spec fn Shortest.cleared(self) -> Int {
+  if @sets.is_empty() { @limit } else { @limit - 1 }
+}
+
+// It has only gained sets, or shorter ones.
+pub spec fn Shortest.follows(self, earlier: Shortest) -> Bool {
+  @flips == earlier.flips
+    and @limit <= earlier.limit
+    and (not @sets.is_empty() or (earlier.sets.is_empty() and @limit == earlier.limit))
+}
+
 pub fn Shortest.within(flips: Int, reach: Size) -> Shortest {
   Shortest { flips, limit: reach, sets: [] }
 }
@@ -46,9 +58,19 @@ pub fn Shortest.within(flips: Int, reach: Size) -> Shortest {
 // Keeps a multiple of the polynomial if it has the right number of flips, and is short enough. Its
 // powers may be in any order and start anywhere.
 pub fn Shortest.keep(edit self, take powers: List<Int>) {
+  claim @follows(old self)
+  claim if (old powers).size == @flips and (old powers).all_distinct(power => power) {
+    any low in old powers {
+      any high in old powers { @cleared() < high - low }
+    }
+  }
+
   powers.sort()
-  powers.dedup()
   if powers.size != @flips { return }
+  for i in 1..powers.size {
+    if powers[i - 1] == powers[i] { return }
+  }
+
   bottom = powers[0]
   its_span = powers[powers.size - 1] - bottom
   if its_span > @limit { return }
