@@ -87,7 +87,8 @@ pass it leave the receiver's remainder unchanged, in every frame that's long eno
 holds, *provided that the searches under "What's only tested" miss nothing*. The claim on `survey`
 states that condition, as `tested_searches_missed_nothing`. The rest of the way is proved:
 - One flip is always caught, and so is any odd number if the polynomial has an even number of terms.
-- The search for two flips misses nothing in the lengths that it clears.
+- Trying short messages, the search for two flips and the quick search for three miss nothing in
+  the lengths that they clear. That each example has the right count is checked on every run.
 - Each finding is for its own flip count, and clears only what was searched or soundly skipped. The
   rounds leave no length out, wherever a cap stops them or a quick search gives up.
 - A table's rows cover each length once, and their protection never rises. A row promises only flip
@@ -103,8 +104,9 @@ length better. However each candidate's unknowns turn out, its true rank is in t
 Packing a candidate's levels, finding its kind and unpacking them are each proved to keep them.
 
 ## What's only tested
-- That these miss nothing: trying short messages, the quick searches for three or more flips, and
-  the plain meeting. Nothing at run time would notice a miss. They're compared with:
+- That these miss nothing: the quick searches for four or more flips (src/five_flips.stet and
+  src/free_flips.stet), and the plain meeting, which may stand in for any quick search. Nothing at
+  run time would notice a miss. They're compared with:
   - a slow model, for checks of up to 12 bits, and published figures for 32 and 64 bits
   - each other, on dense and sparse checks of up to 64 bits
   - sets of flips that were planted in dense checks of 33 to 64 bits (src/planting.tests)

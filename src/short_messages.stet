@@ -1,9 +1,11 @@
 // Tries every short message. That settles the large flip counts, which only matter in short
 // messages and would need huge tables.
+part proofs/short_messages
+
 import ./example { Example }
 import ./polynomial { Polynomial }
 import ./protection { catches }
-import ./remainders { times_x }
+import ./remainders { ticked, times_x }
 
 const max_bits = 24
 
@@ -43,51 +45,125 @@ pub spec fn catches_fewer(polynomial: Polynomial, than: Int, length: Int) -> Boo
 // are called its head. Of equal examples, the one that's shown has the first head in Gray code.
 pub simd fn drops(polynomial: Polynomial, longest: ShortLength) -> List<Example> {
   claim every drop in result { drop.polynomial == polynomial }
+  claim are_all_drops(polynomial, longest, result)
 
-  // A head's tail is its check, with the message's last bit in place of the final 1. That's the
-  // taps for the head 0, and each bit of the head changes it by a fixed amount.
-  var changes = [u64(0); max_bits], power = polynomial.taps
-  for bit in 0..longest - 1 {
-    power = times_x(polynomial, power)
-    changes[bit] = power ^ (if power & 1 == 1 { polynomial.taps ^ 1 } else { 0 })
-  }
-
+  changes = changes_of(polynomial, longest - 1)
   var tails = [u64(0); 1 << table_bits]
+  proof no_bits_change_nothing(changes, max_bits)
   for bit in 0..min(table_bits, longest - 1) {
+    invariant every head in 0..1 << bit { tails[head] == change_of(changes, u64(head), max_bits) }
+
+    proof next_bit_adds_its_change(changes, bit)
     tails.edit_split(1 << bit, (edit lower, edit upper) => {
       for i, tail in lower { upper[i] = tail ^ changes[bit] }
     })
   }
 
   var found = List<Example>(), fewest = polynomial.term_count()
-  found.push(example_of(polynomial, 0, changes))
+  found.push(example_of(polynomial, 0, changes, fewest))
+  proof heavy_is_caught(polynomial, changes, 1, fewest)
   for top in 0..longest - 1 {
-    var best = u64.max_value()
-    if top < table_bits {
-      best = best_score(tails[1 << top..2 << top], scores[1 << top..2 << top], polynomial.taps, 0)
-    } else {
-      // The high bits go in Gray code too, so that each is one change from the last.
-      var head = u64(1) << top, tail = polynomial.taps ^ changes[top]
-      for step in 1..=u64(1) << (top - table_bits) {
-        best = min(best, best_score(tails, scores, tail, score_of(head)))
-        bit = table_bits + step.trailing_zeros()
-        head ^= u64(1) << bit
-        tail ^= changes[bit]
-      }
-    }
+    invariant every drop in found { drop.polynomial == polynomial }
+    invariant are_heavy(polynomial, changes, 0, 1 << top, fewest)
+    invariant found.size > 0 and found[found.size - 1].flips() == fewest
+    invariant are_all_drops(polynomial, top + 1, found)
 
+    best = best_with_top(polynomial, changes, tails, top)
     if Int(best >> 32) + 1 < fewest {
       fewest = Int(best >> 32) + 1
       order = best & 0xffff_ffff
-      found.push(example_of(polynomial, order ^ (order >> 1), changes))
+      drop = example_of(polynomial, order ^ (order >> 1), changes, fewest)
+      if drop.length != top + 2 { panic("a drop isn't where it was found") }
+      found.push(drop)
     }
+
+    proof heavy_is_caught(polynomial, changes, top + 2, fewest)
   }
 
   found
 }
 
+// A head's tail is its check, with the message's last bit in place of the final 1. That's the taps
+// for the head 0, and each bit of the head changes it by a fixed amount.
+inline fn changes_of(polynomial: Polynomial, bits: Int) -> Changes {
+  claim are_changes(polynomial, result, bits)
+
+  var changes = [u64(0); max_bits], power = polynomial.taps
+  proof top_term_leaves_taps(polynomial)
+  for bit in 0..bits {
+    invariant power == ticked(polynomial, 1, polynomial.width + bit)
+      and are_changes(polynomial, changes, bit)
+
+    power = times_x(polynomial, power)
+    changes[bit] = power ^ (if power & 1 == 1 { polynomial.taps ^ 1 } else { 0 })
+  }
+
+  changes
+}
+
+type Changes = [u64; max_bits]
+
+// Returns the least score of the heads whose highest bit is `top`.
+inline fn best_with_top(
+  polynomial: Polynomial,
+  changes: Changes,
+  tails: [u64; 1 << table_bits],
+  top: Int,
+) -> u64 {
+  proved require 0 <= top < max_bits - 1
+  proved require every head in 0..1 << min(top + 1, table_bits) {
+    tails[head] == change_of(changes, u64(head), max_bits)
+  }
+
+  claim are_heavy(polynomial, changes, 1 << top, 2 << top, Int(result >> 32) + 1)
+
+  proof scores_count_flips()
+  if top < table_bits {
+    least = best_score(tails[1 << top..2 << top], scores[1 << top..2 << top], polynomial.taps, 0)
+    prove every head in 1 << top..2 << top {
+      weight(polynomial, changes, u64(head)) > least >> 32
+    } by {
+      prove tails[1 << top..2 << top][head - (1 << top)] == tails[head]
+      prove scores[1 << top..2 << top][head - (1 << top)] == scores[head]
+    }
+
+    return least
+  }
+
+  // The high bits go in Gray code too, so that each is one change from the last.
+  var best = u64.max_value(), head = u64(1) << top, tail = polynomial.taps ^ changes[top]
+  proof no_bits_change_nothing(changes, max_bits)
+  proof one_bit_adds_its_change(changes, 0, top, max_bits)
+  for step in 0..1 << (top - table_bits) {
+    invariant head == head_at(top, step)
+      and tail == polynomial.taps ^ change_of(changes, head, max_bits)
+    invariant every done in 0..step {
+      is_heavy_block(polynomial, changes, head_at(top, done), Int(best >> 32) + 1)
+    }
+
+    proof next_head(top, step)
+    score = best_score(tails, scores, tail, score_of(head))
+    prove every low in 0..1 << table_bits {
+      weight(polynomial, changes, head ^ u64(low)) > score >> 32
+    } by {
+      weights_add_up(polynomial, changes, head, u64(low))
+    }
+
+    best = min(best, score)
+    bit = table_bits + u64(step + 1).trailing_zeros()
+    proof one_bit_adds_its_change(changes, head, bit, max_bits)
+    head ^= u64(1) << bit
+    tail ^= changes[bit]
+  }
+
+  proof blocks_cover_heads(polynomial, changes, top, Int(best >> 32) + 1)
+  best
+}
+
 // A score has a count of flips in its high half, and a place in Gray code in its low half.
 inline fn score_of(head: u64) -> u64 {
+  claim if head >> 32 == 0 { result >> 32 == head.count_ones() } by bits
+
   var order = head
   for shift in [1, 2, 4, 8, 16] { order ^= order >> shift }
   (u64(head.count_ones()) << 32) | order
@@ -98,18 +174,27 @@ const scores: List<u64> = List.filled_by(1 << table_bits, head => score_of(u64(h
 // Returns the least score of a head that has these high bits, with its tail's flips counted in.
 inline fn best_score(tails: [u64], low_scores: [u64], high_tail: u64, high_score: u64) -> u64 {
   require tails.size == low_scores.size
+  claim every i, tail in tails {
+    result >> 32 <= (low_scores[i] >> 32) + (high_score >> 32) + (tail ^ high_tail).count_ones()
+  }
 
   high_order = high_score & 0xffff_ffff
   var best = u64.max_value()
   for i, tail in tails {
+    invariant every j in 0..i {
+      best >> 32 <= (low_scores[j] >> 32) + (tails[j] ^ high_tail).count_ones()
+    }
+
+    proof halves_stay_apart(low_scores[i], high_score)
     best = min(best, (low_scores[i] ^ high_order) + (u64((tail ^ high_tail).count_ones()) << 32))
   }
 
+  proof halves_stay_apart(0, high_score)
   best + (high_score ^ high_order)
 }
 
-fn example_of(polynomial: Polynomial, head: u64, changes: [u64]) -> Example {
-  claim result.polynomial == polynomial
+fn example_of(polynomial: Polynomial, head: u64, changes: [u64], flips: Int) -> Example {
+  claim result.polynomial == polynomial and result.flips() == flips
 
   var tail = polynomial.taps
   for bit in 0..head.bit_width() {
@@ -120,6 +205,10 @@ fn example_of(polynomial: Polynomial, head: u64, changes: [u64]) -> Example {
   powers.reserve(head.count_ones() + tail.count_ones() + 1)
   add_powers(edit powers, tail | 1, 0)
   add_powers(edit powers, (head << 1) | (tail & 1), polynomial.width)
+  if powers.size != flips {
+    panic("a head doesn't have the flips that it was scored for")
+  }
+
   Example.from_powers(polynomial, powers)
 }
 

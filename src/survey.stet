@@ -1,20 +1,12 @@
 // Examines a polynomial one flip count at a time, from the fewest up.
 import ./example { Example }
-import ./many_flips
+import ./many_flips { tested_searches_missed_nothing }
 import ./polynomial { Polynomial }
 import ./profile { Finding, Length, Profile }
 import ./protection { catches }
 import ./short_messages { are_all_drops }
 import ./two_flips
 import ./workspace { Workspace }
-
-// What the survey's claim supposes of the searches that aren't proved.
-pub spec fn tested_searches_missed_nothing() -> Bool {
-  many_flips.tested_searches_missed_nothing()
-    and every short_messages.drops(polynomial, longest) returned drops {
-      are_all_drops(polynomial, longest, drops)
-    }
-}
 
 pub fn survey(polynomial: Polynomial, longest: Length, edit workspace: Workspace) -> Profile {
   claim if succeeds { result.itself.polynomial == polynomial }
