@@ -35,8 +35,6 @@ pub proof fn is_noticed(polynomial: Polynomial, length: Int, frame: [Bool], posi
 pub proof fn rules_out(polynomial: Polynomial, set: Flips, span: Int) {
   require is_clear(polynomial, set.positions.size, span)
   claim not cancels(polynomial, set.positions, span + 1)
-
-  unfold is_clear(polynomial, set.positions.size, span)
 }
 
 pub proof fn shorter_is_clear(polynomial: Polynomial, flips: Int, shorter: Int, longer: Int) {
@@ -49,10 +47,7 @@ pub proof fn shorter_is_clear(polynomial: Polynomial, flips: Int, shorter: Int, 
       if set.positions.size == flips { not cancels(polynomial, set.positions, shorter + 1) }
     } by {
       example.still_cancels(polynomial, set.positions, shorter + 1, longer + 1)
-      rules_out(polynomial, set, longer)
     }
-
-    unfold is_clear(polynomial, flips, shorter)
   }
 }
 
@@ -62,9 +57,6 @@ pub proof fn ends_cancel(polynomial: Polynomial, positions: [Int], frame_size: I
   claim cancels(polynomial, positions, positions[positions.size - 1] + 1)
 
   end = positions[positions.size - 1] + 1
-  prove every i in 0..positions.size {
-    every j in 0..i { positions[j] < positions[i] }
-  }
 
   example.longer_by(polynomial, positions, end, frame_size - end)
   example.changes_fit(polynomial, positions, end)
@@ -83,8 +75,6 @@ pub proof fn one_flip_is_caught(polynomial: Polynomial, span: Int) {
   } by {
     remainders.powers_are_not_zero(polynomial, span - set.positions[0])
   }
-
-  unfold is_clear(polynomial, 1, span)
 }
 
 // A polynomial with an even number of terms includes a parity check.
@@ -97,6 +87,4 @@ pub proof fn odd_counts_are_caught(polynomial: Polynomial, flips: Int, span: Int
   } by {
     example.parity_of_change(polynomial, set.positions, span + 1)
   }
-
-  unfold is_clear(polynomial, flips, span)
 }

@@ -161,9 +161,6 @@ pub fn rank(kinds: [List<Cover>], kind_of: [Size]) -> List<Place> {
   hoped = Tally.of(kinds, kind_of, true)
   var places = List<Place>()
   for i in 0..kinds.size {
-    invariant places.size == i
-    invariant every j, place in places { is_place_of(kinds, kind_of, kinds[j], place) }
-
     proof {
       counts_those_ahead(certain, kinds, kind_of, false, certain.exposures[i], kinds[i], false)
       counts_those_ahead(certain, kinds, kind_of, false, hoped.exposures[i], kinds[i], true)
@@ -221,14 +218,12 @@ fn exposure(own: [Cover], is_hoped: Bool) -> Exposure {
     shares[cover.level(is_hoped)] += cover.share
   }
 
-  proof levels_add_up(own, is_hoped, 0)
   for level in 1..level_count {
     invariant every lower in 0..level { shares[lower] == exposed(own, is_hoped, lower) }
     invariant every higher in level..level_count {
       shares[higher] == share_at(own, is_hoped, higher)
     }
 
-    proof levels_add_up(own, is_hoped, level)
     shares[level] += shares[level - 1]
   }
 
@@ -245,7 +240,6 @@ spec fn is_less(a: Exposure, b: Exposure) -> Bool {
 fn is_better(a: Exposure, b: Exposure) -> Bool {
   claim result == is_less(a, b)
 
-  proof unfold is_less(a, b)
   for level in 0..level_count {
     if a[level] != b[level] { return a[level] < b[level] }
   }
@@ -262,7 +256,6 @@ fn Tally.of(kinds: [List<Cover>], kind_of: [Size], is_hoped: Bool) -> Tally {
 
   var counts = List.filled(kinds.size, 0)
   for i, kind in kind_of {
-    invariant counts.size == kinds.size
     invariant every other, count in counts { count == members(kind_of[..i], other) }
 
     counts[kind] += 1
@@ -286,6 +279,5 @@ fn Tally.count_below(self, limit: Exposure) -> Int {
   claim any end in 0..@before.size { @splits_at(end, limit) and result == @before[end] }
 
   end = @sorted.partition_point(kind => is_better(@exposures[kind], limit))
-  prove @splits_at(end, limit)
   @before[end]
 }

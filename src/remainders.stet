@@ -109,8 +109,6 @@ pub proof fn effect_of_a_flip(polynomial: Polynomial, frame: [Bool], at: Int) {
 
     // The flip changed the register before the last bit, and one more tick carries that along.
     prove damaged[..last] == frame[..last].with_item_at(at, not frame[..last][at])
-    prove remainder_of(polynomial, damaged) == shifted_in(polynomial, before ^ change, frame[last])
-    prove ticked(polynomial, 1, last - at) == times_x(polynomial, change)
     changes_are_carried(polynomial, before, change, frame[last])
   } else {
     prove damaged[..last] == frame[..last]

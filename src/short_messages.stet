@@ -64,9 +64,11 @@ pub simd fn drops(polynomial: Polynomial, longest: ShortLength) -> List<Example>
   proof heavy_is_caught(polynomial, changes, 1, fewest)
   for top in 0..longest - 1 {
     invariant every drop in found { drop.polynomial == polynomial }
-    invariant are_heavy(polynomial, changes, 0, 1 << top, fewest)
     invariant found.size > 0 and found[found.size - 1].flips() == fewest
     invariant are_all_drops(polynomial, top + 1, found)
+
+    // Every head so far has at least as many flips as the last drop.
+    invariant are_heavy(polynomial, changes, 0, 1 << top, fewest)
 
     best = best_with_top(polynomial, changes, tails, top)
     if Int(best >> 32) + 1 < fewest {
@@ -181,15 +183,10 @@ inline fn best_score(tails: [u64], low_scores: [u64], high_tail: u64, high_score
   high_order = high_score & 0xffff_ffff
   var best = u64.max_value()
   for i, tail in tails {
-    invariant every j in 0..i {
-      best >> 32 <= (low_scores[j] >> 32) + (tails[j] ^ high_tail).count_ones()
-    }
-
     proof halves_stay_apart(low_scores[i], high_score)
     best = min(best, (low_scores[i] ^ high_order) + (u64((tail ^ high_tail).count_ones()) << 32))
   }
 
-  proof halves_stay_apart(0, high_score)
   best + (high_score ^ high_order)
 }
 

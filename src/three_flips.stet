@@ -34,8 +34,6 @@ pub fn shortest_sets(
   // tables.
   var walk = min(reach, 3 << (polynomial.width / 2))
   loop {
-    invariant walk <= reach
-
     window = (polynomial.width - u64(walk).bit_width() - 2).clamp(1, max_window)
     marks = walk / window + 2
     if marks * words_per_mark > workspace.capacity() { fail Unsuited {} }
@@ -161,15 +159,7 @@ simd fn walk_up(
         remainders[window - 1 - below],
         edit shortest,
       )
-      proof lowest_bit_is_cleared(passed)
       passed &= passed - 1
-    }
-
-    prove every n in 0..window { not has_bit(passed, n) }
-    prove every power in top - window + 1..top + 1 {
-      if is_fresh { is_covered(polynomial, window, power, shortest.cleared()) }
-    } by {
-      prove not has_bit(passed, top - power)
     }
   }
 

@@ -51,7 +51,6 @@ fn find_period(polynomial: Polynomial, steps: Size, edit babies: [u64]) -> Int? 
   var leap: u64 = 1
   for baby in 1..steps + 1 {
     invariant leap == ticked(polynomial, 1, baby - 1) and has_no_period(polynomial, baby - 1)
-    invariant key_table.is_in_order(babies)
     invariant every n in 1..baby { key_table.holds(babies, ticked(polynomial, 1, n), u64(n)) }
 
     leap = times_x(polynomial, leap)
@@ -76,11 +75,6 @@ fn find_period(polynomial: Polynomial, steps: Size, edit babies: [u64]) -> Int? 
       ticked(polynomial, 1, n) != 1
     } by {
       remainders.ticks_add_up(polynomial, 1, n, leaps * steps - n)
-      prove key_table.holds(
-        babies,
-        ticked(polynomial, 1, leaps * steps - n),
-        u64(leaps * steps - n),
-      )
     }
 
     if baby != 0 { return leaps * steps - Int(baby) }
@@ -113,11 +107,6 @@ inline fn Multiples.of(polynomial: Polynomial, remainder: u64) -> Multiples {
   var by_digit = [[u64(0); 16]; 16], term = remainder
   for digit in 0..digits {
     invariant term == ticked(polynomial, remainder, 4 * digit)
-    invariant every done in 0..digit {
-      every value in 0..16 {
-        by_digit[done][value] == digit_times(polynomial, done, value, remainder)
-      }
-    }
 
     var multiples = [u64(0); 16]
     for bit in 0..4 {
@@ -157,8 +146,6 @@ inline fn Multiples.times(self, remainder: u64) -> u64 {
 
   var sum: u64 = 0
   for digit in 0..@digits {
-    invariant sum == @partial_sum(remainder, digit)
-
     sum ^= @by_digit[digit][Int((remainder >> (4 * digit)) & 15)]
   }
 

@@ -6,44 +6,9 @@ spec fn share_at(own: [Cover], is_hoped: Bool, level: Int) -> Int {
   own.sum(cover => if cover.level(is_hoped) == level { cover.share } else { 0 })
 }
 
-proof fn levels_add_up(own: [Cover], is_hoped: Bool, level: Int) {
-  claim exposed(own, is_hoped, level)
-    == exposed(own, is_hoped, level - 1) + share_at(own, is_hoped, level)
-  claim exposed(own, is_hoped, -1) == 0
-
-  if own.size > 0 { levels_add_up(own[..own.size - 1], is_hoped, level) }
-}
-
-// The lowest level from `level` up at which they differ, or else `level_count`.
-spec fn first_difference(a: Exposure, b: Exposure, level: Int) -> Int {
-  require 0 <= level <= level_count
-  decreases level_count - level
-  claim level <= result <= level_count and (result == level_count or a[result] != b[result])
-  claim every lower in level..result { a[lower] == b[lower] }
-
-  if level == level_count or a[level] != b[level] {
-    level
-  } else {
-    first_difference(a, b, level + 1)
-  }
-}
-
-proof fn first_difference_decides(a: Exposure, b: Exposure) {
-  spec level = first_difference(a, b, 0)
-  claim is_less(a, b) == (level < level_count and a[level] < b[level])
-  claim is_less(b, a) == (level < level_count and b[level] < a[level])
-
-  unfold is_less(a, b)
-  unfold is_less(b, a)
-}
-
 proof fn less_is_an_order(a: Exposure, b: Exposure, c: Exposure) {
   claim not (is_less(a, b) and is_less(b, a))
   claim not is_less(a, c) or is_less(a, b) or is_less(b, c)
-
-  first_difference_decides(a, b)
-  first_difference_decides(a, c)
-  first_difference_decides(b, c)
 }
 
 proof fn better_is_an_order(exposures: [Exposure]) {
@@ -71,9 +36,6 @@ proof fn less_exposed_beats(
 ) {
   require is_exposure_of(x, a, is_a_hoped), is_exposure_of(y, b, is_b_hoped)
   claim is_less(x, y) == beats(a, is_a_hoped, b, is_b_hoped)
-
-  unfold is_less(x, y)
-  unfold beats(a, is_a_hoped, b, is_b_hoped)
 }
 
 spec fn members(kind_of: [Size], kind: Int) -> Int { kind_of.count(other => other == kind) }
@@ -89,21 +51,7 @@ proof fn members_add_up(kind_of: [Size], kinds: [Int]) {
 
   claim members_of_all(kind_of, kinds) == kind_of.count(kind => kinds.has(kind))
 
-  if kinds.size > 0 {
-    members_add_up(kind_of, kinds[..kinds.size - 1])
-    one_more_kind(kind_of, kinds)
-  }
-}
-
-proof fn one_more_kind(kind_of: [Size], kinds: [Int]) {
-  spec earlier = kinds[..kinds.size - 1]
-
-  require kinds.size > 0, not earlier.has(kinds[kinds.size - 1])
-
-  claim kind_of.count(kind => kinds.has(kind))
-    == kind_of.count(kind => earlier.has(kind)) + members(kind_of, kinds[kinds.size - 1])
-
-  if kind_of.size > 0 { one_more_kind(kind_of[..kind_of.size - 1], kinds) }
+  if kinds.size > 0 { members_add_up(kind_of, kinds[..kinds.size - 1]) }
 }
 
 spec fn Tally.is_of(self, kinds: [List<Cover>], kind_of: [Size], is_hoped: Bool) -> Bool {
@@ -166,7 +114,6 @@ proof fn counts_those_ahead(
       tally.sorted[..end].has(kind) == beats(kinds[kind], are_hoped, own, is_hoped)
     } by {
       less_exposed_beats(tally.exposures[kind], kinds[kind], are_hoped, limit, own, is_hoped)
-      if tally.sorted.find(kind) is some(i) { prove tally.is_below(i, limit) == (i < end) }
     }
 
     members_add_up(kind_of, tally.sorted[..end])
@@ -175,21 +122,6 @@ proof fn counts_those_ahead(
       kind => tally.sorted[..end].has(kind),
       kind => kind < kinds.size and beats(kinds[kind], are_hoped, own, is_hoped),
     )
-  }
-}
-
-proof fn as_good_is_less_exposed(
-  a: [Cover],
-  is_a_hoped: Bool,
-  b: [Cover],
-  is_b_hoped: Bool,
-  level: Int,
-) {
-  require is_as_good(a, is_a_hoped, b, is_b_hoped)
-  claim exposed(a, is_a_hoped, level) <= exposed(b, is_b_hoped, level)
-
-  if a.size > 0 {
-    as_good_is_less_exposed(a[..a.size - 1], is_a_hoped, b[..b.size - 1], is_b_hoped, level)
   }
 }
 
@@ -213,38 +145,7 @@ proof fn still_beats(
   prove every level in 0..level_count {
     exposed(better, is_better_hoped, level) <= exposed(a, is_a_hoped, level)
       and exposed(b, is_b_hoped, level) <= exposed(worse, is_worse_hoped, level)
-  } by {
-    as_good_is_less_exposed(better, is_better_hoped, a, is_a_hoped, level)
-    as_good_is_less_exposed(b, is_b_hoped, worse, is_worse_hoped, level)
   }
-
-  first = first_unequal(better, is_better_hoped, worse, is_worse_hoped, 0)
-  prove first == level_count
-    or exposed(better, is_better_hoped, first) != exposed(worse, is_worse_hoped, first)
-  unfold beats(a, is_a_hoped, b, is_b_hoped)
-  unfold beats(better, is_better_hoped, worse, is_worse_hoped)
-}
-
-spec fn first_unequal(
-  a: [Cover],
-  is_a_hoped: Bool,
-  b: [Cover],
-  is_b_hoped: Bool,
-  level: Int,
-) -> Int {
-  require 0 <= level <= level_count
-  decreases level_count - level
-  claim level <= result <= level_count
-  claim result == level_count or exposed(a, is_a_hoped, result) != exposed(b, is_b_hoped, result)
-  claim every lower in level..result {
-    exposed(a, is_a_hoped, lower) == exposed(b, is_b_hoped, lower)
-  }
-
-  if level == level_count or exposed(a, is_a_hoped, level) != exposed(b, is_b_hoped, level) {
-    return level
-  }
-
-  first_unequal(a, is_a_hoped, b, is_b_hoped, level + 1)
 }
 
 proof fn fewer_are_ahead(kinds: [List<Cover>], kind_of: [Size], a: [Cover], b: [Cover]) {
@@ -282,6 +183,5 @@ proof fn truth_is_between(
     truth_is_between(kinds, kind_of, truths, candidate, count - 1)
     still_beats(truths[count - 1], false, other, false, own, true, truths[candidate], false)
     still_beats(other, true, truths[count - 1], false, truths[candidate], false, own, false)
-    unfold beats(truths[candidate], false, truths[candidate], false)
   }
 }

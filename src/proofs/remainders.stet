@@ -84,8 +84,6 @@ pub proof fn products_are_linear(polynomial: Polynomial, a: u64, b: u64, factor:
     prove product(polynomial, a ^ b, factor) == if_odd(a ^ b, factor) ^ (x ^ y)
     prove product(polynomial, a, factor) == if_odd(a, factor) ^ x
     prove product(polynomial, b, factor) == if_odd(b, factor) ^ y
-    prove if_odd(a ^ b, factor) ^ (x ^ y)
-      == (if_odd(a, factor) ^ x) ^ (if_odd(b, factor) ^ y) by bits
   }
 }
 

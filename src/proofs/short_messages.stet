@@ -53,14 +53,7 @@ proof fn no_bits_change_nothing(changes: Changes, bits: Int) {
   require bits <= max_bits
   claim change_of(changes, 0, bits) == 0
 
-  unfold change_of(changes, 0, bits)
   if bits > 0 { no_bits_change_nothing(changes, bits - 1) }
-}
-
-proof fn terms_add_up(a: u64, b: u64, bit: Int, change: u64, x: u64, y: u64) {
-  require 0 <= bit < 64
-  claim (x ^ y) ^ if_set(a ^ b, bit, change)
-    == (x ^ if_set(a, bit, change)) ^ (y ^ if_set(b, bit, change)) by bits
 }
 
 proof fn changes_are_linear(changes: Changes, a: u64, b: u64, bits: Int) {
@@ -70,28 +63,14 @@ proof fn changes_are_linear(changes: Changes, a: u64, b: u64, bits: Int) {
   unfold change_of(changes, a ^ b, bits)
   unfold change_of(changes, a, bits)
   unfold change_of(changes, b, bits)
-  if bits > 0 {
-    changes_are_linear(changes, a, b, bits - 1)
-    terms_add_up(
-      a,
-      b,
-      bits - 1,
-      changes[bits - 1],
-      change_of(changes, a, bits - 1),
-      change_of(changes, b, bits - 1),
-    )
-  }
+  if bits > 0 { changes_are_linear(changes, a, b, bits - 1) }
 }
 
 proof fn change_of_a_bit(changes: Changes, bit: Int, bits: Int) {
   require 0 <= bit < max_bits, bits <= max_bits
   claim change_of(changes, u64(1) << bit, bits) == if bit < bits { changes[bit] } else { 0 }
 
-  unfold change_of(changes, u64(1) << bit, bits)
-  if bits > 0 {
-    change_of_a_bit(changes, bit, bits - 1)
-    prove (((u64(1) << bit) >> (bits - 1)) & 1 == 1) == (bit == bits - 1) by bits
-  }
+  if bits > 0 { change_of_a_bit(changes, bit, bits - 1) }
 }
 
 proof fn one_bit_adds_its_change(changes: Changes, head: u64, bit: Int, bits: Int) {
@@ -174,8 +153,6 @@ proof fn head_has_a_step(top: Int, head: u64) {
   require table_bits <= top < max_bits - 1, 1 << top <= head < 2 << top
   claim step_of(top, head) < 1 << (top - table_bits)
   claim head == head_at(top, Int(step_of(top, head))) ^ (head & 255)
-
-  cases top
 }
 
 proof fn blocks_cover_heads(polynomial: Polynomial, changes: Changes, top: Int, flips: Int) {
@@ -207,7 +184,6 @@ proof fn top_term_leaves_taps(polynomial: Polynomial) {
   claim ticked(polynomial, 1, polynomial.width) == polynomial.taps
 
   remainders.low_powers_are_bits(polynomial, polynomial.width - 1)
-  prove times_x(polynomial, u64(1) << (polynomial.width - 1)) == polynomial.taps by bits
 }
 
 // These are the head and the tail of some flips, which are all above the power 0.
@@ -240,14 +216,9 @@ spec fn with_flip(polynomial: Polynomial, parts: (u64, u64), power: Int) -> (u64
   }
 }
 
-proof fn one_more_flip(bits: u64, n: Int) {
-  require 0 <= n < 64
-  claim (bits ^ (u64(1) << n)).count_ones() <= bits.count_ones() + 1 by { cases n }
-}
-
 proof fn stays_below(bits: u64, n: Int, end: Int) {
   require 0 <= n < end < max_bits, bits < 1 << end
-  claim bits ^ (u64(1) << n) < 1 << end by { cases end }
+  claim bits ^ (u64(1) << n) < 1 << end
 }
 
 proof fn folds_add_up(polynomial: Polynomial, a: u64, b: u64) {
@@ -278,7 +249,6 @@ proof fn flip_in_head(
   )
 
   folds_add_up(polynomial, change, effect)
-  one_more_flip(head, bit)
   one_bit_adds_its_change(changes, head, bit, max_bits)
   stays_below(head, bit, length - 1)
   terms_regroup(change_of(changes, head, max_bits), tail, changes[bit])
@@ -308,7 +278,6 @@ proof fn flip_in_tail(
   )
 
   folds_add_up(polynomial, change, effect)
-  one_more_flip(tail, bit)
   terms_regroup(change_of(changes, head, max_bits), tail, u64(1) << bit)
 }
 
@@ -326,7 +295,6 @@ proof fn low_powers_fold(polynomial: Polynomial, power: Int) {
     prove folded(polynomial, polynomial.taps) == 1 by bits
   } else {
     remainders.low_powers_are_bits(polynomial, power)
-    prove folded(polynomial, u64(1) << power) == u64(1) << power by bits
   }
 }
 
@@ -360,8 +328,6 @@ proof fn parts_add_up(
     power = end - at
     effect = ticked(polynomial, 1, power)
     parts_add_up(polynomial, changes, length, earlier, end)
-    prove example.change_by(polynomial, positions, end + 1) == change ^ effect
-    unfold with_flip(polynomial, before, power)
     if power > polynomial.width {
       flip_in_head(
         polynomial,
@@ -388,8 +354,6 @@ proof fn parts_add_up(
         effect,
       )
     }
-  } else {
-    no_bits_change_nothing(changes, max_bits)
   }
 }
 
@@ -408,16 +372,12 @@ proof fn set_has_a_head(
   end = positions[positions.size - 1]
   earlier = positions[..positions.size - 1]
   (head, tail) = parts_of(polynomial, earlier, end)
-  prove every i in 0..positions.size {
-    every j in 0..i { positions[j] < positions[i] }
-  }
 
   protection.ends_cancel(polynomial, positions, length + polynomial.width)
   prove example.change_by(polynomial, earlier, end + 1) == 1
   parts_add_up(polynomial, changes, length, earlier, end)
   prove folded(polynomial, 1) == polynomial.taps by bits
   prove change_of(changes, head, max_bits) ^ polynomial.taps == tail
-  prove weight(polynomial, changes, u64(Int(head))) >= fewest
 }
 
 proof fn heavy_is_caught(
@@ -438,7 +398,5 @@ proof fn heavy_is_caught(
     } by {
       set_has_a_head(polynomial, changes, length, set.positions, fewest)
     }
-
-    unfold protection.is_clear(polynomial, flips, length + polynomial.width - 1)
   }
 }

@@ -11,13 +11,6 @@ proof fn one_more_bit(bits: u64, low: u64) {
   claim every n in 1..64 { has_bit((bits <<% 1) | low, n) == has_bit(bits, n - 1) } by bits
 }
 
-proof fn lowest_bit_is_cleared(bits: u64) {
-  require bits != 0
-  claim every n in 0..64 {
-    has_bit(bits & (bits - 1), n) == (has_bit(bits, n) and n != bits.trailing_zeros())
-  } by bits
-}
-
 proof fn bits_stay_set(bits: u64, n: Int) {
   require 0 <= n < 64
   claim every other in 0..64 {
@@ -166,7 +159,6 @@ proof fn filter_misses_nothing(
 
   prove every mark in 1..top { is_tried(polynomial, window, mark, top, cleared) } by {
     other_keys_are_tried(polynomial, window, mark, top, cleared)
-    cases mark < end
   }
 }
 
@@ -175,8 +167,6 @@ proof fn three_changes(polynomial: Polynomial, positions: [Int], frame_size: Int
   claim ticked(polynomial, 1, frame_size - 1 - positions[0])
       ^ ticked(polynomial, 1, frame_size - 1 - positions[1])
     == ticked(polynomial, 1, frame_size - 1 - positions[2])
-
-  unfold example.change_by(polynomial, positions, frame_size) 4
 }
 
 proof fn covered_is_long(
@@ -195,9 +185,7 @@ proof fn covered_is_long(
   claim top - bottom > cleared
 
   remainders.low_powers_are_bits(polynomial, bottom)
-  prove is_covered(polynomial, window, top, cleared)
   prove is_tried(polynomial, window, mark, top, cleared)
-  cases bottom
 }
 
 // Every set can be moved so that its bottom is in the window, and its middle is on a mark.
@@ -213,12 +201,9 @@ proof fn covered_is_clear(polynomial: Polynomial, window: Window, last_top: Int,
     mark = (end - set.positions[1] + window - 1) / window
     bottom = mark * window - (end - set.positions[1])
     top = bottom + end - set.positions[0]
-    prove mark >= 1 and 0 <= bottom < window and mark <= mark * window < top
     protection.ends_cancel(polynomial, set.positions, cleared + 1)
     example.still_cancels(polynomial, set.positions, end + 1, end + 1 + bottom)
     three_changes(polynomial, set.positions, end + 1 + bottom)
     covered_is_long(polynomial, window, last_top, cleared, bottom, mark, top)
   }
-
-  unfold is_clear(polynomial, 3, cleared)
 }
