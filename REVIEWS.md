@@ -1,0 +1,39 @@
+# Reviews
+
+## Independent review, 2027-01-06
+No wrong row, example or rank was found. The bugs are in time and memory.
+
+### What was tried
+- 617 checks of up to 23 bits, each under nine caps and lengths, against an exact search in C.
+- 2,587 checks of 24 to 64 bits, against their own mirror images and under other caps and lengths.
+  Most were regular on purpose: sparse, nearly all ones, repeating, squared, or BCH codes.
+- 28,000 reports against a build that only has the plain meeting, on one to four cores.
+- 3,700 rankings of up to 80 candidates, against ranks worked out from the printed tables.
+- Each limit on a width, a length, a share and a cap, odd arguments, a full disk and a closed output.
+- Peak memory under caps of up to 4G, and with long lists of lengths.
+
+### Bugs, worst first
+1. **Traffic with many lengths takes gigabytes, whatever the cap.** With `-m 1M`, all 32,768 checks
+   of 16 bits and every length from 1B to 1500B, the peak is 770 MB. With every length from 1 to
+   2048 bits it's 1.8 GB. NOTES.md says that the ranking takes 7 MB for that many candidates.
+2. **A wide check with only low terms takes minutes.** `-l 16384B x^64+x^8+x^5+x^4+x^3+x^2+1` takes
+   156 s, where a dense check of 64 bits takes 1 s. Such checks are cheap in hardware, so a designer
+   would try them. `-l 1000000B 64:0x566B1` hadn't finished after 150 s.
+3. **A short period takes the whole cap.** `-m 4G -l 1152921504606846976 x^64+x+1` takes 4 GB and 3 s
+   to find two flips that are 4,095 bits apart. NOTES.md says that memory is only taken as a search
+   needs it.
+
+### For the owner to decide
+- **Shares never change a ranking.** Protection only falls with length, so the rule always comes down
+  to who protects the longest length best, then the next longest, and so on. `-l 8B:1000000,30B:1`
+  ranks as `-l 8B:1,30B:1000000` does, and 300 drawn cases agreed. Either shares can go, or they need
+  a rule that trades a rare long message against common short ones.
+- **How far a cap reaches depends on the longest length that's asked for.** For ECMA-182's check at
+  4,500 bits, `-l 4500` says "at least 5" and `-l 4500,12000` says "at least 7". Both are true. A
+  reach that depended on the cap alone would be less surprising, and would change reports.
+- **A comma in a number makes two lengths.** `-l 2,048` means 2 bits and 48 bits, though the ranking
+  prints 2048 as "2,048". The headings show it. Refusing a leading zero would catch some of these.
+- **Time has no limit, and grows faster than the cap.** `-l 1152921504606846976 64:0x1B` takes 8 s
+  with the default cap and 35 s with 130M, and prints nothing meanwhile.
+- **That the searches for four or more flips miss nothing is only tested,** as README.md says, and a
+  miss would overstate protection without warning. None of the runs above showed one.
