@@ -28,3 +28,9 @@ narrow = [f"32:{0x04C11DB7 + 0x01010100 * i:#x}" for i in range(150)]
 for lengths in ["9000B", "40000B", LONGEST]:
     peak = peak_kb(["--memory", "16M", "--lengths", lengths, *narrow, ISO, *narrow, "64:0xAD93D23594C93651"])
     assert peak <= 16 * 1024 + OVERHEAD_KB + SHARES_KB, f"many candidates took {peak} KB at {lengths}"
+
+# The peak that's reported is never below this script's own, which is largest with many arguments.
+SCRIPT_KB = 24 * 1024
+every_16 = [f"16:{taps:#x}" for taps in range(1, 1 << 16, 2)]
+peak = peak_kb(["--memory", "1M", "--lengths", ",".join(f"{size}B" for size in range(1, 1501)), *every_16])
+assert peak <= SCRIPT_KB + SHARES_KB, f"every length of an Ethernet frame took {peak} KB"
