@@ -1,6 +1,7 @@
 #!/usr/bin/env python3
 # Runs searches that fill the memory cap, and checks the built program's real peak memory.
 import os
+import random
 import subprocess
 
 # The program itself, its threads' stacks and its report.
@@ -34,3 +35,13 @@ SCRIPT_KB = 24 * 1024
 every_16 = [f"16:{taps:#x}" for taps in range(1, 1 << 16, 2)]
 peak = peak_kb(["--memory", "1M", "--lengths", ",".join(f"{size}B" for size in range(1, 1501)), *every_16])
 assert peak <= SCRIPT_KB + SHARES_KB, f"every length of an Ethernet frame took {peak} KB"
+
+# Whatever the traffic is, each candidate and each length adds a little, and each pair of them nothing.
+random.seed(1)
+for width, count, lengths in [(12, 2000, 10_000), (16, 8000, 1000), (20, 4000, 3000), (32, 2000, 2000)]:
+    for cap_kb in [4, 256]:
+        candidates = [f"{width}:{random.getrandbits(width) | 1:#x}" for _ in range(count)]
+        traffic = ",".join(f"{int(2 ** random.uniform(0, 13))}:{random.randint(1, 9)}" for _ in range(lengths))
+        peak = peak_kb(["--memory", f"{cap_kb}K", "--lengths", traffic, *candidates])
+        allowed = cap_kb + OVERHEAD_KB + SHARES_KB + 2 * count + lengths // 2
+        assert peak <= max(allowed, SCRIPT_KB), f"{count} candidates at {lengths} lengths took {peak} KB"
