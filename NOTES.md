@@ -7,8 +7,8 @@ SPEC.md is a brief, so these were decided here.
   would let strong protection of short messages hide a weak spot in long ones.
 - **What does the memory cap cover?** The search's tables. The program itself, its report and the
   few sets of flips that a search has found take a few megabytes more, and the allocator may keep up
-  to 512 KB of freed tables for each core. The arguments and the ranking grow with the input, to
-  7 MB for 32,768 candidates.
+  to 512 KB of freed tables for each core. The arguments and the ranking take up to 2 KB for each
+  candidate, and half a KB for each length.
 - **Should a cap reach further, now that the searches are smaller?** It reaches as far as the plain
   meeting's tables would fit, even where a quick search needs a tenth of that. Reaching further would
   turn some unknowns into answers, but it would change reports and take longer.

@@ -101,7 +101,7 @@ has left of the cap. Outside the blocks, each worker of a quick search keeps at 
 **Ranking.** A rank is 1 plus the number of candidates that are better by the worst-case rule, and
 the candidates are listed once each, by rank. A candidate never ranks below one that protects no
 length better. However each candidate's unknowns turn out, its true rank is in the "could be" range.
-Packing a candidate's levels, finding its kind and unpacking them are each proved to keep them.
+Candidates are ranked by kind, and a kind has the counts that were found for each of your lengths.
 
 ## What's only tested
 - That these miss nothing: the quick searches for four or more flips (src/five_flips.stet and
@@ -113,7 +113,8 @@ Packing a candidate's levels, finding its kind and unpacking them are each prove
   - a script's own search and planted sets, through the built program (test/wide_checks.py)
 - That enough memory leaves nothing unknown. The proofs would allow a search that cleared too little.
 - That the quick searches print what the plain meeting would, on any number of cores.
-- Reading the arguments, passing each candidate's levels to the ranking, and printing the report.
+- Reading the arguments, passing each candidate's kind to the ranking, and printing the report.
   Printed examples are tried on the CRCs of zlib and Python.
 - That the searches keep no large table outside the blocks, and that the whole process stays within
   4 MB of the cap with a few candidates. With hundreds, it may take 512 KB more for each core.
+  Beyond that, memory grows with the number of candidates plus the number of lengths.

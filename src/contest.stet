@@ -3,7 +3,9 @@
 // When there are many, each core takes a few at a time, with a share of the memory cap. A candidate
 // that needs more than a share is surveyed again by itself, so its answer is the same either way.
 import parallel
+import ./kind { Kind }
 import ./polynomial { Polynomial }
+import ./profile { Length }
 import ./ranking { Field }
 import ./report
 import ./survey { survey }
@@ -28,21 +30,22 @@ pub fn run(
   claim never uses Workspace.new
   claim never uses Workspace.shares except [on_all_cores]
 
+  lengths = traffic.lengths_of(sent)
   var field = Field.new()
   if candidates.size < 2 * workspace.cores {
-    one_by_one(candidates, sent, edit workspace, edit field, print)
+    one_by_one(candidates, lengths, edit workspace, edit field, print)
     return field
   }
 
   size = job_size(candidates)
   for batch in candidates.chunks(size * jobs_per_batch) {
     jobs = batch.chunks(size).list()
-    for i, result in on_all_cores(jobs, sent, workspace) {
+    for i, result in on_all_cores(jobs, lengths, workspace) {
       if result is some(sheet) {
         print(sheet.text)
-        sheet.enter(sent, edit field)
+        for kind in sheet.kinds { field.add(kind) }
       } else {
-        one_by_one(jobs[i], sent, edit workspace, edit field, print)
+        one_by_one(jobs[i], lengths, edit workspace, edit field, print)
       }
     }
   }
@@ -56,7 +59,7 @@ type Job { number: Size, share: Workspace, sheet: Sheet? = none }
 
 // Returns each job's sheet, or none if it needs more than a share. The workspace can't grow
 // meanwhile, and the shares are gone when this returns.
-fn on_all_cores(jobs: [[Polynomial]], sent: [Messages], workspace: Workspace) -> List<Sheet?> {
+fn on_all_cores(jobs: [[Polynomial]], lengths: [Length], workspace: Workspace) -> List<Sheet?> {
   claim Workspace.shares.calls.size <= 1
 
   agenda = parallel.work_through(
@@ -69,7 +72,7 @@ fn on_all_cores(jobs: [[Polynomial]], sent: [Messages], workspace: Workspace) ->
       Job { number: plan.started - 1, share }
     },
     run: (take job) => {
-      job.sheet = Sheet.of(jobs[job.number], sent, edit job.share) catch _ { none }
+      job.sheet = Sheet.of(jobs[job.number], lengths, edit job.share) catch _ { none }
       job
     },
     finish: (edit plan, take job) => {
@@ -84,38 +87,37 @@ fn on_all_cores(jobs: [[Polynomial]], sent: [Messages], workspace: Workspace) ->
 
 fn one_by_one(
   candidates: [Polynomial],
-  sent: [Messages],
+  lengths: [Length],
   edit workspace: Workspace,
   edit field: Field,
   print: fn(Str),
 ) {
   for job in candidates.chunks(1) {
-    sheet = Sheet.of(job, sent, edit workspace) catch _ { panic("only a share can be too small") }
+    sheet = Sheet.of(job, lengths, edit workspace) catch _ {
+      panic("only a share can be too small")
+    }
+
     print(sheet.text)
-    sheet.enter(sent, edit field)
+    for kind in sheet.kinds { field.add(kind) }
   }
 }
 
-// Some candidates' tables, with a blank line between them, and their levels for the ranking.
-type Sheet { text: Text, levels: List<u8> }
+// Some candidates' tables, with a blank line between them, and their kinds for the ranking.
+type Sheet { text: Text, kinds: List<Kind> }
 
 // This much is enough for most tables.
 const bytes_per_table = 512
 
-fn Sheet.of(candidates: [Polynomial], sent: [Messages], edit workspace: Workspace) -> Sheet {
-  longest = traffic.longest(sent)
-  var text = "", levels = List<u8>()
+fn Sheet.of(candidates: [Polynomial], lengths: [Length], edit workspace: Workspace) -> Sheet {
+  longest = lengths.last() else panic("there's no traffic")
+  var text = "", kinds = List<Kind>()
   text.reserve(bytes_per_table * candidates.size)
   for i, candidate in candidates {
     profile = survey(candidate, longest, edit workspace)
     if i > 0 { text.push('\n') }
     report.add_protection_table(edit text, profile, longest)
-    ranking.add_levels(edit levels, profile, sent)
+    kinds.push(Kind.of(profile, lengths))
   }
 
-  Sheet { text, levels }
-}
-
-fn Sheet.enter(self, sent: [Messages], edit field: Field) {
-  for levels in @levels.chunks(2 * sent.size) { field.add(levels) }
+  Sheet { text, kinds }
 }

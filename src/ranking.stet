@@ -1,171 +1,194 @@
 // Ranks candidates for the designer's traffic, by the protection that's certain.
 part proofs/ranking
 
+import ./kind { Caught, Kind }
 import ./polynomial { max_width }
-import ./profile { Profile }
-import ./traffic { Messages, Share }
-
-// A check can't catch more flips than it has bits.
-pub type Caught = Int where 0 <= it <= max_width
-
-// How a candidate protects one share of the traffic. The two counts differ where some are unknown.
-pub data Cover { share: Share, caught: Caught, at_best: Caught } where caught <= at_best
+import ./traffic { Messages }
 
 // Candidates that tie have the same rank. However the unknown counts turn out, the true rank is
 // from `best` to `worst`.
 pub data Place { rank: Int, best: Int, worst: Int }
 
-// Adds a profile's levels to a list. They're `caught` and then `at_best`, for each of the traffic's
-// lengths.
-pub fn add_levels(edit levels: List<u8>, profile: Profile, traffic: [Messages]) {
-  claim levels.size == old levels.size + 2 * traffic.size
-    and levels[..old levels.size] == old levels
-  claim every i, messages in traffic {
-    levels[old levels.size + 2 * i] == profile.caught(messages.length)
-      and levels[old levels.size + 2 * i + 1] == profile.caught_at_best(messages.length)
-  }
+// The candidates so far. Many are of one kind, so it's the kinds that are ranked.
+pub type Field { numbers: Map<Kind, Size>, pub readonly kind_of: List<Size> }
+  claim every i, entry in @numbers.entry_list() { entry.value == i }
+  claim every kind in @kind_of { kind < @numbers.size }
 
-  for messages in traffic {
-    levels.push(u8(profile.caught(messages.length)))
-    levels.push(u8(profile.caught_at_best(messages.length)))
-  }
-}
-
-// The candidates so far. Those with the same levels are of one kind, and there are seldom more than
-// a few dozen kinds, so it's the kinds that are ranked.
-pub type Field { kinds: Map<List<u8>, Size>, pub readonly kind_of: List<Size> }
-  claim every i, entry in @kinds.entry_list() { entry.value == i }
-  claim every kind in @kind_of { kind < @kinds.size }
-
-// The levels that a candidate's kind has.
-pub spec fn Field.levels_of(self, candidate: Int) -> [u8] {
+pub spec fn Field.candidate(self, candidate: Int) -> Kind {
   require 0 <= candidate < @kind_of.size
 
-  @kinds.entry_list()[@kind_of[candidate]].key
+  @numbers.entry_list()[@kind_of[candidate]].key
 }
 
-pub fn Field.new() -> Field { Field { kinds: Map(), kind_of: [] } }
+pub fn Field.new() -> Field { Field { numbers: Map(), kind_of: [] } }
 
-pub fn Field.add(edit self, levels: [u8]) {
-  claim @kind_of.size == old @kind_of.size + 1 and @levels_of(old @kind_of.size) == levels
+pub fn Field.add(edit self, kind: Kind) {
+  claim @kind_of.size == old @kind_of.size + 1 and @candidate(old @kind_of.size) == kind
   claim every earlier in 0..old @kind_of.size {
-    @levels_of(earlier) == (old self).levels_of(earlier)
+    @candidate(earlier) == (old self).candidate(earlier)
   }
 
-  @kind_of.push(@kinds.get_or_insert(levels, @kinds.size))
+  @kind_of.push(@numbers.get_or_insert(kind, @numbers.size))
 }
 
-// Returns each kind's covers of the traffic.
-pub fn Field.covers(self, traffic: [Messages]) -> List<List<Cover>> {
-  claim every candidate, kind in @kind_of {
-    result[kind].size == traffic.size and every i, cover in result[kind] {
-      cover.share == traffic[i].share
-        and cover.caught == @levels_of(candidate)[2 * i]
-        and cover.at_best == @levels_of(candidate)[2 * i + 1]
-    }
-  }
+pub fn Field.kinds(self) -> List<Kind> {
+  claim every candidate, kind in @kind_of { result[kind] == @candidate(candidate) }
 
-  @kinds.map((levels, _) => List.filled_by(traffic.size, i => Cover {
-    share: traffic[i].share,
-    caught: levels[2 * i],
-    at_best: levels[2 * i + 1],
-  }))
+  @numbers.keys()
 }
 
-inline fn Cover.level(self, is_hoped: Bool) -> Caught {
-  if is_hoped { @at_best } else { @caught }
+inline fn level_at(own: Kind, is_hoped: Bool, messages: Messages) -> Caught {
+  cover = own.at(messages.length)
+  if is_hoped { cover.at_best } else { cover.caught }
 }
 
 // The share of the traffic that has no more protection than this.
-spec fn exposed(own: [Cover], is_hoped: Bool, level: Int) -> Int {
-  own.sum(cover => if cover.level(is_hoped) <= level { cover.share } else { 0 })
+spec fn exposed(traffic: [Messages], own: Kind, is_hoped: Bool, level: Int) -> Int {
+  traffic.sum(it => if level_at(own, is_hoped, it) <= level { it.share } else { 0 })
 }
 
 // The worst case decides: at the lowest level where they differ, `a` has less traffic exposed. Each
 // side is taken at what's certain, or else at what's hoped for.
-spec fn beats(a: [Cover], is_a_hoped: Bool, b: [Cover], is_b_hoped: Bool) -> Bool {
+spec fn beats(traffic: [Messages], a: Kind, is_a_hoped: Bool, b: Kind, is_b_hoped: Bool) -> Bool {
   opaque
   any level in 0..level_count {
-    exposed(a, is_a_hoped, level) < exposed(b, is_b_hoped, level) and every lower in 0..level {
-      exposed(a, is_a_hoped, lower) == exposed(b, is_b_hoped, lower)
-    }
+    exposed(traffic, a, is_a_hoped, level) < exposed(traffic, b, is_b_hoped, level)
+      and every lower in 0..level {
+        exposed(traffic, a, is_a_hoped, lower) == exposed(traffic, b, is_b_hoped, lower)
+      }
   }
 }
 
 // How many candidates beat this kind.
 spec fn ahead(
-  kinds: [List<Cover>],
+  traffic: [Messages],
+  kinds: [Kind],
   kind_of: [Size],
   are_hoped: Bool,
-  own: [Cover],
+  own: Kind,
   is_hoped: Bool,
 ) -> Int {
-  kind_of.count(kind => kind < kinds.size and beats(kinds[kind], are_hoped, own, is_hoped))
+  kind_of.count(kind => kind < kinds.size and beats(traffic, kinds[kind], are_hoped, own, is_hoped))
 }
 
-spec fn is_place_of(kinds: [List<Cover>], kind_of: [Size], own: [Cover], place: Place) -> Bool {
-  place.rank == 1 + ahead(kinds, kind_of, false, own, false)
-    and place.best == 1 + ahead(kinds, kind_of, false, own, true)
+spec fn is_place_of(
+  traffic: [Messages],
+  kinds: [Kind],
+  kind_of: [Size],
+  own: Kind,
+  place: Place,
+) -> Bool {
+  place.rank == 1 + ahead(traffic, kinds, kind_of, false, own, false)
+    and place.best == 1 + ahead(traffic, kinds, kind_of, false, own, true)
     and place.worst
-      == 1 + ahead(kinds, kind_of, true, own, false) - Int(beats(own, true, own, false))
+      == 1
+        + ahead(traffic, kinds, kind_of, true, own, false)
+        - Int(beats(traffic, own, true, own, false))
 }
 
-// They cover the same traffic, and `a` is at least as good at every length.
-spec fn is_as_good(a: [Cover], is_a_hoped: Bool, b: [Cover], is_b_hoped: Bool) -> Bool {
-  a.size == b.size and every i in 0..a.size {
-    a[i].share == b[i].share and a[i].level(is_a_hoped) >= b[i].level(is_b_hoped)
+// `a` is at least as good at every length of the traffic.
+spec fn is_as_good(
+  traffic: [Messages],
+  a: Kind,
+  is_a_hoped: Bool,
+  b: Kind,
+  is_b_hoped: Bool,
+) -> Bool {
+  every messages in traffic {
+    level_at(a, is_a_hoped, messages) >= level_at(b, is_b_hoped, messages)
   }
 }
 
 // A candidate never ranks below one that protects no length of the traffic better.
-pub proof fn no_better_is_not_ahead(kinds: [List<Cover>], kind_of: [Size], a: Size, b: Size) {
-  require a < kinds.size, b < kinds.size, is_as_good(kinds[a], false, kinds[b], false)
-  claim if rank(kinds, kind_of) returns places { places[a].rank <= places[b].rank }
+pub proof fn no_better_is_not_ahead(
+  traffic: [Messages],
+  kinds: [Kind],
+  kind_of: [Size],
+  a: Size,
+  b: Size,
+) {
+  require a < kinds.size, b < kinds.size, is_as_good(traffic, kinds[a], false, kinds[b], false)
+  claim if rank(traffic, kinds, kind_of) returns places { places[a].rank <= places[b].rank }
 
-  fewer_are_ahead(kinds, kind_of, kinds[a], kinds[b])
+  fewer_are_ahead(traffic, kinds, kind_of, kinds[a], kinds[b])
 }
 
 // However each candidate's unknowns turn out, its true rank is in the range that's given. truths[i]
 // has what candidate i really catches.
 pub proof fn true_rank_is_in_range(
-  kinds: [List<Cover>],
+  traffic: [Messages],
+  kinds: [Kind],
   kind_of: [Size],
-  truths: [List<Cover>],
+  truths: [Kind],
   candidate: Size,
 ) {
-  require candidate < kind_of.size, could_be(kinds, kind_of, truths)
-  claim if rank(kinds, kind_of) returns places {
+  require candidate < kind_of.size, could_be(traffic, kinds, kind_of, truths)
+  claim if rank(traffic, kinds, kind_of) returns places {
     places[kind_of[candidate]].best
-      <= 1 + truths.count(other => beats(other, false, truths[candidate], false))
+      <= 1 + truths.count(other => beats(traffic, other, false, truths[candidate], false))
       <= places[kind_of[candidate]].worst
   }
 
-  truth_is_between(kinds, kind_of, truths, candidate, kind_of.size)
+  truth_is_between(traffic, kinds, kind_of, truths, candidate, kind_of.size)
 }
 
-spec fn could_be(kinds: [List<Cover>], kind_of: [Size], truths: [List<Cover>]) -> Bool {
+spec fn could_be(traffic: [Messages], kinds: [Kind], kind_of: [Size], truths: [Kind]) -> Bool {
   truths.size == kind_of.size and every i, kind in kind_of {
     kind < kinds.size
-      and is_as_good(truths[i], false, kinds[kind], false)
-      and is_as_good(kinds[kind], true, truths[i], false)
+      and is_as_good(traffic, truths[i], false, kinds[kind], false)
+      and is_as_good(traffic, kinds[kind], true, truths[i], false)
   }
 }
 
-// Takes each kind's covers of the same traffic, and each candidate's kind. Returns each kind's
-// place.
-pub fn rank(kinds: [List<Cover>], kind_of: [Size]) -> List<Place> {
+// Takes the kinds, and each candidate's kind. Returns each kind's place.
+pub fn rank(traffic: [Messages], kinds: [Kind], kind_of: [Size]) -> List<Place> {
   claim result.size == kinds.size
-  claim every i, place in result { is_place_of(kinds, kind_of, kinds[i], place) }
+  claim every i, place in result { is_place_of(traffic, kinds, kind_of, kinds[i], place) }
 
-  certain = Tally.of(kinds, kind_of, false)
-  hoped = Tally.of(kinds, kind_of, true)
+  certain = Tally.of(traffic, kinds, kind_of, false)
+  hoped = Tally.of(traffic, kinds, kind_of, true)
   var places = List<Place>()
   for i in 0..kinds.size {
     proof {
-      counts_those_ahead(certain, kinds, kind_of, false, certain.exposures[i], kinds[i], false)
-      counts_those_ahead(certain, kinds, kind_of, false, hoped.exposures[i], kinds[i], true)
-      counts_those_ahead(hoped, kinds, kind_of, true, certain.exposures[i], kinds[i], false)
-      less_exposed_beats(hoped.exposures[i], kinds[i], true, certain.exposures[i], kinds[i], false)
+      counts_those_ahead(
+        traffic,
+        certain,
+        kinds,
+        kind_of,
+        false,
+        certain.exposures[i],
+        kinds[i],
+        false,
+      )
+      counts_those_ahead(
+        traffic,
+        certain,
+        kinds,
+        kind_of,
+        false,
+        hoped.exposures[i],
+        kinds[i],
+        true,
+      )
+      counts_those_ahead(
+        traffic,
+        hoped,
+        kinds,
+        kind_of,
+        true,
+        certain.exposures[i],
+        kinds[i],
+        false,
+      )
+      less_exposed_beats(
+        traffic,
+        hoped.exposures[i],
+        kinds[i],
+        true,
+        certain.exposures[i],
+        kinds[i],
+        false,
+      )
     }
 
     // A candidate can't be overtaken by its own hopes.
@@ -201,39 +224,46 @@ pub fn order(places: [Place], kind_of: [Size]) -> List<Size> {
 
 const level_count = max_width + 1
 
-// The share of the traffic that's exposed at each level of protection, from the weakest up.
-type Exposure = [i128; level_count]
+// The share of the traffic that's exposed at each level of protection, from the weakest up. The
+// list stops where it's all exposed, since every kind has one.
+type Exposure { shares: List<i128> } where shares.size > 0
 
-spec fn is_exposure_of(shares: Exposure, own: [Cover], is_hoped: Bool) -> Bool {
-  every level in 0..level_count { shares[level] == exposed(own, is_hoped, level) }
+inline fn Exposure.at(self, level: Caught) -> i128 { @shares[min(level, @shares.size - 1)] }
+
+spec fn is_exposure_of(traffic: [Messages], its: Exposure, own: Kind, is_hoped: Bool) -> Bool {
+  every level in 0..level_count { its.at(level) == exposed(traffic, own, is_hoped, level) }
 }
 
-fn exposure(own: [Cover], is_hoped: Bool) -> Exposure {
-  claim is_exposure_of(result, own, is_hoped)
+fn exposure(traffic: [Messages], own: Kind, is_hoped: Bool) -> Exposure {
+  claim is_exposure_of(traffic, result, own, is_hoped)
 
   var shares = [i128(0); level_count]
-  for i, cover in own {
-    invariant every level in 0..level_count { shares[level] == share_at(own[..i], is_hoped, level) }
+  for i, messages in traffic {
+    invariant every level in 0..level_count {
+      shares[level] == share_at(traffic[..i], own, is_hoped, level)
+    }
 
-    shares[cover.level(is_hoped)] += cover.share
+    shares[level_at(own, is_hoped, messages)] += messages.share
   }
 
   for level in 1..level_count {
-    invariant every lower in 0..level { shares[lower] == exposed(own, is_hoped, lower) }
+    invariant every lower in 0..level { shares[lower] == exposed(traffic, own, is_hoped, lower) }
     invariant every higher in level..level_count {
-      shares[higher] == share_at(own, is_hoped, higher)
+      shares[higher] == share_at(traffic, own, is_hoped, higher)
     }
 
     shares[level] += shares[level - 1]
   }
 
-  shares
+  var top = max_width
+  while top > 0 and shares[top - 1] == shares[top] { top -= 1 }
+  Exposure { shares: copy shares[..top + 1] }
 }
 
 spec fn is_less(a: Exposure, b: Exposure) -> Bool {
   opaque
   any level in 0..level_count {
-    a[level] < b[level] and every lower in 0..level { a[lower] == b[lower] }
+    a.at(level) < b.at(level) and every lower in 0..level { a.at(lower) == b.at(lower) }
   }
 }
 
@@ -241,7 +271,7 @@ fn is_better(a: Exposure, b: Exposure) -> Bool {
   claim result == is_less(a, b)
 
   for level in 0..level_count {
-    if a[level] != b[level] { return a[level] < b[level] }
+    if a.at(level) != b.at(level) { return a.at(level) < b.at(level) }
   }
 
   false
@@ -251,8 +281,8 @@ fn is_better(a: Exposure, b: Exposure) -> Bool {
 // those, and then in all.
 type Tally { exposures: List<Exposure>, sorted: List<Int>, before: List<Int> }
 
-fn Tally.of(kinds: [List<Cover>], kind_of: [Size], is_hoped: Bool) -> Tally {
-  claim result.is_of(kinds, kind_of, is_hoped)
+fn Tally.of(traffic: [Messages], kinds: [Kind], kind_of: [Size], is_hoped: Bool) -> Tally {
+  claim result.is_of(traffic, kinds, kind_of, is_hoped)
 
   var counts = List.filled(kinds.size, 0)
   for i, kind in kind_of {
@@ -261,7 +291,7 @@ fn Tally.of(kinds: [List<Cover>], kind_of: [Size], is_hoped: Bool) -> Tally {
     counts[kind] += 1
   }
 
-  exposures = kinds.map(own => exposure(own, is_hoped))
+  exposures = kinds.map(own => exposure(traffic, own, is_hoped))
   proof better_is_an_order(exposures)
   sorted = exposures.sorted_indexes((a, b) => is_better(a, b))
   var before: List<Int> = [0]

@@ -1,16 +1,27 @@
+import ./kind { Cover, Step }
+import ./traffic { Share }
+
+// How a candidate protects one share of the traffic.
+data Portion { share: Share, caught: Caught, at_best: Caught }
+
 // `candidate` is a position in the list that was ranked.
 data Ranked { candidate: Size, rank: Int, best: Int, worst: Int }
 
 // Ranks the candidates by kind, as the command does, and returns the best first.
-fn ranked(candidates: [List<Cover>]) -> List<Ranked> {
+fn ranked(candidates: [List<Portion>]) -> List<Ranked> {
   var field = Field.new()
   for own in candidates {
-    field.add(own.flat_map(cover => [u8(cover.caught), u8(cover.at_best)].list()))
+    field.add(Kind {
+      steps: List.filled_by(own.size, i => Step {
+        first: i + 1,
+        cover: Cover { caught: own[i].caught, at_best: own[i].at_best },
+      }),
+    })
   }
 
   first = candidates.first() else return []
-  traffic = first.map(cover => Messages { length: 1, share: cover.share })
-  places = rank(field.covers(traffic), field.kind_of)
+  traffic = List.filled_by(first.size, i => Messages { length: i + 1, share: first[i].share })
+  places = rank(traffic, field.kinds(), field.kind_of)
   order(places, field.kind_of).map(candidate => {
     place = places[field.kind_of[candidate]]
     Ranked { candidate, rank: place.rank, best: place.best, worst: place.worst }
@@ -19,7 +30,7 @@ fn ranked(candidates: [List<Cover>]) -> List<Ranked> {
 
 // The share of the traffic at each level of protection that it has, from the weakest up. Levels are
 // negated, so that when these compare like words in a dictionary, the lesser one is the better.
-fn plain_exposure(own: [Cover], level_of: fn(Cover) -> Caught) -> List<(Int, i128)> {
+fn plain_exposure(own: [Portion], level_of: fn(Portion) -> Caught) -> List<(Int, i128)> {
   var shares = [i128(0); max_width + 1], found = List<(Int, i128)>()
   for cover in own { shares[level_of(cover)] += cover.share }
   for level, share in shares {
@@ -30,7 +41,7 @@ fn plain_exposure(own: [Cover], level_of: fn(Cover) -> Caught) -> List<(Int, i12
 }
 
 // The plain version, which compares every two candidates.
-fn plain_ranked(candidates: [List<Cover>]) -> List<Ranked> {
+fn plain_ranked(candidates: [List<Portion>]) -> List<Ranked> {
   certain = candidates.map(own => plain_exposure(own, cover => cover.caught))
   hoped = candidates.map(own => plain_exposure(own, cover => cover.at_best))
   places = List.filled_by(candidates.size, i => Ranked {
@@ -46,7 +57,7 @@ fn plain_ranked(candidates: [List<Cover>]) -> List<Ranked> {
 // Takes the flips that each candidate catches at each length, with nothing unknown.
 fn ranks_of(shares: [Int], candidates: [List<Int>]) -> List<Int> {
   places = ranked(candidates.map(levels => List.filled_by(shares.size, i => {
-    Cover { share: shares[i], caught: levels[i], at_best: levels[i] }
+    Portion { share: shares[i], caught: levels[i], at_best: levels[i] }
   })))
 
   places.sorted_by(place => place.candidate).map(place => place.rank)
@@ -76,10 +87,10 @@ type Few = Int where 0 <= it <= 2
 // than that could have been hoped for.
 data Truth { caught: Few, hidden: Few, false_hope: Few }
 
-fn covers_of(shares: [Share], truths: [Truth]) -> List<Cover> {
+fn covers_of(shares: [Share], truths: [Truth]) -> List<Portion> {
   List.filled_by(shares.size, i => {
     Truth { caught, hidden, false_hope } = truths[i]
-    Cover { share: shares[i], caught, at_best: caught + hidden + false_hope }
+    Portion { share: shares[i], caught, at_best: caught + hidden + false_hope }
   })
 }
 
@@ -115,8 +126,8 @@ test "the true rank is within the range that's given" (
 
 test "an unknown that can't change the order leaves the ranks settled" {
   places = ranked([
-    [Cover { share: 1, caught: 1, at_best: 2 }],
-    [Cover { share: 1, caught: 3, at_best: 9 }],
+    [Portion { share: 1, caught: 1, at_best: 2 }],
+    [Portion { share: 1, caught: 3, at_best: 9 }],
   ])
   expect places == [
     Ranked { candidate: 1, rank: 1, best: 1, worst: 1 },

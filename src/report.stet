@@ -1,7 +1,8 @@
 // The text that the command prints. Each column is as wide as its widest cell, and then two spaces.
+import ./kind { Cover }
 import ./polynomial { Polynomial }
 import ./profile { Length, Profile }
-import ./ranking { Cover, Field, Place }
+import ./ranking { Field, Place }
 import ./traffic { Messages }
 
 // Adds a heading, and a row for each stretch of lengths that has the same protection.
@@ -47,54 +48,53 @@ const piece_bytes = 16 << 10
 // Prints a row for each candidate, with the flips that it always catches at each length of the
 // traffic. `print` takes one or more lines, without the last one's ending.
 pub fn print_ranking(candidates: [Polynomial], field: Field, traffic: [Messages], print: fn(Str)) {
-  covers = field.covers(traffic)
-  places = ranking.rank(covers, field.kind_of)
+  kinds = field.kinds()
+  places = ranking.rank(traffic, kinds, field.kind_of)
   ranks = places.map(place => rank_text(place))
   rank_width = max("rank".size, ranks.map(rank => rank.size).max() else 0)
   var name_width = "polynomial".size
   for candidate in candidates { name_width = max(name_width, candidate.name_size()) }
 
-  // These are the rows' ends, which are the same for each candidate of a kind.
   headings = traffic.map(messages => messages.length.with_noun("bit", "bits"))
-  cells = [headings] + covers.map(own => own.map(cover => cover_text(cover)))
-  ends = aligned(cells)
+  var widths: List<Size> = headings.map(heading => heading.size)
+  for kind in kinds {
+    for i, messages in traffic {
+      widths[i] = max(widths[i], cover_size(kind.at(messages.length)))
+    }
+  }
 
   var text = "Ranking, with the flips always caught at each length\n"
   add_cell(edit text, rank_width, (edit cell) => cell.add("rank"))
   add_cell(edit text, name_width, (edit cell) => cell.add("polynomial"))
-  text.add(ends[0])
-  for number in ranking.order(places, field.kind_of) {
-    if text.size < piece_bytes {
-      text.push('\n')
-    } else {
-      print(text)
-      text.clear()
-    }
+  text.add(aligned(widths, (i, edit cell) => cell.add(headings[i])))
+  for alike in ranking.order(places, field.kind_of).chunks_by(number => field.kind_of[number]) {
+    kind = field.kind_of[alike[0]]
+    end = aligned(widths, (i, edit cell) => add_cover(edit cell, kinds[kind].at(traffic[i].length)))
+    for number in alike {
+      if text.size < piece_bytes {
+        text.push('\n')
+      } else {
+        print(text)
+        text.clear()
+      }
 
-    kind = field.kind_of[number]
-    add_cell(edit text, rank_width, (edit cell) => cell.add(ranks[kind]))
-    add_cell(edit text, name_width, (edit cell) => candidates[number].add_name(edit cell))
-    text.add(ends[1 + kind])
+      add_cell(edit text, rank_width, (edit cell) => cell.add(ranks[kind]))
+      add_cell(edit text, name_width, (edit cell) => candidates[number].add_name(edit cell))
+      text.add(end)
+    }
   }
 
   print(text)
 }
 
-// Returns a line for each row, with no spaces at its end.
-fn aligned(rows: [List<Text>]) -> List<Text> {
-  var widths = List.filled(rows[0].size, 0)
-  for row in rows {
-    for i, content in row { widths[i] = max(widths[i], content.size) }
+// Returns a cell for each width, with no spaces after the last.
+inline fn aligned(widths: [Size], add_content: fn(Int, edit Text)) -> Text {
+  var line = ""
+  for i, width in widths {
+    add_cell(edit line, width, (edit cell) => add_content(i, edit cell))
   }
 
-  rows.map(row => {
-    var line = ""
-    for i, content in row {
-      add_cell(edit line, widths[i], (edit cell) => cell.add(content))
-    }
-
-    line.trim_end()
-  })
+  line.trim_end()
 }
 
 // There are enough for a range of two of the longest lengths.
@@ -111,8 +111,15 @@ fn rank_text(place: Place) -> Text {
   "{place.rank} (could be {place.best}-{place.worst})"
 }
 
-fn cover_text(cover: Cover) -> Text {
-  if cover.caught == cover.at_best { "{cover.caught}" } else { "at least {cover.caught}" }
+const at_least = "at least "
+
+inline fn add_cover(edit text: Text, cover: Cover) {
+  if cover.caught < cover.at_best { text.add(at_least) }
+  text.add_int(cover.caught)
+}
+
+inline fn cover_size(cover: Cover) -> Size {
+  (if cover.caught < cover.at_best { at_least.size } else { 0 }) + 1 + Int(cover.caught >= 10)
 }
 
 // An empty range is a dash, so that every row has all of its columns.

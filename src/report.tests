@@ -1,5 +1,6 @@
 import unicode
 import ./example { Example }
+import ./kind { Kind, Step }
 import ./polynomial { Width }
 import ./profile { Finding }
 import ./samples { ccitt, drawn }
@@ -32,6 +33,10 @@ fn range_text(first: Int, last: Int) -> Text {
   if first > last { "-" } else if first == last { "{first}" } else { "{first}-{last}" }
 }
 
+fn cover_text(cover: Cover) -> Text {
+  if cover.caught == cover.at_best { "{cover.caught}" } else { "at least {cover.caught}" }
+}
+
 // The plain versions make a text of each cell, and leave the layout to the library.
 fn plain_rows(profile: Profile, longest: Length) -> Text {
   heading: List<Text> = ["message bits", "always caught", "unknown", "unnoticed", "example"]
@@ -51,14 +56,14 @@ fn plain_rows(profile: Profile, longest: Length) -> Text {
 }
 
 fn plain_ranking(candidates: [Polynomial], field: Field, traffic: [Messages]) -> Text {
-  covers = field.covers(traffic)
-  places = ranking.rank(covers, field.kind_of)
+  kinds = field.kinds()
+  places = ranking.rank(traffic, kinds, field.kind_of)
   heading: List<Text> = ["rank", "polynomial"]
   var rows: List<List<Text>> = [heading + traffic.map(it => it.length.with_noun("bit", "bits"))]
   for number in ranking.order(places, field.kind_of) {
     kind = field.kind_of[number]
     labels: List<Text> = [rank_text(places[kind]), candidates[number].name()]
-    rows.push(labels + covers[kind].map(cover => cover_text(cover)))
+    rows.push(labels + traffic.map(it => cover_text(kinds[kind].at(it.length))))
   }
 
   "Ranking, with the flips always caught at each length\n{unicode.format_table(rows, [])}"
@@ -80,9 +85,17 @@ test "the longest lengths widen their column" {
   expect protection_table(wide, cleared + 2).cut('\n').1 == plain_rows(wide, cleared + 2)
 }
 
+fn step(first: Length, caught: u8, unknown: u8) -> Step {
+  Step { first, cover: Cover { caught: caught % 12, at_best: caught % 12 + unknown % 2 } }
+}
+
 fn expect_plain_ranking(entries: [(Width, [u8; 4])], traffic: [Messages]) {
   var field = Field.new(), printed = ""
-  for (_, [a, b, c, d]) in entries { field.add([a % 12, a % 12 + b % 2, c % 12, c % 12 + d % 2]) }
+  longer = max(traffic[0].length, traffic[1].length)
+  for (_, [a, b, c, d]) in entries {
+    field.add(Kind { steps: [step(1, a, b), step(longer, c, d)] })
+  }
+
   candidates = entries.map(((width, _)) => drawn(width, 1))
   print_ranking(candidates, field, traffic, lines => printed.add("{lines}\n"))
   expect printed == plain_ranking(candidates, field, traffic)

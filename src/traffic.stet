@@ -20,8 +20,11 @@ pub fn Messages.parse(text: Str) -> Messages {
   }
 }
 
-pub fn longest(traffic: [Messages]) -> Length {
-  traffic.map(messages => messages.length).max() else panic("there's no traffic")
+// Returns the lengths, with the shortest first.
+pub fn lengths_of(traffic: [Messages]) -> List<Length> {
+  claim result.is_sorted() and every messages in traffic { result.has(messages.length) }
+
+  traffic.map(messages => messages.length).sorted()
 }
 
 fn parse_length(text: Str) -> Length? {

@@ -2,8 +2,8 @@
 // protection can only help.
 part of ranking
 
-spec fn share_at(own: [Cover], is_hoped: Bool, level: Int) -> Int {
-  own.sum(cover => if cover.level(is_hoped) == level { cover.share } else { 0 })
+spec fn share_at(traffic: [Messages], own: Kind, is_hoped: Bool, level: Int) -> Int {
+  traffic.sum(it => if level_at(own, is_hoped, it) == level { it.share } else { 0 })
 }
 
 proof fn less_is_an_order(a: Exposure, b: Exposure, c: Exposure) {
@@ -27,15 +27,16 @@ proof fn better_is_an_order(exposures: [Exposure]) {
 }
 
 proof fn less_exposed_beats(
+  traffic: [Messages],
   x: Exposure,
-  a: [Cover],
+  a: Kind,
   is_a_hoped: Bool,
   y: Exposure,
-  b: [Cover],
+  b: Kind,
   is_b_hoped: Bool,
 ) {
-  require is_exposure_of(x, a, is_a_hoped), is_exposure_of(y, b, is_b_hoped)
-  claim is_less(x, y) == beats(a, is_a_hoped, b, is_b_hoped)
+  require is_exposure_of(traffic, x, a, is_a_hoped), is_exposure_of(traffic, y, b, is_b_hoped)
+  claim is_less(x, y) == beats(traffic, a, is_a_hoped, b, is_b_hoped)
 }
 
 spec fn members(kind_of: [Size], kind: Int) -> Int { kind_of.count(other => other == kind) }
@@ -54,11 +55,17 @@ proof fn members_add_up(kind_of: [Size], kinds: [Int]) {
   if kinds.size > 0 { members_add_up(kind_of, kinds[..kinds.size - 1]) }
 }
 
-spec fn Tally.is_of(self, kinds: [List<Cover>], kind_of: [Size], is_hoped: Bool) -> Bool {
+spec fn Tally.is_of(
+  self,
+  traffic: [Messages],
+  kinds: [Kind],
+  kind_of: [Size],
+  is_hoped: Bool,
+) -> Bool {
   @exposures.size == kinds.size
     and @sorted.size == kinds.size
     and @before.size == kinds.size + 1
-    and (every kind, own in kinds { is_exposure_of(@exposures[kind], own, is_hoped) })
+    and (every kind, own in kinds { is_exposure_of(traffic, @exposures[kind], own, is_hoped) })
     and (every kind in @sorted { 0 <= kind < kinds.size })
     and (every kind in 0..kinds.size { @sorted.has(kind) })
     and (every i in 0..@sorted.size {
@@ -80,18 +87,20 @@ spec fn Tally.splits_at(self, end: Int, limit: Exposure) -> Bool {
 }
 
 proof fn counts_those_ahead(
+  traffic: [Messages],
   tally: Tally,
-  kinds: [List<Cover>],
+  kinds: [Kind],
   kind_of: [Size],
   are_hoped: Bool,
   limit: Exposure,
-  own: [Cover],
+  own: Kind,
   is_hoped: Bool,
 ) {
-  require tally.is_of(kinds, kind_of, are_hoped), is_exposure_of(limit, own, is_hoped)
+  require tally.is_of(traffic, kinds, kind_of, are_hoped),
+    is_exposure_of(traffic, limit, own, is_hoped)
   claim every end in 0..kinds.size + 1 {
     if tally.splits_at(end, limit) {
-      tally.before[end] == ahead(kinds, kind_of, are_hoped, own, is_hoped)
+      tally.before[end] == ahead(traffic, kinds, kind_of, are_hoped, own, is_hoped)
     }
   } by {
     prove every i in 0..kinds.size { tally.is_below(i, limit) == (i < end) } by {
@@ -111,77 +120,111 @@ proof fn counts_those_ahead(
     }
 
     prove every kind in 0..kinds.size {
-      tally.sorted[..end].has(kind) == beats(kinds[kind], are_hoped, own, is_hoped)
+      tally.sorted[..end].has(kind) == beats(traffic, kinds[kind], are_hoped, own, is_hoped)
     } by {
-      less_exposed_beats(tally.exposures[kind], kinds[kind], are_hoped, limit, own, is_hoped)
+      less_exposed_beats(
+        traffic,
+        tally.exposures[kind],
+        kinds[kind],
+        are_hoped,
+        limit,
+        own,
+        is_hoped,
+      )
     }
 
     members_add_up(kind_of, tally.sorted[..end])
     count_same(
       kind_of,
       kind => tally.sorted[..end].has(kind),
-      kind => kind < kinds.size and beats(kinds[kind], are_hoped, own, is_hoped),
+      kind => kind < kinds.size and beats(traffic, kinds[kind], are_hoped, own, is_hoped),
     )
   }
 }
 
 // If a beats b, then anything as good as a beats anything that b is as good as.
 proof fn still_beats(
-  better: [Cover],
+  traffic: [Messages],
+  better: Kind,
   is_better_hoped: Bool,
-  a: [Cover],
+  a: Kind,
   is_a_hoped: Bool,
-  b: [Cover],
+  b: Kind,
   is_b_hoped: Bool,
-  worse: [Cover],
+  worse: Kind,
   is_worse_hoped: Bool,
 ) {
-  require is_as_good(better, is_better_hoped, a, is_a_hoped),
-    is_as_good(b, is_b_hoped, worse, is_worse_hoped)
-  claim if beats(a, is_a_hoped, b, is_b_hoped) {
-    beats(better, is_better_hoped, worse, is_worse_hoped)
+  require is_as_good(traffic, better, is_better_hoped, a, is_a_hoped),
+    is_as_good(traffic, b, is_b_hoped, worse, is_worse_hoped)
+  claim if beats(traffic, a, is_a_hoped, b, is_b_hoped) {
+    beats(traffic, better, is_better_hoped, worse, is_worse_hoped)
   }
 
   prove every level in 0..level_count {
-    exposed(better, is_better_hoped, level) <= exposed(a, is_a_hoped, level)
-      and exposed(b, is_b_hoped, level) <= exposed(worse, is_worse_hoped, level)
+    exposed(traffic, better, is_better_hoped, level) <= exposed(traffic, a, is_a_hoped, level)
+      and exposed(traffic, b, is_b_hoped, level) <= exposed(traffic, worse, is_worse_hoped, level)
   }
 }
 
-proof fn fewer_are_ahead(kinds: [List<Cover>], kind_of: [Size], a: [Cover], b: [Cover]) {
-  require is_as_good(a, false, b, false)
-  claim ahead(kinds, kind_of, false, a, false) <= ahead(kinds, kind_of, false, b, false)
+proof fn fewer_are_ahead(traffic: [Messages], kinds: [Kind], kind_of: [Size], a: Kind, b: Kind) {
+  require is_as_good(traffic, a, false, b, false)
+  claim ahead(traffic, kinds, kind_of, false, a, false)
+    <= ahead(traffic, kinds, kind_of, false, b, false)
 
   if kind_of.last() is some(kind) {
-    fewer_are_ahead(kinds, kind_of[..kind_of.size - 1], a, b)
+    fewer_are_ahead(traffic, kinds, kind_of[..kind_of.size - 1], a, b)
     if kind < kinds.size {
-      still_beats(kinds[kind], false, kinds[kind], false, a, false, b, false)
+      still_beats(traffic, kinds[kind], false, kinds[kind], false, a, false, b, false)
     }
   }
 }
 
 // This is about the first `count` candidates.
 proof fn truth_is_between(
-  kinds: [List<Cover>],
+  traffic: [Messages],
+  kinds: [Kind],
   kind_of: [Size],
-  truths: [List<Cover>],
+  truths: [Kind],
   candidate: Size,
   count: Int,
 ) {
   spec own = kinds[kind_of[candidate]]
-  spec truly_ahead = truths[..count].count(other => beats(other, false, truths[candidate], false))
+  spec truly_ahead =
+    truths[..count].count(other => beats(traffic, other, false, truths[candidate], false))
 
-  require candidate < kind_of.size, 0 <= count <= kind_of.size, could_be(kinds, kind_of, truths)
+  require candidate < kind_of.size,
+    0 <= count <= kind_of.size,
+    could_be(traffic, kinds, kind_of, truths)
 
-  claim ahead(kinds, kind_of[..count], false, own, true) <= truly_ahead
+  claim ahead(traffic, kinds, kind_of[..count], false, own, true) <= truly_ahead
   claim truly_ahead
-    <= ahead(kinds, kind_of[..count], true, own, false)
-      - Int(candidate < count and beats(own, true, own, false))
+    <= ahead(traffic, kinds, kind_of[..count], true, own, false)
+      - Int(candidate < count and beats(traffic, own, true, own, false))
 
   if count > 0 {
     other = kinds[kind_of[count - 1]]
-    truth_is_between(kinds, kind_of, truths, candidate, count - 1)
-    still_beats(truths[count - 1], false, other, false, own, true, truths[candidate], false)
-    still_beats(other, true, truths[count - 1], false, truths[candidate], false, own, false)
+    truth_is_between(traffic, kinds, kind_of, truths, candidate, count - 1)
+    still_beats(
+      traffic,
+      truths[count - 1],
+      false,
+      other,
+      false,
+      own,
+      true,
+      truths[candidate],
+      false,
+    )
+    still_beats(
+      traffic,
+      other,
+      true,
+      truths[count - 1],
+      false,
+      truths[candidate],
+      false,
+      own,
+      false,
+    )
   }
 }
