@@ -1,5 +1,5 @@
 import ./polynomial { Width }
-import ./samples { drawn, ethernet, jones }
+import ./samples { Regularity, drawn, ethernet, jones, regular }
 import ./two_flips
 
 type Flips = Int where 3 <= it <= 9
@@ -129,6 +129,31 @@ test "it agrees with the plain search on sparse polynomials" (width: Width, term
   var taps: u64 = 1
   for term in terms { taps |= u64(1) << (Int(term) % width) }
   expect_plain_findings(Polynomial { width, taps }, 300, 1 << 18)
+}
+
+// Longer spans than these take the plain search too long in a test.
+table longest_compared(flips: Int) -> Int {
+  3..=4 => 3000
+  5     => 1000
+  6     => 400
+  7     => 180
+  else  => 110
+}
+
+test "with enough memory, the quick searches cope with any regular check" (seed: u64) {
+  set_time_limit(120s)
+  polynomial = regular(each(Regularity.all), seed)
+  var workspace = Workspace.new(64 << 20)
+  var relevant = two_flips.search(polynomial, 3000, edit workspace).cleared
+  for flips in 3..min(polynomial.term_count(), 9) {
+    relevant = min(relevant, longest_compared(flips) - polynomial.width)
+    if relevant < 2 { return }
+    plain = plain_search(polynomial, flips, 1, relevant, 64 << 20)
+    reach = relevant + polynomial.width - 1
+    found = quick_example(polynomial, flips, polynomial.width, reach, edit workspace)
+    expect found?.positions == plain.example?.positions
+    relevant = plain.cleared
+  }
 }
 
 test "a round that surely fits is affordable" (flips: Flips, reach: u16, done: u16) {

@@ -2,6 +2,7 @@
 # Checks that a regular polynomial, which is cheap in hardware, takes about as long as a dense one.
 # It compares processor times on one core, so a slow or busy machine doesn't matter.
 import os
+import random
 import subprocess
 
 JONES = "64:0xAD93D23594C93659"
@@ -26,3 +27,24 @@ def expect_usual_time(options, candidates):
 
 
 expect_usual_time(["-l", "4000B"], ["x^64+x^8+x^5+x^4+x^3+x^2+1", "64:0x566B1"])
+expect_usual_time(["-l", "200B", "-m", "600M"], ["64:0x01D000000001D151"])
+
+
+def drawn(pattern):
+    """Returns a check with an odd number of terms, so that no flip count is skipped."""
+    while True:
+        degree = random.randint(6, 18)
+        taps = pattern(random.getrandbits(degree), degree) | 1
+        if bin(taps).count("1") % 2 == 0 and bin(taps).count("1") >= 6:
+            return f"64:{taps:#x}"
+
+
+random.seed(1)
+PATTERNS = [
+    lambda bits, _: bits,
+    lambda bits, degree: bits << (64 - degree),
+    lambda bits, degree: bits << (32 - degree // 2),
+    lambda bits, degree: bits << (64 - degree) | random.getrandbits(degree),
+    lambda bits, _: bits ^ ((1 << 64) - 1),
+]
+expect_usual_time(["-l", "1500B"], [drawn(pattern) for pattern in PATTERNS for _ in range(4)])
