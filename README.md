@@ -77,7 +77,7 @@ meet in the middle, and src/many_flips.stet chooses how:
   a cap reaches, and its order decides which of several equally short examples is shown.
 - src/three_flips.stet, src/five_flips.stet and src/free_flips.stet give the same answers with far
   less work, by letting spare bits of a remainder stand for some of the flips. They leave very long
-  frames, tiny caps and very regular polynomials to the plain meeting.
+  frames, tiny caps and a few very regular polynomials to the plain meeting.
 
 ## What's proved
 **Examples.** Each is checked when it's found, on every run. That check is proved right: flips that
@@ -113,6 +113,7 @@ Candidates are ranked by kind, and a kind has the counts that were found for eac
   - a script's own search and planted sets, through the built program (test/wide_checks.py)
 - That enough memory leaves nothing unknown. The proofs would allow a search that cleared too little.
 - That the quick searches print what the plain meeting would, on any number of cores.
+- That regular polynomials, such as those with only low terms, take about as long as dense ones.
 - Reading the arguments, passing each candidate's kind to the ranking, and printing the report.
   Printed examples are tried on the CRCs of zlib and Python.
 - That the searches keep no large table outside the blocks, and that the whole process stays within

@@ -21,21 +21,19 @@ pub inline fn clear(edit table: [u64]) {
   table[0] = u64.max_value()
 }
 
-// Calls visit once for each two words that collide, and leaves `words` in disorder. Returns false,
-// with the job unfinished, if there are far more collisions than `expected` and chance explain.
+// Calls visit once for each two words that collide, and leaves `words` in disorder.
 //
 // Each word displaces the one in its slot, and the displaced ones then meet the word that stayed
 // and start again among themselves. Unlike a chain or a probe, that has no branch to mispredict.
-pub inline fn each_pair(
+pub inline fn each_pair<E>(
   edit words: [u64],
   edit table: [u64],
   bucket: Bucket,
-  expected: Size,
-  visit: fn(u64, u64),
-) -> Bool {
+  visit: fn(u64, u64) fails E,
+) {
   Bucket { shift, mask, .. } = bucket
   last = u64(table.size - 1)
-  var count = words.size, patience = 4 * count + 1024 + expected
+  var count = words.size
   while count > 1 {
     var displaced = 0
     for at in 0..count {
@@ -48,9 +46,5 @@ pub inline fn each_pair(
     for word in words[..displaced] { visit(word, table[Int((word >> shift) & last)]) }
     for word in words[..displaced] { table[Int((word >> shift) & last)] = ~word }
     count = displaced
-    patience -= displaced
-    if patience < 0 { return false }
   }
-
-  true
 }

@@ -16,19 +16,14 @@ test "each two words that collide are visited once" (bytes: [u8; 20], bits: FewB
       }
     }
 
-    expect each_pair(
-      edit words,
-      edit table,
-      bucket,
-      0,
-      (a, b) => visited.push((min(a, b), max(a, b))),
-    )
+    each_pair(edit words, edit table, bucket, (a, b) => visited.push((min(a, b), max(a, b))))
     expect visited.sorted() == expected.sorted()
   }
 }
 
-test "it gives up on words that all collide" {
-  var words = List.filled(200, u64(5)), table = List.filled(4, u64(0))
+test "it finishes even if the words all collide" {
+  var words = List.filled(200, u64(5)), table = List.filled(4, u64(0)), visits = 0
   clear(edit table)
-  expect not each_pair(edit words, edit table, Bucket.below(8, 2, 2), 0, (_, _) => {})
+  each_pair(edit words, edit table, Bucket.below(8, 2, 2), (_, _) => { visits += 1 })
+  expect visits == 200 * 199 / 2
 }

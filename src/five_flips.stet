@@ -7,12 +7,16 @@
 import ./collisions { Bucket }
 import ./pair_sums { Groups, row }
 import ./polynomial { Polynomial }
-import ./quick { Powers, Shortest, Unsuited, each_index_of }
+import ./quick { Crowded, Patience, Powers, Shortest, each_index_of, spread }
 import ./remainders { over_x, times_x }
 import ./workspace { Workspace }
 
 // A step that reaches this far is worth sharing among cores.
 const long_reach = 1200
+
+// A longer window saves little. If the terms are all low, hundreds of remainders would lie within
+// it, and their halves would all collide.
+const max_window = 32
 
 // Returns every set that has the least span, if that's within `reach`. There mustn't be one within
 // `cleared`.
@@ -31,11 +35,8 @@ pub fn shortest_sets(
   while done < reach {
     step = Step.of(polynomial.width, done, min(max(usual, done + done / 3 + 1), reach))
     shared = step.shared_words()
-    team = workspace.team(step.reach > long_reach, shared, step.worker_words())
-    needed = shared + team * step.worker_words()
-    if team < 1 or needed > workspace.capacity() { fail Unsuited {} }
-
-    shortest = workspace.lend(needed, (edit words) => {
+    (is_long, own) = (step.reach > long_reach, step.worker_words())
+    shortest = quick.with_room(edit workspace, is_long, shared, own, (edit words, team) => {
       build(polynomial, step, edit words[..shared])
       search(step, words[..shared], edit words[shared..], team)
     })
@@ -53,12 +54,12 @@ data Step { width: Int, cleared: Size, reach: Size, window: Size, group_bits: Si
 
 fn Step.of(width: Int, cleared: Size, reach: Size) -> Step {
   to_match = u64(reach * reach).bit_width()
-  window = (width - to_match).clamp(1, cleared / 2 + 1)
+  window = (width - to_match).clamp(1, min(cleared / 2 + 1, max_window))
   group_bits = u64(reach / 16).bit_width().clamp(1, width - window - 1)
   Step { width, cleared, reach, window, group_bits }
 }
 
-// The keys are the remainders of the powers from -reach up, so this many on each side of 0.
+// The keys are the spread remainders of the powers from -reach up, so this many on each side of 0.
 fn Step.side(self) -> Size { @reach + @window }
 
 fn Step.tight(self) -> Size { @reach / 2 + @window }
@@ -87,12 +88,12 @@ fn Step.part_at(self, part: Int) -> Size {
 fn Step.shared_words(self) -> Size { @part_at(2) + pair_sums.words(@tight(), @group_bits) }
 
 simd fn build(polynomial: Polynomial, step: Step, edit words: [u64]) {
-  Step { width, reach, group_bits, .. } = step
+  Step { width, reach, window, group_bits, .. } = step
   var rising: u64 = 1, falling: u64 = 1
   for power in 0..step.side() {
-    words[reach + power] = rising
+    words[reach + power] = spread(rising, window, width)
     rising = times_x(polynomial, rising)
-    if power <= reach { words[reach - power] = falling }
+    if power <= reach { words[reach - power] = spread(falling, window, width) }
     falling = over_x(polynomial, falling)
   }
 
@@ -156,35 +157,29 @@ simd fn Tables.meet(
   Step { width, window, group_bits, .. } = @step
   shift = width - group_bits - @step.filter_bits()
   bucket = Bucket.below(width, group_bits + @step.table_bits(), @step.table_bits())
-  var shortest = Shortest.within(5, @step.reach)
+  var shortest = Shortest.within(5, @step.reach), patience = Patience.new()
   collisions.clear(edit table)
   for slice in worker..@tight.count() by workers {
     var loose = 0
     @each_mark((mark, groups) => {
-      loose = groups.list_with(@keys[mark], slice, edit halves, loose) else fail Unsuited {}
+      loose = groups.list_with(@keys[mark], slice, edit halves, loose) else fail Crowded {}
     })
 
     if slice == 0 { loose = merge_zeros(edit halves[..loose]) }
-    tight = @tight.list(slice, edit halves[loose..]) else fail Unsuited {}
+    tight = @tight.list(slice, edit halves[loose..]) else fail Crowded {}
+    patience.earn(loose + tight)
     fill_filter(edit filter, halves[..loose], shift)
     tight_left = keep_passing(filter, edit halves[loose..loose + tight], shift)
     fill_filter(edit filter, halves[loose..loose + tight_left], shift)
     loose_left = keep_passing(filter, edit halves[..loose], shift)
     halves.copy_items(loose, loose_left, tight_left)
 
-    // Every two flips in the window are a tight half, and those all collide.
-    left = loose_left + tight_left
-    is_done = collisions.each_pair(
-      edit halves[..left],
-      edit table,
-      bucket,
-      window.pow(4),
-      (a, b) => {
-        if (a ^ b).count_ones() == 1 and (a ^ b) >> window == 0 { @consider(a, b, edit shortest) }
-      },
-    )
-
-    if not is_done { fail Unsuited {} }
+    collisions.each_pair(edit halves[..loose_left + tight_left], edit table, bucket, (a, b) => {
+      patience.spend(1)
+      if (a ^ b).count_ones() == 1 and (a ^ b) >> window == 0 {
+        @consider(a, b, edit shortest, edit patience)
+      }
+    })
   }
 
   shortest
@@ -224,15 +219,18 @@ inline fn keep_passing(filter: [u64], edit halves: [u64], shift: Int) -> Size {
   kept
 }
 
-simd fn Tables.consider(self, a: u64, b: u64, edit shortest: Shortest) {
+simd fn Tables.consider(self, a: u64, b: u64, edit shortest: Shortest, edit patience: Patience) {
   in_window = @step.reach + (a ^ b).trailing_zeros()
   @each_half_with(a, (i, j) => {
-    @each_half_with(b, (k, l) => shortest.keep([in_window, i, j, k, l]))
+    @each_half_with(b, (k, l) => {
+      patience.spend(@keys.size)
+      shortest.keep([in_window, i, j, k, l])
+    })
   })
 }
 
 // The tables only keep a half's key, so this works out the indexes of its flips.
-inline fn Tables.each_half_with(self, key: u64, visit: fn(Int, Int)) {
+inline fn Tables.each_half_with<E>(self, key: u64, visit: fn(Int, Int) fails E) {
   for i in @step.reach..@step.reach + @step.tight() {
     if @tight.may_have(@keys[i] ^ key) {
       each_index_of(@keys, i + 1, @keys[i] ^ key, j => visit(i, j))

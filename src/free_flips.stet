@@ -12,7 +12,7 @@ import ./key_table { hash }
 import ./pair_sums { Groups, row }
 import ./pass { Pass, PairPlan, bits_to_match }
 import ./polynomial { Polynomial }
-import ./quick { Powers, Shortest, Unsuited, each_index_of }
+import ./quick { Crowded, Patience, Powers, Shortest, each_index_of, spread }
 import ./remainders { times_x }
 import ./workspace { Workspace }
 
@@ -32,12 +32,10 @@ pub fn shortest_sets(
   while done < reach {
     pass = Pass.after(polynomial.width, flips, done, reach)
     powers = pass.top() + 1
-    team = workspace.team(pass.is_long(), powers, pass.worker_words())
-    needed = powers + team * pass.worker_words()
-    if team < 1 or needed > workspace.capacity() { fail Unsuited {} }
+    own = pass.worker_words()
 
     // The remainders that the last pass listed are still there.
-    shortest = workspace.lend(needed, (edit words) => {
+    shortest = quick.with_room(edit workspace, pass.is_long(), powers, own, (edit words, team) => {
       list_remainders(polynomial, edit words[..powers], min(listed, powers))
       share(pass, words[..powers], edit words[powers..], team)
     })
@@ -74,6 +72,7 @@ type Hunt {
   workers: Int,
   max_slot_bits: Int,
   shortest: Shortest,
+  patience: Patience,
   turn: Int = 0,
   freed: [Int; 64] = [0; 64],  // The power that each low bit stands for.
   forced: List<Int> = [],
@@ -88,7 +87,7 @@ fn run(pass: Pass, remainders: [u64], edit words: [u64], worker: Int, workers: I
   size = pass.list_words()
   max_slot_bits = PairPlan.of(size, pass.width, pass.width).slot_bits
   shortest = Shortest.within(pass.flips, pass.reach)
-  var hunt = Hunt { pass, worker, workers, max_slot_bits, shortest }
+  var hunt = Hunt { pass, worker, workers, max_slot_bits, shortest, patience: Patience.new() }
   (basis, count) = hunt.free_ends(remainders, edit words[..size])
   hunt.descend(pass.depth(), basis, words[..size], 0, count, edit words[size..])
   take hunt.shortest
@@ -119,15 +118,6 @@ simd fn Hunt.free_ends(edit self, remainders: [u64], edit keys: [u64]) -> (Basis
   }
 
   (basis, cleared + (@pass.marks - 1) * (window - 1))
-}
-
-// Tables go by a key's top bits, and those of the low powers' remainders are all 0. This changes
-// the basis so that they aren't, and leaves the window's bits alone.
-inline fn spread(remainder: u64, window: Int, width: Int) -> u64 {
-  low = remainder & ((u64(1) << window) - 1)
-  var high = remainder ^ low
-  for shift in [1, 3, 7, 13, 29] { high ^= high <<% shift }
-  (high & (u64.max_value() >> (64 - width))) | low
 }
 
 // Changes the basis of `keys`, so that the power's key is just the next low bit. Keys that are all
@@ -220,19 +210,13 @@ simd fn Hunt.meet_singles(edit self, basis: Basis, keys: [u64], first: Size, edi
   tables[count - 1] = 0
   collisions.clear(edit tables[count..end])
   free = @pass.flips - @forced.size - 2
-  is_done = collisions.each_pair(
-    edit tables[..count],
-    edit tables[count..end],
-    bucket,
-    0,
-    (a, b) => {
-      if (a ^ b ^ basis.forced).count_ones() == free + Int(min(a, b) == 0) {
-        @consider_singles(basis, keys, first, max(a, b), min(a, b))
-      }
-    },
-  )
-
-  if not is_done { fail Unsuited {} }
+  @patience.earn(count)
+  collisions.each_pair(edit tables[..count], edit tables[count..end], bucket, (a, b) => {
+    @patience.spend(1)
+    if (a ^ b ^ basis.forced).count_ones() == free + Int(min(a, b) == 0) {
+      @consider_singles(basis, keys, first, max(a, b), min(a, b))
+    }
+  })
 }
 
 fn Hunt.consider_singles(edit self, basis: Basis, keys: [u64], first: Size, a: u64, b: u64) {
@@ -287,21 +271,15 @@ inline fn Hunt.meet_slices(
     if @pass.depth() == 0 and not @is_my_turn() { continue }
     singles = groups.group(slice)
     for i, key in singles { halves[i] = key | single }
-    pairs = groups.list(slice, edit halves[singles.size..]) else fail Unsuited {}
-    is_done = collisions.each_pair(
-      edit halves[..singles.size + pairs],
-      edit table,
-      bucket,
-      0,
-      (a, b) => {
-        ones = (a ^ b ^ basis.forced).count_ones()
-        if ones <= free + 2 and ones == (if (a ^ b) & single == 0 { free } else { free + 2 }) {
-          @consider_pairs(basis, keys, first, groups, a, b)
-        }
-      },
-    )
-
-    if not is_done { fail Unsuited {} }
+    pairs = groups.list(slice, edit halves[singles.size..]) else fail Crowded {}
+    @patience.earn(singles.size + pairs)
+    collisions.each_pair(edit halves[..singles.size + pairs], edit table, bucket, (a, b) => {
+      @patience.spend(1)
+      ones = (a ^ b ^ basis.forced).count_ones()
+      if ones <= free + 2 and ones == (if (a ^ b) & single == 0 { free } else { free + 2 }) {
+        @consider_pairs(basis, keys, first, groups, a, b)
+      }
+    })
   }
 }
 

@@ -49,7 +49,7 @@ test "workers that share a pass find what one finds alone" {
 
 test "it gives up when its tables don't fit" {
   var workspace = Workspace.new(4096)
-  expect shortest_sets(ethernet, 4, 40, 4000, edit workspace) fails Unsuited {}
+  expect shortest_sets(ethernet, 4, 40, 4000, edit workspace) fails quick.Unsuited {}
 }
 
 // Longer spans than these take too long in a test.

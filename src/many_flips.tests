@@ -140,9 +140,12 @@ table longest_compared(flips: Int) -> Int {
   else  => 110
 }
 
-test "with enough memory, the quick searches cope with any regular check" (seed: u64) {
+test "with enough memory, the quick searches cope with any regular check" (
+  regularity: Regularity,
+  seed: u64,
+) {
   set_time_limit(120s)
-  polynomial = regular(each(Regularity.all), seed)
+  polynomial = regular(regularity, seed)
   var workspace = Workspace.new(64 << 20)
   var relevant = two_flips.search(polynomial, 3000, edit workspace).cleared
   for flips in 3..min(polynomial.term_count(), 9) {

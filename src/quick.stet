@@ -3,12 +3,35 @@
 import parallel
 import ./polynomial { Polynomial, max_width }
 import ./protection { is_clear }
+import ./workspace { Workspace }
 
 // A set of flips, as rising powers of x that start at 0.
 pub type Powers = List<Int>
 
-// The search needs more memory than it has, or the polynomial is too regular for its tables.
+// The search needs more memory than it has, or the plain meeting would be quicker.
 pub data Unsuited {}
+
+// A slice has more halves than a worker has room for, as it may if the polynomial is regular.
+pub data Crowded {}
+
+// The plain meeting takes about this many times as long as a quick search that has few collisions.
+const plain_cost = 32
+
+// A regular polynomial's first few hundred powers collide heavily, however short the search is. So
+// a worker starts with about a tenth of a second's worth.
+const first_patience = 1 << 26
+
+// How much more work a worker may put into collisions, counted in words read.
+pub type Patience { left: Int }
+
+pub fn Patience.new() -> Patience { Patience { left: first_patience } }
+
+pub inline fn Patience.earn(edit self, halves: Size) { @left += plain_cost * halves }
+
+pub inline fn Patience.spend(edit self, work: Size) {
+  @left -= work
+  if @left < 0 { fail Unsuited {} }
+}
 
 pub fn span(powers: [Int]) -> Int { powers[powers.size - 1] }
 
@@ -96,11 +119,42 @@ pub fn Shortest.all_sets(take self) -> List<Powers> {
   take @sets
 }
 
+// Lends `work` some shared words and then at least `own` for each worker, and tells it how many
+// workers there are. If they're crowded, it starts again with more room, as far as the cap allows.
+pub inline fn with_room(
+  edit workspace: Workspace,
+  is_long: Bool,
+  shared: Size,
+  own: Size,
+  work: fn(edit [u64], Int) -> Shortest fails Crowded | Unsuited,
+) -> Shortest {
+  var room = own
+  loop {
+    team = workspace.team(is_long, shared, room)
+    needed = shared + team * room
+    if team < 1 or needed > workspace.capacity() { fail Unsuited {} }
+
+    return workspace.lend(needed, (edit words) => work(edit words, team)) catch Crowded(_) {
+      room *= 2
+      continue
+    }
+  }
+}
+
+// Tables go by a key's top bits, and those of the low powers' remainders are all 0. This changes
+// the basis so that they aren't, and leaves the window's bits alone.
+pub inline fn spread(remainder: u64, window: Int, width: Int) -> u64 {
+  low = remainder & ((u64(1) << window) - 1)
+  var high = remainder ^ low
+  for shift in [1, 3, 7, 13, 29] { high ^= high <<% shift }
+  (high & (u64.max_value() >> (64 - width))) | low
+}
+
 // Gives each worker an equal part of `scratch`, and returns the shortest sets that they find.
 pub inline fn share(
   edit scratch: [u64],
   workers: Int,
-  work: pure fn(Int, edit [u64]) -> Shortest fails Unsuited,
+  work: pure fn(Int, edit [u64]) -> Shortest fails Crowded | Unsuited,
 ) -> Shortest {
   if workers == 1 { return work(0, edit scratch) }
   bounds = List.filled_by(workers + 1, worker => worker * (scratch.size / workers))
@@ -110,7 +164,7 @@ pub inline fn share(
   shortest
 }
 
-pub inline fn each_index_of(keys: [u64], first: Size, key: u64, visit: fn(Int)) {
+pub inline fn each_index_of<E>(keys: [u64], first: Size, key: u64, visit: fn(Int) fails E) {
   var from = first
   while keys[from..].find(key) is some(offset) {
     visit(from + offset)

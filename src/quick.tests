@@ -29,3 +29,28 @@ test "that's so if another worker had them, but not once there's a shorter set" 
   shortest.keep([0, 5, 999])
   expect shortest.all_sets() == [[0, 5, 999]]
 }
+
+// Returns how many words each worker had in the end, if it needs `wanted` of them.
+fn room_for(wanted: Int, cap_words: Int) -> Int {
+  var workspace = Workspace.new(8 * cap_words, 2)
+  shortest = with_room(edit workspace, true, 10, 100, (edit words, team) => {
+    room = (words.size - 10) / team
+    if room < wanted { fail Crowded {} }
+    Shortest.within(3, room)
+  })
+
+  shortest.limit
+}
+
+test "crowded workers get more room, and give up only when one of them would outgrow the cap" {
+  expect room_for(100, 10_000) == 100 and room_for(101, 10_000) == 200
+  expect room_for(700, 810) == 800
+  expect room_for(each(700, 1 << 40), 809) fails Unsuited {}
+}
+
+test "patience runs out when collisions cost more than the plain meeting would" {
+  var patience = Patience.new()
+  patience.earn(10)
+  patience.spend(first_patience + 10 * plain_cost)
+  expect patience.spend(1) fails Unsuited {}
+}

@@ -48,3 +48,6 @@ PATTERNS = [
     lambda bits, _: bits ^ ((1 << 64) - 1),
 ]
 expect_usual_time(["-l", "1500B"], [drawn(pattern) for pattern in PATTERNS for _ in range(4)])
+
+# In a BCH code's square or cube, so many halves collide that the plain meeting is the quicker.
+expect_usual_time(["-l", "2000B"], ["62:0x1501554505050511", "54:0x201041240201", "36:0x41115041"])
