@@ -45,3 +45,7 @@ for width, count, lengths in [(12, 2000, 10_000), (16, 8000, 1000), (20, 4000, 3
         peak = peak_kb(["--memory", f"{cap_kb}K", "--lengths", traffic, *candidates])
         allowed = cap_kb + OVERHEAD_KB + SHARES_KB + 2 * count + lengths // 2
         assert peak <= max(allowed, SCRIPT_KB), f"{count} candidates at {lengths} lengths took {peak} KB"
+
+# A generous cap isn't taken unless it's needed. These two flips are only 4,095 bits apart.
+peak = peak_kb(["--memory", "1G", "--lengths", LONGEST, "x^64+x+1"])
+assert peak <= SCRIPT_KB, f"a short period took {peak} KB"
