@@ -49,3 +49,24 @@ for width, count, lengths in [(12, 2000, 10_000), (16, 8000, 1000), (20, 4000, 3
 # A generous cap isn't taken unless it's needed. These two flips are only 4,095 bits apart.
 peak = peak_kb(["--memory", "1G", "--lengths", LONGEST, "x^64+x+1"])
 assert peak <= SCRIPT_KB, f"a short period took {peak} KB"
+
+
+def report(arguments):
+    return subprocess.run([os.environ["PROGRAM"], *arguments], check=True, capture_output=True, text=True).stdout
+
+
+# Whichever searches it takes, what a small cap settles needs little more under a large one. These
+# checks are narrow ones with their terms spaced out, so they're wide and their examples are short.
+settled = 0
+for _ in range(200):
+    spacing = random.randint(1, 8)
+    terms = random.randint(2, min(64 // spacing, 24))
+    taps = sum(1 << (spacing * term) for term in range(terms) if term == 0 or random.random() < 0.5)
+    arguments = ["--lengths", random.choice([LONGEST, str(1 << random.randint(20, 59))]), f"{spacing * terms}:{taps:#x}"]
+    rows = report(["--memory", "1M", *arguments]).split("\n\n")[0].splitlines()[2:]
+    if all(row.split()[2] == "-" for row in rows):
+        settled += 1
+        peak = peak_kb(["--memory", "1G", *arguments])
+        assert peak <= SCRIPT_KB, f"{arguments} is settled within 1 MB, and took {peak} KB"
+
+assert settled >= 100, settled
