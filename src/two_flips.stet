@@ -17,6 +17,9 @@ const words_per_step = 2 * key_table.words_per_slot
 // Up to this size, it's quicker to clear more empty slots than to step over full ones.
 const cached_words = 4096
 
+// This many steps take too little memory to try fewer first.
+const few_steps = 4096
+
 // Examines messages of up to `longest` bits, or as far as the workspace allows. It only
 // fails in a share of the cap.
 pub fn search(polynomial: Polynomial, longest: Length, edit workspace: Workspace) -> Finding {
@@ -25,6 +28,18 @@ pub fn search(polynomial: Polynomial, longest: Length, edit workspace: Workspace
   // With n steps of each kind, it covers the periods up to n * n. A period is below 2^width.
   widest = Int(min(i128(longest + polynomial.width - 1), i128(1) << polynomial.width))
   steps = min(widest.isqrt() + 1, workspace.whole_capacity() / words_per_step)
+  search_by_steps(polynomial, steps, edit workspace)
+}
+
+// A quarter of the steps are tried first, so that a short period only takes a small table.
+fn search_by_steps(polynomial: Polynomial, steps: Size, edit workspace: Workspace) -> Finding {
+  claim if succeeds and result.cleared > 0 { catches(polynomial, 2, result.cleared) }
+
+  if steps > few_steps {
+    nearer = search_by_steps(polynomial, steps / 4, edit workspace)
+    if nearer.example is not none { return nearer }
+  }
+
   if steps * words_per_step > workspace.capacity() { fail Unsuited {} }
 
   roomy = min(4 * steps, min(cached_words, workspace.capacity()) / words_per_step)

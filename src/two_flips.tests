@@ -34,3 +34,17 @@ test "a small cap shortens its reach" {
   expect search_within(ethernet, profile.max_length, 3200) == Finding { cleared: 10_000 - 31 }
   expect search_within(ethernet, profile.max_length, 0) == Finding { cleared: 0 }
 }
+
+// With this cap and a wide check, the rounds reach periods of 2^22, 2^26 and 2^30.
+test "a period is found in whichever round reaches it" {
+  (text, period) = each(
+    ("x^64+x+1", 4095),
+    ("x^22+x+1", (1 << 22) - 1),
+    ("x^44+x^2+1", (1 << 23) - 2),
+    ("x^25+x^3+1", (1 << 25) - 1),
+    ("x^50+x^6+1", (1 << 26) - 2),
+    ("x^28+x^3+1", (1 << 28) - 1),
+  )
+  found = search_within(Polynomial.parse(text), profile.max_length, 1 << 20)
+  expect found.example?.positions == [0, period]
+}

@@ -18,7 +18,8 @@ def peak_kb(arguments):
     return usage.ru_maxrss
 
 
-for cap_mb, lengths, candidates in [(16, LONGEST, [ECMA, ISO]), (24, LONGEST, [ISO, ISO]), (24, "1500B", [JONES])]:
+for cap_mb, lengths, candidates in [(16, LONGEST, [ECMA, ISO]), (24, LONGEST, [ISO, ISO]), (24, "1500B", [JONES]),
+                                    (300, LONGEST, ["x^63+x+1"])]:
     peak = peak_kb(["--memory", f"{cap_mb}M", "--lengths", lengths, *candidates])
     assert peak <= cap_mb * 1024 + OVERHEAD_KB, f"{candidates} took {peak} KB under a cap of {cap_mb} MB"
 
