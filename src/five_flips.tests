@@ -54,6 +54,25 @@ test "a step with many marks isn't given up" {
     == sets_within(polynomial, 100, 200)
 }
 
+test "however little room a worker has, it misses nothing without saying that it's crowded" {
+  step = Step.of(32, 200, 320)
+  shared = step.shared_words()
+  var words = List.filled(shared + step.worker_words(), u64(0)), refusals = 0
+  build(ethernet, step, edit words[..shared])
+  expected = sets_within(ethernet, 200, 320)
+  for room in 0..step.max_halves() by 50 {
+    end = words.size - step.max_halves() + room
+    shortest = search(step, words[..shared], edit words[shared..end], 1) catch Crowded(_) {
+      refusals += 1
+      continue
+    }
+
+    expect shortest.sets.sorted() == expected
+  }
+
+  expect not expected.is_empty() and 0 < refusals < step.max_halves() / 50
+}
+
 // This search is only chosen for checks of over 32 bits, and beyond a reach of 800. Returns false
 // if it gave up, as it may on a very regular polynomial.
 fn expect_planted_set(seed: u64) -> Bool {

@@ -47,6 +47,21 @@ test "workers that share a pass find what one finds alone" {
   expect not alone.is_empty() and share(pass, remainders, edit scratch, each(2, 3)).sets == alone
 }
 
+// The list of halves comes last in a worker's words, so that's what gets shorter.
+test "a worker that's short of room misses nothing without saying that it's crowded" {
+  pass = Pass.after(32, 6, 200, 4000)
+  var remainders = List.filled(pass.top() + 1, u64(0))
+  var scratch = List.filled(pass.worker_words(), u64(0)), size = scratch.size
+  list_remainders(ethernet, edit remainders, 0)
+  expected = share(pass, remainders, edit scratch, 1).sets
+  expect not expected.is_empty()
+  loop {
+    size -= 50
+    shortest = share(pass, remainders, edit scratch[..size], 1) catch Crowded(_) { return }
+    expect shortest.sets == expected
+  }
+}
+
 test "it gives up when its tables don't fit" {
   var workspace = Workspace.new(4096)
   expect shortest_sets(ethernet, 4, 40, 4000, edit workspace) fails quick.Unsuited {}
