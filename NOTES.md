@@ -5,6 +5,11 @@ SPEC.md is a brief, so these were decided here.
 - **What makes one candidate better for some traffic?** The worst case decides: the higher lowest
   protection wins, then the smaller share of traffic at that level, and so on upward. An average
   would let strong protection of short messages hide a weak spot in long ones.
+- **Should shares matter?** Under that rule they never change a rank, since protection only falls
+  with length. Either they can go, or they need a rule that trades a rare long message against
+  common short ones.
+- **Is `-l 1,500B` a mistake?** It's taken as two lengths, 1 bit and 500 bytes, and only the
+  ranking's headings show that. It could be refused if lengths were separated in another way.
 - **What does the memory cap cover?** The search's tables. The program itself, its report and the
   few sets of flips that a search has found take a few megabytes more, and the allocator may keep up
   to 512 KB of freed tables for each core. The arguments and the ranking take up to 2 KB for each
@@ -12,8 +17,11 @@ SPEC.md is a brief, so these were decided here.
 - **Should a cap reach further, now that the searches are smaller?** It reaches as far as the plain
   meeting's tables would fit, even where a quick search needs a tenth of that. Reaching further would
   turn some unknowns into answers, but it would change reports and take longer.
+- **Should a cap's reach depend on the longest length?** It does, so adding a longer length can
+  settle or unsettle a shorter one. Both reports are true. A fixed reach would change reports.
 - **Should time be limited too?** It has no limit of its own. The cap bounds it, because a search
-  that doesn't fit is marked unknown and isn't done by a slower method.
+  that doesn't fit is marked unknown and isn't done by a slower method. But time grows faster than
+  the cap, and nothing is printed until a candidate is done.
 - **How short is a short check?** From 1 to 64 bits, so that a remainder is one machine word.
 
 ## Rules that must always hold

@@ -55,8 +55,9 @@ Flip counts that the cap kept it from examining are listed as unknown, and never
     1     16:0x1021   at least 1
 
 The ranking goes by the worst case: the higher lowest protection wins, then the smaller share of
-traffic at that level, and so on upward. A rank that an unknown could change reads like
-`1 (could be 1-2)`. The exit code is 0, even with unknowns, or 2 for a bad argument.
+traffic at that level, and so on upward. That comes down to who protects the longest length best,
+then the next longest, and so on, whatever the shares are. A rank that an unknown could change reads
+like `1 (could be 1-2)`. The exit code is 0, even with unknowns, or 2 for a bad argument.
 
 ## How long it takes
 A smaller cap is also quicker, since less gets examined. With the default, on four cores:
@@ -68,6 +69,7 @@ A smaller cap is also quicker, since less gets examined. With the default, on fo
 | 2,000 of 24 bits | up to 256 bytes | 0.05 s |
 | 300 of 32 bits | up to 9,000 bytes | 0.1 s |
 | One of 64 bits | up to 1,500 bytes | 0.12 s |
+| One of 64 bits | up to 16,384 bytes | about 5 s |
 | ECMA-182's, ISO's or Jones's, of 64 bits | up to 2^60 bits | 0.5 to 23 s |
 
 src/contest.stet shares the candidates among the cores, and src/survey.stet runs the searches for
@@ -111,7 +113,10 @@ Candidates are ranked by kind, and a kind has the counts that were found for eac
   - each other, on dense and sparse checks of up to 64 bits
   - sets of flips that were planted in dense checks of 33 to 64 bits (src/planting.tests)
   - a script's own search and planted sets, through the built program (test/wide_checks.py)
+- That the proofs' receiver is a real CRC. It shares one tick of its register, `times_x`, with the
+  searches, and that's compared with a published check value and published periods.
 - That enough memory leaves nothing unknown. The proofs would allow a search that cleared too little.
+- That a large cap isn't taken for what a small one would settle.
 - That the quick searches print what the plain meeting would, on any number of cores.
 - That regular polynomials, such as those with only low terms, take about as long as dense ones.
 - Reading the arguments, passing each candidate's kind to the ranking, and printing the report.

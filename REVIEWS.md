@@ -12,7 +12,7 @@ No wrong row, example or rank was found. The bugs are in time and memory.
 - Each limit on a width, a length, a share and a cap, odd arguments, a full disk and a closed output.
 - Peak memory under caps of up to 4G, and with long lists of lengths.
 
-### Bugs, worst first
+### Bugs, worst first (all since fixed)
 1. **Traffic with many lengths takes gigabytes, whatever the cap.** With `-m 1M`, all 32,768 checks
    of 16 bits and every length from 1B to 1500B, the peak is 770 MB. With every length from 1 to
    2048 bits it's 1.8 GB. NOTES.md says that the ranking takes 7 MB for that many candidates.
@@ -37,3 +37,29 @@ No wrong row, example or rank was found. The bugs are in time and memory.
   with the default cap and 35 s with 130M, and prints nothing meanwhile.
 - **That the searches for four or more flips miss nothing is only tested,** as README.md says, and a
   miss would overstate protection without warning. None of the runs above showed one.
+
+## Second pass, 2027-01-07
+It read the code and the first bug's fix afresh, and fixed the other two bugs. No wrong row, example
+or rank was found. The owner's questions above are in NOTES.md, apart from the one on proofs.
+
+### What was tried
+- 2,500 command lines against the program from before all three fixes, and their rankings, for up to
+  40 candidates, against ranks worked out from the printed tables.
+- 6,000 more, mostly of regular checks, against the program from before the second fix.
+- The time that some 1,600 checks of twelve patterns take, and 184 BCH codes and their powers.
+- Fourteen slips, put in one at a time. The tests missed three, each of which skipped a slice that
+  didn't fit. Two are now caught, and after the third the next step still reports the crowding.
+
+### What the claims permit
+- Any miss by the searches for four or more flips, since the claim on `survey` supposes that there's
+  none. That's still the largest gap.
+- A search that clears too little, or takes any time, or any memory up to the cap. Two of the three
+  bugs were of that kind, and tests now cover both.
+- A wrong `times_x`, since the proofs' receiver shares it with the code. README.md now says so.
+
+### What's still slow
+- A few squares and cubes of other checks, such as `-l 2000B 52:0x511101111045`, take up to 1.6 s of
+  one core where they took a tenth of that or less. The quick searches now try longer before they
+  give up.
+- A check that misses three flips just beyond the longest length slows the search for five.
+  `-l 6000B 64:0x179` takes about five times as long as a dense check.
