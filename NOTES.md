@@ -1,37 +1,19 @@
 # Notes
 
 ## Open questions
-SPEC.md is a brief, so these were decided here.
-- **What makes one candidate better for some traffic?** The worst case decides: the higher lowest
-  protection wins, then the smaller share of traffic at that level, and so on upward. An average
-  would let strong protection of short messages hide a weak spot in long ones.
-- **Should shares matter?** Under that rule they never change a rank, since protection only falls
-  with length. Either they can go, or they need a rule that trades a rare long message against
-  common short ones.
-- **Is `-l 1,500B` a mistake?** It's taken as two lengths, 1 bit and 500 bytes, and only the
-  ranking's headings show that. It could be refused if lengths were separated in another way.
-- **What does the memory cap cover?** The search's tables. The program itself, its report and the
-  few sets of flips that a search has found take a few megabytes more, and the allocator may keep up
-  to 512 KB of freed tables for each core. The arguments and the ranking take up to 2 KB for each
-  candidate, and half a KB for each length.
-- **Should a cap reach further, now that the searches are smaller?** It reaches as far as the plain
-  meeting's tables would fit, even where a quick search needs a tenth of that. Reaching further would
-  turn some unknowns into answers, but it would change reports and take longer.
-- **Should a cap's reach depend on the longest length?** It does, so adding a longer length can
-  settle or unsettle a shorter one. Both reports are true. A fixed reach would change reports.
-- **Should time be limited too?** It has no limit of its own. The cap bounds it, because a search
-  that doesn't fit is marked unknown and isn't done by a slower method. But time grows faster than
-  the cap, and nothing is printed until a candidate is done.
-- **How short is a short check?** From 1 to 64 bits, so that a remainder is one machine word.
+None.
 
 ## Rules that must always hold
 1. Every example really passes the check unnoticed, at the length that it's shown for.
 2. I'm promised protection only for flip counts and lengths that were fully examined. The rest is
    marked unknown.
 3. Reported protection never rises as messages get longer.
-4. The search's tables stay within my memory cap.
+4. The tables stay within my memory cap, both the search's and those for the chances.
 5. A candidate never ranks below one that protects no length of my traffic better, and I'm told when
-   something unknown could change its rank.
+   something unknown could change its rank. In the ranking by chance, protecting a length better
+   means having a lower chance there.
+6. No printed chance is ever below the true chance, however tiny it is.
+7. The same arguments print the same report on any machine, with any number of cores.
 
 ## Other rules
 - A bare number such as 0x1021 is refused as a polynomial, since catalogs disagree on what it means.
@@ -45,5 +27,29 @@ SPEC.md is a brief, so these were decided here.
   all those between what's certain and its example.
 - Three or more flips are never searched in frames of over 2^32 bits, or with a table of over 2^32
   entries, whatever the cap is. What's beyond is marked unknown.
-- The same arguments print the same report on any machine, with any number of cores.
 - Candidates that tie share a rank, and stay in the order that they were given.
+- The worst case decides the first ranking, and shares only count in the second.
+- A comma always separates lengths, so `1,500B` is two.
+- The cap covers only the tables. The program itself, its report and the few sets of flips that a
+  search has found take a few megabytes more, and the allocator may keep up to 512 KB of freed tables
+  for each core. The arguments and the rankings take up to 2 KB for each candidate, and half a KB for
+  each length.
+- A cap reaches as far as the plain meeting's tables would fit, even where a quick search needs less.
+  That depends on the longest length, so adding a longer one can settle or unsettle a shorter one.
+- Time has no limit, and nothing is printed until a candidate is done.
+
+### With an error rate
+- A rate is a decimal number from 1e-18 to 0.5, and is taken exactly, however many digits it has. It
+  has no sign. `.5` and `1E-6` will do.
+- A rate adds a second ranking, and changes nothing before it.
+- A length's chance is that at least one bit of the message and its check flips, and the check still
+  passes. It's worked out for checks of up to 32 bits and messages of up to 2^20 bits, if its tables
+  fit in the cap, as they always do in the default. That doesn't depend on the other arguments.
+- Any other length reads `at most`, and the chance that more bits flip than are always caught there.
+- All traffic is the mean of the unrounded chances, weighted by the shares. It reads `at most` if any
+  length does.
+- Figures are rounded up to three digits, and 1.00e0 is the largest. A chance that equals a figure,
+  or is under it by less than one part in 2^80, always gets the next one up, so that a lower chance
+  never gets a higher figure.
+- A rank is 1 plus the number of candidates with a lower all-traffic figure. Its "could be" range
+  allows for each `at most` length being anything down to zero.
