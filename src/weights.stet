@@ -1,0 +1,120 @@
+// Counts a check's parity tests by their weight, which is all that its chances depend on.
+//
+// Each mask on the remainder gives a parity test. It covers those bits of the frame whose
+// remainders have an odd number of ones under the mask, and its weight is how many bits that is.
+// (These are the words of the dual code.)
+//
+// There are 2^width masks, so they're weighed a block at a time by a Walsh-Hadamard transform. A
+// mask's top bits choose its block, the middle ones its row, and the low three its lane in the row.
+import arrays
+import parallel
+import ./polynomial { Polynomial }
+import ./remainders { times_x }
+
+// Chances are worked out up to these limits.
+pub const max_width = 32
+pub const max_length = 1 << 20
+
+// The bits in a message and its check.
+pub type FrameSize = Int where 2 <= it <= max_length + max_width
+
+// A row has eight lanes of 32 bits. While they're summed, a negative lane borrows from the one
+// above it, and none is negative in the end.
+const lane_bits = 3
+const row_words = 4
+
+// This keeps a worker's tables to 12 MB for the longest frame.
+const max_row_bits = 17
+
+// A narrower check would take longer to share among cores than to count.
+pub const max_quick_width = 20
+
+// Even the narrowest check fills a row, and then each of its tests is counted several times.
+pub fn mask_bits(polynomial: Polynomial) -> Int { max(polynomial.width, lane_bits) }
+
+// Filling a block takes a pass over the frame, so it has several times as many lanes as that has
+// bits.
+fn row_bits(polynomial: Polynomial, frame_size: FrameSize) -> Int {
+  min(min(mask_bits(polynomial) - lane_bits, u64(frame_size).bit_width() - 1), max_row_bits)
+}
+
+// Returns how many words one worker needs, for its counts and its block.
+pub fn words_needed(polynomial: Polynomial, frame_size: FrameSize) -> Size {
+  frame_size + 1 + (row_words << row_bits(polynomial, frame_size))
+}
+
+// Sets words[weight] to the number of masks whose test has that weight, from 0 to `frame_size`.
+// It uses as many workers as there are words for.
+pub fn count(polynomial: Polynomial, frame_size: FrameSize, edit words: [u64]) {
+  require polynomial.width <= max_width, words.size >= words_needed(polynomial, frame_size)
+
+  own = words_needed(polynomial, frame_size)
+  blocks = 1 << (mask_bits(polynomial) - lane_bits - row_bits(polynomial, frame_size))
+  workers = if polynomial.width <= max_quick_width { 1 } else { min(words.size / own, blocks) }
+  bounds = List.filled_by(workers + 1, worker => worker * own)
+  parallel.parts(edit words, bounds, (worker, edit part) => {
+    part[..frame_size + 1].fill(0)
+    for block in worker..blocks by workers {
+      fill(polynomial, frame_size, u64(block), edit part[frame_size + 1..])
+      transform(edit part[frame_size + 1..])
+      tally(part[frame_size + 1..], edit part[..frame_size + 1])
+    }
+  })
+
+  for worker in 1..workers {
+    for weight in 0..=frame_size { words[weight] += words[worker * own + weight] }
+  }
+}
+
+// What a bit adds to its row: 1 to each lane whose test covers it, and -1 to the others. The index
+// is the remainder's low bits, and above them the parity of its top bits under the block's mask.
+const votes: [[u64; row_words]; 16] = arrays.filled_by(index => arrays.filled_by(word => {
+  vote(index, 2 * word) +% (vote(index, 2 * word + 1) <<% 32)
+}))
+
+fn vote(index: Int, lane: Int) -> u64 {
+  if u64(index & (lane | 8)).count_ones() % 2 == 1 { 1 } else { u64.max_value() }
+}
+
+simd fn fill(polynomial: Polynomial, frame_size: FrameSize, block: u64, edit rows: [u64]) {
+  // The first row is added to every row, so each lane's sum ends up as twice its weight.
+  rows.fill(0)
+  rows[..row_words].fill(u64(frame_size) * 0x1_0000_0001)
+
+  last_row = u64(rows.size / row_words - 1)
+  top_mask = block << (lane_bits + last_row.bit_width())
+  var remainder: u64 = 1
+  for _ in 0..frame_size {
+    parity = (remainder & top_mask).count_ones() & 1
+    cast = votes[(parity << lane_bits) | Int(remainder & 7)]
+    at = row_words * Int((remainder >> lane_bits) & last_row)
+    edit row = rows[at..at + row_words]
+    for k in 0..row_words { row[k] = row[k] +% cast[k] }
+    remainder = times_x(polynomial, remainder)
+  }
+}
+
+// Makes each row the sum of them all, less those whose number has odd parity under its own.
+simd fn transform(edit rows: [u64]) {
+  var step = row_words
+  while step < rows.size {
+    for at in 0..rows.size by 2 * step {
+      mix(edit rows[at..at + step], edit rows[at + step..at + 2 * step])
+    }
+
+    step *= 2
+  }
+}
+
+inline fn mix(edit low: [u64], edit high: [u64]) {
+  require low.size == high.size
+
+  for i in 0..low.size { (low[i], high[i]) = (low[i] +% high[i], low[i] -% high[i]) }
+}
+
+fn tally(rows: [u64], edit counts: [u64]) {
+  for lanes in rows {
+    counts[Int(u32.wrap(lanes) >> 1)] += 1
+    counts[Int(lanes >> 33)] += 1
+  }
+}
