@@ -34,8 +34,11 @@ length, and ranks candidate polynomials for your traffic. `stet build -o tmp/crc
   `koopman:0x8810` and `x^16+x^12+x^5+1` are the same one. Give the normal pattern even for a
   reflected CRC. A starting value or a final xor doesn't change what's caught.
 - **`--lengths`**: your messages without their checks, in bits, or in bytes with `B`. `:90` gives a
-  length's share of the traffic, which is 1 otherwise.
-- **`--memory`**: the cap on the search's tables, 64M by default.
+  length's share of the traffic, which is 1 otherwise. A comma always separates lengths, so
+  **`1,500B` is two lengths**, of 1 bit and 500 bytes. Write `1500B`.
+- **`--memory`**: the cap on the tables for searches and chances, 64M by default.
+- **`--error-rate`**, if you know it: the chance that each bit flips, from 1e-18 to 0.5. It adds a
+  second ranking, by the chance of unnoticed damage.
 
 ## What it prints
 Each row is a range of lengths, so protection drops where a row begins. The example has the fewest
@@ -59,6 +62,32 @@ traffic at that level, and so on upward. That comes down to who protects the lon
 then the next longest, and so on, whatever the shares are. A rank that an unknown could change reads
 like `1 (could be 1-2)`. The exit code is 0, even with unknowns, or 2 for a bad argument.
 
+## The chance of unnoticed damage
+Checks that always catch as many flips can differ a lot in how often they miss more. With `-e` or
+`--error-rate`, a second ranking follows the first:
+
+    $ tmp/crcpick -e 0.01 -l 8B:1000000,30B:1 16:0x1021 16:0x3D65 16:0x5935
+    ...
+    Ranking at an error rate of 0.01, with the chance of unnoticed damage
+    rank  polynomial  all traffic  64 bits  240 bits
+    1     16:0x3D65   5.20e-9      4.38e-9  8.23e-4
+    2     16:0x5935   1.66e-8      1.66e-8  1.81e-6
+    3     16:0x1021   7.60e-7      7.60e-7  5.27e-6
+
+**It assumes that each bit of a message and its check flips independently, and bursts don't.** If
+your link's errors come in bursts, these aren't its chances.
+
+- A length's chance is that at least one bit flips and the check still passes. Every number of flips
+  counts. It's worked out for checks of up to 32 bits and messages of up to 2^20 bits.
+- Beyond those limits, or if the cap is too small, a cell reads `at most` and the chance that more
+  bits flip than are always caught. A length's tables take up to 40 bytes for each bit of the message
+  and its check, and never over 13M, so the default cap is always enough.
+- All traffic is the mean of the unrounded chances, weighted by the shares. It reads `at most` if any
+  length does.
+- Figures are rounded up to three digits. A chance that's exactly 1.00e-2 prints as 1.01e-2.
+- The lowest all-traffic figure ranks first, and equal figures share a rank. An `at most` chance could
+  be anything down to zero, and a rank which that could change reads like `2 (could be 1-3)`.
+
 ## How long it takes
 A smaller cap is also quicker, since less gets examined. With the default, on four cores:
 
@@ -72,6 +101,18 @@ A smaller cap is also quicker, since less gets examined. With the default, on fo
 | One of 64 bits | up to 16,384 bytes | about 5 s |
 | ECMA-182's, ISO's or Jones's, of 64 bits | up to 2^60 bits | 0.5 to 23 s |
 
+An error rate adds time for each candidate at each length, and for these a smaller cap can be slower:
+
+| Candidates | Lengths | Time with a rate |
+|-|-|-|
+| All 32,768 of 16 bits | three, of up to 256 bytes | about 8 s |
+| One of 24 bits | one | about 0.1 s or less |
+| One of 32 bits | 1,514 bytes | about 5 s |
+| One of 32 bits | 2^20 bits | about 20 s |
+
+If the ranking has over 65,536 cells, and over 32 lengths, it takes up to twice as long, since cells
+are worked out again instead of being kept.
+
 src/contest.stet shares the candidates among the cores, and src/survey.stet runs the searches for
 each. Short messages are all tried, and two flips are found from the polynomial's period. The rest
 meet in the middle, and src/many_flips.stet chooses how:
@@ -80,6 +121,10 @@ meet in the middle, and src/many_flips.stet chooses how:
 - src/three_flips.stet, src/five_flips.stet and src/free_flips.stet give the same answers with far
   less work, by letting spare bits of a remainder stand for some of the flips. They leave very long
   frames, tiny caps and a few very regular polynomials to the plain meeting.
+
+For the chances, src/weights.stet counts a check's parity tests by how many bits each covers, and
+src/chance.stet turns those counts into a chance. That uses whole numbers of any size, with a bound on
+each side of the exact answer, and src/score.stet takes more bits until both bounds give one figure.
 
 ## What's proved
 **Examples.** Each is checked when it's found, on every run. That check is proved right: flips that

@@ -42,7 +42,9 @@ pub fn more_flips(frame_size: Int, caught: Int, rate: Rate) -> Fraction {
   var top = whole(0), ways = whole(1)
   for flips in 1..=frame_size {
     ways = ways.mul_int(frame_size - flips + 1).div_rounded(whole(flips), :floor) else panic("0")
-    if flips > caught { top = top.add(ways.mul(flip.pow(flips)).mul(stay.pow(frame_size - flips))) }
+    if flips > caught {
+      top = top.add(ways.mul(flip.pow(flips)).mul(stay.pow(frame_size - flips)))
+    }
   }
 
   Fraction { top, bottom: rate.denominator.pow(frame_size) }

@@ -1,12 +1,15 @@
-// crcpick --lengths LENGTH[:SHARE],... [--memory SIZE] POLYNOMIAL...
+// crcpick --lengths LENGTH[:SHARE],... [--memory SIZE] [--error-rate RATE] POLYNOMIAL...
 import cli
 import cores
 import io
 import settings
 import system
+import ./chance_contest
 import ./contest
 import ./polynomial { Polynomial }
+import ./rate { Rate }
 import ./report
+import ./score { Conditions }
 import ./traffic { Messages }
 import ./workspace { Workspace }
 
@@ -16,11 +19,17 @@ const default_memory = "64M"
 data Options {
   candidates: Candidates,  // as in 16:0x1021, koopman:0x8810 or x^16+x^12+x^5+1
   lengths: Text,  // in bits, or bytes with B, and each one's share of the traffic: 100,64B:9
-  memory: Text = default_memory,  // the cap on the search's tables
+  memory: Text = default_memory,  // the cap on the tables for searches and chances
+  // also rank by the chance of unnoticed damage, if each bit flips with this chance, from 1e-18 to
+  // 0.5. It assumes independent flips, which bursts are not
+  error_rate: Text?,
 }
 
 Options is cli.Cli {
-  candidates as "POLYNOMIAL", lengths as "-l --lengths LIST", memory as "-m --memory SIZE"
+  candidates as "POLYNOMIAL",
+  lengths as "-l --lengths LIST",
+  memory as "-m --memory SIZE",
+  error_rate as "-e --error-rate RATE"
 }
 
 type Candidates = List<Text> where it.size > 0
@@ -39,20 +48,27 @@ fn parse_memory(argument: Str) -> Int {
   settings.SizeBase.binary.parse_size(argument) else fail BadArgument { argument, problem }
 }
 
-data Request { candidates: List<Polynomial>, sent: List<Messages>, memory: Int }
+fn parse_rate(argument: Str) -> Rate {
+  problem = "an error rate is a decimal number from 1e-18 to 0.5, as in 0.001 or 2.5e-7"
+  Rate.parse(argument) else fail BadArgument { argument, problem }
+}
 
-fn Request.parse(candidates: [Str], lengths: Str, memory: Str) -> Request {
+data Request { candidates: List<Polynomial>, sent: List<Messages>, memory: Int, rate: Rate? }
+
+fn Request.parse(candidates: [Str], lengths: Str, memory: Str, rate: Str?) -> Request {
   Request {
     candidates: candidates.map(argument => parse_candidate(argument)),
     sent: lengths.split(',').list().map(argument => parse_messages(argument)),
     memory: parse_memory(memory),
+    rate: rate.map(argument => parse_rate(argument)),
   }
 }
 
 // std/cli takes 300 bytes for each argument, which matters when there are thousands. So this reads
 // the usual kind of command line, and returns none for anything else, such as help or a mistake.
 fn usual_request(arguments: [system.Setting]) -> Request? {
-  var candidates = List<Str>(), lengths: Str? = none, memory: Str? = none, at = 0
+  var candidates = List<Str>(), lengths: Str? = none, memory: Str? = none
+  var rate: Str? = none, at = 0
   candidates.reserve(arguments.size)
   while arguments.get(at) is some(setting) {
     argument: Str = setting
@@ -67,6 +83,7 @@ fn usual_request(arguments: [system.Setting]) -> Request? {
     match argument {
       "-l" | "--lengths" if lengths is none => lengths = value
       "-m" | "--memory" if memory is none => memory = value
+      "-e" | "--error-rate" if rate is none => rate = value
       else => return none
     }
 
@@ -74,13 +91,18 @@ fn usual_request(arguments: [system.Setting]) -> Request? {
   }
 
   if candidates.is_empty() { return none }
-  Request.parse(candidates, try lengths, memory else default_memory)
+  Request.parse(candidates, try lengths, memory else default_memory, rate)
 }
 
 fn read_request() -> Request {
   if usual_request(Env.args()) is some(request) { return request }
   options = cli.read<Options>("crcpick", reject_repeats: true)
-  Request.parse(options.candidates.map(text => text[..]), options.lengths, options.memory)
+  Request.parse(
+    options.candidates.map(text => text[..]),
+    options.lengths,
+    options.memory,
+    options.error_rate,
+  )
 }
 
 fn main() -> u8 {
@@ -92,9 +114,22 @@ fn main() -> u8 {
     }
   }
 
-  Request { candidates, sent, memory } = request
+  Request { candidates, sent, memory, rate } = request
   var workspace = Workspace.new(memory, cores.count())
   field = contest.run(candidates, sent, edit workspace, lines => Console.print(lines))
   report.print_ranking(candidates, field, sent, lines => Console.print(lines))
+  if rate is some(given) {
+    under = Conditions { rate: given, traffic: sent, capacity: workspace.capacity() }
+    kept = chance_contest.cells_to_keep(candidates)
+    chance_contest.run(
+      candidates,
+      field,
+      under,
+      kept,
+      edit workspace,
+      lines => Console.print(lines),
+    )
+  }
+
   0
 }

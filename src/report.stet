@@ -3,6 +3,8 @@ import ./kind { Cover }
 import ./polynomial { Polynomial }
 import ./profile { Length, Profile }
 import ./ranking { Field, Place }
+import ./rate { Rate }
+import ./score { Cell, Score }
 import ./traffic { Messages }
 
 // Adds a heading, and a row for each stretch of lengths that has the same protection.
@@ -52,10 +54,8 @@ pub fn print_ranking(candidates: [Polynomial], field: Field, traffic: [Messages]
   places = ranking.rank(traffic, kinds, field.kind_of)
   ranks = places.map(place => rank_text(place))
   rank_width = max("rank".size, ranks.map(rank => rank.size).max() else 0)
-  var name_width = "polynomial".size
-  for candidate in candidates { name_width = max(name_width, candidate.name_size()) }
-
-  headings = traffic.map(messages => messages.length.with_noun("bit", "bits"))
+  name_width = widest_name(candidates)
+  headings = length_headings(traffic)
   var widths: List<Size> = headings.map(heading => heading.size)
   for kind in kinds {
     for i, messages in traffic {
@@ -85,6 +85,63 @@ pub fn print_ranking(candidates: [Polynomial], field: Field, traffic: [Messages]
   }
 
   print(text)
+}
+
+fn widest_name(candidates: [Polynomial]) -> Size {
+  var width = "polynomial".size
+  for candidate in candidates { width = max(width, candidate.name_size()) }
+  width
+}
+
+fn length_headings(traffic: [Messages]) -> List<Text> {
+  traffic.map(messages => messages.length.with_noun("bit", "bits"))
+}
+
+// The layout of the ranking by chance. Every row has to be fitted before the first is printed.
+pub type ChanceTable { headings: List<Text>, widths: List<Size> }
+
+const rank_column = 0
+const name_column = 1
+const total_column = 2
+const first_length_column = 3
+
+pub fn ChanceTable.new(candidates: [Polynomial], traffic: [Messages]) -> ChanceTable {
+  labels: List<Text> = ["rank", "polynomial", "all traffic"]
+  headings = labels + length_headings(traffic)
+  var widths: List<Size> = headings.map(heading => heading.size)
+  widths[name_column] = widest_name(candidates)
+  ChanceTable { headings, widths }
+}
+
+pub fn ChanceTable.fit(edit self, score: Score) {
+  @widen(total_column, chance_text(score.total))
+  for i, cell in score.cells { @widen(first_length_column + i, chance_text(cell)) }
+}
+
+pub fn ChanceTable.fit_ranks(edit self, places: [Place]) {
+  for place in places { @widen(rank_column, rank_text(place)) }
+}
+
+fn ChanceTable.widen(edit self, column: Size, content: Str) {
+  @widths[column] = max(@widths[column], content.size)
+}
+
+pub fn ChanceTable.heading(self, rate: Rate) -> Text {
+  "Ranking at an error rate of {rate.text}, with the chance of unnoticed damage\n"
+    + aligned(@widths, (column, edit cell) => cell.add(@headings[column]))
+}
+
+pub fn ChanceTable.row(self, place: Place, candidate: Polynomial, score: Score) -> Text {
+  aligned(@widths, (column, edit cell) => match column {
+    report.rank_column => cell.add(rank_text(place))
+    report.name_column => candidate.add_name(edit cell)
+    report.total_column => cell.add(chance_text(score.total))
+    else => cell.add(chance_text(score.cells[column - first_length_column]))
+  })
+}
+
+fn chance_text(cell: Cell) -> Text {
+  if cell.is_worked_out { cell.figure.text() } else { "at most {cell.figure.text()}" }
 }
 
 // Returns a cell for each width, with no spaces after the last.

@@ -1,0 +1,101 @@
+// Scores all of the candidates at an error rate, and prints their ranking.
+//
+// The ranking has a cell for each candidate at each length, which may be too many to hold. So only
+// the first candidates' cells are kept, and any others are worked out again as they're printed.
+import parallel
+import ./chance_ranking { Standing }
+import ./kind { Kind }
+import ./polynomial { Polynomial }
+import ./ranking { Field }
+import ./report { ChanceTable }
+import ./score { Conditions, Score }
+import ./weights
+import ./workspace { Workspace }
+
+// Returns how many cells are held at a time. Usual traffic has far fewer.
+pub fn cells_to_keep(candidates: [Polynomial]) -> Size { max(1 << 16, 32 * candidates.size) }
+
+const max_batch = 512
+
+// `print` takes one or more lines, without the last one's ending.
+pub fn run(
+  candidates: [Polynomial],
+  field: Field,
+  under: Conditions,
+  kept_cells: Size,
+  edit workspace: Workspace,
+  print: fn(Str),
+) {
+  entrants = Entrants { candidates, kinds: field.kinds(), kind_of: field.kind_of }
+  numbers = List<Size>.filled_by(candidates.size, i => i)
+  kept_rows = kept_cells / under.traffic.size
+  batch_size = max(min(kept_rows, max_batch), workspace.cores)
+  var layout = ChanceTable.new(candidates, under.traffic)
+  var standings = List<Standing>(), kept = List<Score>()
+  for batch in numbers.chunks(batch_size) {
+    for score in take entrants.scores(batch, under, edit workspace) {
+      layout.fit(score)
+      standings.push(Standing.of(score))
+      if kept.size < kept_rows { kept.push(score) }
+    }
+  }
+
+  places = chance_ranking.rank(standings)
+  layout.fit_ranks(places)
+  print("")
+  print(layout.heading(under.rate))
+  for batch in ranking.order(places, numbers).chunks(batch_size) {
+    dropped = batch.filter(number => number >= kept.size)
+    var again = entrants.scores(dropped.reversed(), under, edit workspace)
+    for number in batch {
+      score = kept.get(number) else again.pop() else panic("it was scored again")
+      print(layout.row(places[number], candidates[number], score))
+    }
+  }
+}
+
+// The candidates, with the kinds that their surveys found.
+type Entrants { candidates: [Polynomial], kinds: List<Kind>, kind_of: [Size] }
+
+fn Entrants.score(self, number: Size, under: Conditions, edit words: [u64]) -> Score {
+  Score.of(@candidates[number], @kinds[@kind_of[number]], under, edit words)
+}
+
+// The cores share out the quick candidates, and then they all work on each slow one in turn.
+fn Entrants.scores(
+  self,
+  numbers: [Size],
+  under: Conditions,
+  edit workspace: Workspace,
+) -> List<Score> {
+  quick = numbers.filter(number => not is_slow(@candidates[number], under))
+  most = quick.map(number => under.words_needed(@candidates[number])).max() else 0
+  var done = with_team(edit workspace, most, (edit words, team) => {
+    bounds = List.filled_by(team + 1, worker => worker * most)
+    parallel
+      .map_parts(edit words, bounds, (worker, edit own) => {
+        part = quick[worker * quick.size / team..(worker + 1) * quick.size / team]
+        part.map(number => @score(number, under, edit own))
+      })
+      .flatten()
+  })
+
+  done.reverse()
+  numbers.map(number => if is_slow(@candidates[number], under) {
+    own = under.words_needed(@candidates[number])
+    with_team(edit workspace, own, (edit words, _) => @score(number, under, edit words))
+  } else {
+    done.pop() else panic("each quick one was scored")
+  })
+}
+
+fn is_slow(candidate: Polynomial, under: Conditions) -> Bool {
+  candidate.width > weights.max_quick_width and under.words_needed(candidate) > 0
+}
+
+// Lends `own` words for each of as many workers as the cores and the cap allow.
+inline fn with_team<R>(edit workspace: Workspace, own: Size, work: fn(edit [u64], Int) -> R) -> R {
+  team = if own == 0 { workspace.cores } else { workspace.team(true, 0, own) }
+  if team < 1 { panic("a chance is only worked out if its tables fit") }
+  workspace.lend(team * own, (edit words) => work(edit words, team))
+}
