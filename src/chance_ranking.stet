@@ -9,8 +9,57 @@ pub fn Standing.of(score: Score) -> Standing {
   Standing { least: score.least?.level() else 0, printed: score.total.figure.level() }
 }
 
+spec fn is_place_of(standings: [Standing], own: Standing, place: Place) -> Bool {
+  place.rank == 1 + standings.count(other => other.printed < own.printed)
+    and place.best == 1 + standings.count(other => other.printed < own.least)
+    and place.worst
+      == 1 + standings.count(other => other.least < own.printed) - Int(own.least < own.printed)
+}
+
+// A candidate never ranks below one whose figure is no lower.
+pub proof fn no_lower_is_not_ahead(standings: [Standing], a: Size, b: Size) {
+  require a < standings.size, b < standings.size, standings[a].printed <= standings[b].printed
+  claim if rank(standings) returns places { places[a].rank <= places[b].rank }
+}
+
+// However each candidate's unknowns turn out, its true rank is in the range that's given. truths[i]
+// is the level of candidate i's true figure.
+pub proof fn true_rank_is_in_range(standings: [Standing], truths: [Int], candidate: Size) {
+  require candidate < standings.size, could_be(standings, truths)
+  claim if rank(standings) returns places {
+    places[candidate].best
+      <= 1 + truths.count(other => other < truths[candidate])
+      <= places[candidate].worst
+  }
+
+  truth_is_between(standings, truths, candidate, standings.size)
+}
+
+spec fn could_be(standings: [Standing], truths: [Int]) -> Bool {
+  truths.size == standings.size
+    and every i, own in standings { own.least <= truths[i] <= own.printed }
+}
+
+// This is about the first `count` candidates.
+proof fn truth_is_between(standings: [Standing], truths: [Int], candidate: Size, count: Int) {
+  spec own = standings[candidate]
+  spec truly_ahead = truths[..count].count(other => other < truths[candidate])
+
+  require candidate < standings.size, 0 <= count <= standings.size, could_be(standings, truths)
+
+  claim standings[..count].count(other => other.printed < own.least) <= truly_ahead
+  claim truly_ahead
+    <= standings[..count].count(other => other.least < own.printed)
+      - Int(candidate < count and own.least < own.printed)
+
+  if count > 0 { truth_is_between(standings, truths, candidate, count - 1) }
+}
+
 // Returns each candidate's place.
 pub fn rank(standings: [Standing]) -> List<Place> {
+  claim result.size == standings.size
+  claim every i, own in standings { is_place_of(standings, own, result[i]) }
+
   printed = standings.map(standing => standing.printed).sorted()
   least = standings.map(standing => standing.least).sorted()
   standings.map(own => Place {
@@ -21,4 +70,8 @@ pub fn rank(standings: [Standing]) -> List<Place> {
   })
 }
 
-fn count_below(levels: [Int], limit: Int) -> Int { levels.partition_point(level => level < limit) }
+fn count_below(levels: [Int], limit: Int) -> Int {
+  claim if levels.is_sorted() { result == levels.count(level => level < limit) }
+
+  levels.partition_point(level => level < limit)
+}
