@@ -144,11 +144,21 @@ states that condition, as `tested_searches_missed_nothing`. The rest of the way 
 **Memory.** A block that holds the search's tables never grows past its cap, and can't be copied.
 With many candidates, the cores take their blocks from one pool, which fits in what the main block
 has left of the cap. Outside the blocks, each worker of a quick search keeps at most 128 sets.
+The work on chances borrows from the main block, and makes no other.
 
 **Ranking.** A rank is 1 plus the number of candidates that are better by the worst-case rule, and
 the candidates are listed once each, by rank. A candidate never ranks below one that protects no
 length better. However each candidate's unknowns turn out, its true rank is in the "could be" range.
 Candidates are ranked by kind, and a kind has the counts that were found for each of your lengths.
+
+**Chances.** Rounding never takes a chance down. Each step of the arithmetic keeps the exact answer
+between its bounds, so a length's bounds hold the exact value of its formula. A figure is never below
+the chance that it's for, however tiny, and a lower chance never gets a higher figure. That the
+formulas and the counts that go into them are right is only tested.
+
+**Ranking by chance.** A rank is 1 plus the number of candidates with a lower figure, so a candidate
+never ranks below one whose figure is no lower. If each true figure is between its least and the one
+that's printed, each true rank is in its "could be" range. Finding those two figures is only tested.
 
 ## What's only tested
 - That these miss nothing: the quick searches for four or more flips (src/five_flips.stet and
@@ -160,12 +170,20 @@ Candidates are ranked by kind, and a kind has the counts that were found for eac
   - a script's own search and planted sets, through the built program (test/wide_checks.py)
 - That the proofs' receiver is a real CRC. It shares one tick of its register, `times_x`, with the
   searches, and that's compared with a published check value and published periods.
+- That the chances' formulas and counts are right, and so are the means for all traffic. They're
+  compared with:
+  - exact fractions from a slow model, for checks of up to 6 bits, and plain counts for up to 12
+  - every undetected change to a short message, for checks of up to 28 bits (test/chances.py)
+  - a formula for interleaved parity, in messages of up to 2^20 bits
+  - given figures for 16, 24 and 32 bits, and each check of 16 bits against its mirror image
+- That the ranking by chance is the same on any number of cores, and that the default cap is enough.
 - That enough memory leaves nothing unknown. The proofs would allow a search that cleared too little.
 - That a large cap isn't taken for what a small one would settle.
 - That the quick searches print what the plain meeting would, on any number of cores.
 - That regular polynomials, such as those with only low terms, take about as long as dense ones.
 - Reading the arguments, passing each candidate's kind to the ranking, and printing the report.
   Printed examples are tried on the CRCs of zlib and Python.
-- That the searches keep no large table outside the blocks, and that the whole process stays within
-  4 MB of the cap with a few candidates. With hundreds, it may take 512 KB more for each core.
+- That the searches and the chances keep no large table outside the blocks, and that the whole
+  process stays within 4 MB of the cap with a few candidates. With hundreds, or with an error rate,
+  it may take 512 KB more for each core.
   Beyond that, memory grows with the number of candidates plus the number of lengths.

@@ -26,6 +26,9 @@ pub fn run(
   edit workspace: Workspace,
   print: fn(Str),
 ) {
+  claim never uses Workspace.new
+  claim never uses Workspace.shares
+
   entrants = Entrants { candidates, kinds: field.kinds(), kind_of: field.kind_of }
   numbers = List<Size>.filled_by(candidates.size, i => i)
   kept_rows = kept_cells / under.traffic.size

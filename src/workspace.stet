@@ -1,4 +1,4 @@
-// The one block of memory that holds every table of every search.
+// The one block of memory that holds every table of every search, and then those for the chances.
 //
 // Tables that were allocated and freed in turn would overshoot the cap, because the allocator keeps
 // freed blocks. This block only grows, and only as far as a search needs.
