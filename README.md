@@ -80,7 +80,7 @@ your link's errors come in bursts, these aren't its chances.
 - A length's chance is that at least one bit flips and the check still passes. Every number of flips
   counts. It's worked out for checks of up to 32 bits and messages of up to 2^20 bits.
 - Beyond those limits, or if the cap is too small, a cell reads `at most` and the chance that more
-  bits flip than are always caught. A length's tables take up to 40 bytes for each bit of the message
+  bits flip than are always caught. A length's tables take up to 44 bytes for each bit of the message
   and its check, and never over 13M, so the default cap is always enough.
 - All traffic is the mean of the unrounded chances, weighted by the shares. It reads `at most` if any
   length does.

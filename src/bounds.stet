@@ -111,7 +111,6 @@ pub fn Bounds.scaled(self, factor: Int) -> Bounds {
   require factor >= 0
   claim result.exact == @exact.scaled(factor)
 
-  proof multiple_is_between(@exact, @low.value(), @high.value(), power(2, @bits), factor)
   Bounds {
     low: @low.mul_int(factor),
     high: @high.mul_int(factor),

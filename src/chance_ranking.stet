@@ -31,28 +31,11 @@ pub proof fn true_rank_is_in_range(standings: [Standing], truths: [Int], candida
       <= 1 + truths.count(other => other < truths[candidate])
       <= places[candidate].worst
   }
-
-  truth_is_between(standings, truths, candidate, standings.size)
 }
 
 spec fn could_be(standings: [Standing], truths: [Int]) -> Bool {
   truths.size == standings.size
     and every i, own in standings { own.least <= truths[i] <= own.printed }
-}
-
-// This is about the first `count` candidates.
-proof fn truth_is_between(standings: [Standing], truths: [Int], candidate: Size, count: Int) {
-  spec own = standings[candidate]
-  spec truly_ahead = truths[..count].count(other => other < truths[candidate])
-
-  require candidate < standings.size, 0 <= count <= standings.size, could_be(standings, truths)
-
-  claim standings[..count].count(other => other.printed < own.least) <= truly_ahead
-  claim truly_ahead
-    <= standings[..count].count(other => other.least < own.printed)
-      - Int(candidate < count and own.least < own.printed)
-
-  if count > 0 { truth_is_between(standings, truths, candidate, count - 1) }
 }
 
 // Returns each candidate's place.

@@ -67,8 +67,6 @@ spec fn Figure.value_before(self) -> Ratio {
 pub proof fn is_never_below(figure: Figure, chance: Ratio) {
   require figure.is_for(chance), chance.is_at_most(Ratio.whole(1))
   claim chance.is_at_most(figure.value())
-
-  prove power(10, 2) == 100 by { unfold power(10, 2) 3 }
 }
 
 // A lower chance never gets a higher figure, and equal chances get the same one.

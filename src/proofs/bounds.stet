@@ -13,19 +13,6 @@ proof fn sum_is_between(
   require is_between(a, a_low, a_high, unit), is_between(b, b_low, b_high, unit)
   claim is_between(a.plus(b), a_low + b_low, a_high + b_high, unit)
   claim is_between(a.minus(b), a_low - b_high, a_high - b_low, unit)
-
-  multiple_is_between(a, a_low, a_high, unit, b.bottom)
-  multiple_is_between(b, b_low, b_high, unit, a.bottom)
-}
-
-proof fn multiple_is_between(a: Ratio, low: Int, high: Int, unit: Int, factor: Int) {
-  require is_between(a, low, high, unit), factor >= 0
-  claim is_between(a.scaled(factor), low * factor, high * factor, unit)
-}
-
-proof fn products_keep_order(a: Int, b: Int, c: Int, d: Int) {
-  require 0 <= a <= b, 0 <= c <= d
-  claim a * c <= b * d
 }
 
 proof fn product_is_between(
@@ -42,9 +29,6 @@ proof fn product_is_between(
     a_low >= 0,
     b_low >= 0
   claim is_between(a.times(b), a_low * b_low, a_high * b_high, unit * unit)
-
-  products_keep_order(a_low * a.bottom, a.top * unit, b_low * b.bottom, b.top * unit)
-  products_keep_order(a.top * unit, a_high * a.bottom, b.top * unit, b_high * b.bottom)
 }
 
 proof fn coarser_is_between(
@@ -60,9 +44,6 @@ proof fn coarser_is_between(
     low * unit <= fine_low,
     fine_high <= high * unit
   claim is_between(a, low, high, unit)
-
-  prove low * unit * a.bottom <= fine_low * a.bottom
-    and fine_high * a.bottom <= high * unit * a.bottom
 }
 
 proof fn quotient_is_between(

@@ -24,10 +24,7 @@ proof fn lower_level_is_before(a: Figure, b: Figure) {
   require a.level() < b.level()
   claim a.value().is_at_most(b.value_before())
 
-  if a.places > b.places {
-    big.exponents_add(10, b.places + 3, a.places - b.places - 1)
-    prove power(10, b.places + 3) <= power(10, a.places + 2)
-  }
+  if a.places > b.places { big.exponents_add(10, b.places + 3, a.places - b.places - 1) }
 }
 
 proof fn guess_is_low(top: Int, top_bits: Int, bottom: Int, bottom_bits: Int, places: Int) {
@@ -42,9 +39,7 @@ proof fn guess_is_low(top: Int, top_bits: Int, bottom: Int, bottom_bits: Int, pl
 
   if places > 0 {
     big.exponents_add(2, top_bits, zeros)
-    big.exponents_add(10, places, 2)
     digits_fit_in_bits(places, zeros)
-    prove top * power(10, places) <= power(2, top_bits) * power(2, zeros)
   }
 }
 
@@ -52,14 +47,5 @@ proof fn digits_fit_in_bits(digits: Int, bits: Int) {
   require 0 <= 10 * digits <= 3 * bits
   claim power(10, digits) <= power(2, bits)
 
-  if digits >= 3 {
-    digits_fit_in_bits(digits - 3, bits - 10)
-    big.exponents_add(10, digits - 3, 3)
-    big.exponents_add(2, bits - 10, 10)
-    big.power_of_two_is_shift(10)
-  } else {
-    least = (10 * digits + 2) / 3
-    big.power_of_two_is_shift(least)
-    big.power_of_two_is_monotonic(least, bits)
-  }
+  if digits >= 3 { digits_fit_in_bits(digits - 3, bits - 10) }
 }
