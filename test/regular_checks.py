@@ -23,7 +23,14 @@ def expect_usual_time(options, candidates):
     usual = seconds([*options, JONES])
     for candidate in candidates:
         taken = seconds([*options, candidate])
-        assert taken <= SLACK * usual, f"{candidate} took {taken:.1f} s, and a dense check {usual:.1f} s"
+        if taken <= SLACK * usual:
+            continue
+
+        # One run's time varies by a third, and a square takes six or seven times as long as a dense
+        # check. So a miss is decided by several more runs of each, in turn.
+        runs = [(seconds([*options, candidate]), seconds([*options, JONES])) for _ in range(5)]
+        own, dense = (sum(times) / len(runs) for times in zip(*runs))
+        assert own <= SLACK * dense, f"{candidate} took {own:.1f} s, and a dense check {dense:.1f} s"
 
 
 expect_usual_time(["-l", "4000B"], ["x^64+x^8+x^5+x^4+x^3+x^2+1", "64:0x566B1"])
