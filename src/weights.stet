@@ -6,7 +6,6 @@
 //
 // There are 2^width masks, so they're weighed a block at a time by a Walsh-Hadamard transform. A
 // mask's top bits choose its block, the middle ones its row, and the low three its lane in the row.
-import arrays
 import parallel
 import ./polynomial { Polynomial }
 import ./remainders { times_x }
@@ -68,9 +67,18 @@ pub fn count(polynomial: Polynomial, frame_size: FrameSize, edit words: [u64]) {
 
 // What a bit adds to its row: 1 to each lane whose test covers it, and -1 to the others. The index
 // is the remainder's low bits, and above them the parity of its top bits under the block's mask.
-const votes: [[u64; row_words]; 16] = arrays.filled_by(index => arrays.filled_by(word => {
-  vote(index, 2 * word) +% (vote(index, 2 * word + 1) <<% 32)
-}))
+const votes = all_votes()
+
+fn all_votes() -> [[u64; row_words]; 16] {
+  var rows = [[u64(0); row_words]; 16]
+  for index in 0..16 {
+    for word in 0..row_words {
+      rows[index][word] = vote(index, 2 * word) +% (vote(index, 2 * word + 1) <<% 32)
+    }
+  }
+
+  rows
+}
 
 fn vote(index: Int, lane: Int) -> u64 {
   if u64(index & (lane | 8)).count_ones() % 2 == 1 { 1 } else { u64.max_value() }
