@@ -14,6 +14,8 @@ None.
    means having a lower chance there.
 6. No printed chance is ever below the true chance, however tiny it is.
 7. The same arguments print the same report on any machine, with any number of cores.
+8. With `--top`, each table and each row that's printed says just what it says without it, apart from
+   spacing.
 
 ## Other rules
 - A bare number such as 0x1021 is refused as a polynomial, since catalogs disagree on what it means.
@@ -41,7 +43,8 @@ None.
 ### With an error rate
 - A rate is a decimal number from 1e-18 to 0.5, and is taken exactly, however many digits it has. It
   has no sign. `.5` and `1E-6` will do.
-- A rate adds a second ranking, and changes nothing before it.
+- A rate adds a second ranking, and changes nothing before it, except that with `--top` its rows get
+  their tables too.
 - A length's chance is that at least one bit of the message and its check flips, and the check still
   passes. It's worked out for checks of up to 32 bits and messages of up to 2^20 bits, if its tables
   fit in the cap, as they always do in the default. That doesn't depend on the other arguments.
@@ -53,3 +56,14 @@ None.
   never gets a higher figure.
 - A rank is 1 plus the number of candidates with a lower all-traffic figure. Its "could be" range
   allows for each `at most` length being anything down to zero.
+
+### With `--top N`
+- N is from 1 to 1000000, in digits alone. `007` will do, and `+7` won't.
+- Every candidate is still measured and ranked. Each ranking prints its own first N rows, even if that
+  cuts a tie, in columns that are only as wide as those rows need.
+- A ranking that was cut ends by counting the rest, and those of them that share its last row's rank.
+  That goes by the rank alone, whatever their "could be" ranges are.
+- Only candidates with a row in either ranking get tables, in the order that they were given. One
+  that's given twice counts as two.
+- If N is at least the number of candidates, the report is the usual one. Otherwise nothing is printed
+  until every candidate is ranked, and up to about 1 MB of the report is held until then.
