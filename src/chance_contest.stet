@@ -33,7 +33,7 @@ pub fn run(
   numbers = List<Size>.filled_by(candidates.size, i => i)
   kept_rows = kept_cells / under.traffic.size
   batch_size = max(min(kept_rows, max_batch), workspace.cores)
-  var layout = ChanceTable.new(candidates, under.traffic)
+  var layout = ChanceTable.new(candidates, numbers, under.traffic)
   var standings = List<Standing>(), kept = List<Score>()
   for batch in numbers.chunks(batch_size) {
     for score in take entrants.scores(batch, under, edit workspace) {

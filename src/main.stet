@@ -10,6 +10,7 @@ import ./polynomial { Polynomial }
 import ./rate { Rate }
 import ./report
 import ./score { Conditions }
+import ./shortlist { Shortlist }
 import ./traffic { Messages }
 import ./workspace { Workspace }
 
@@ -117,7 +118,8 @@ fn main() -> u8 {
   Request { candidates, sent, memory, rate } = request
   var workspace = Workspace.new(memory, cores.count())
   field = contest.run(candidates, sent, edit workspace, lines => Console.print(lines))
-  report.print_ranking(candidates, field, sent, lines => Console.print(lines))
+  by_flips = Shortlist.by_flips(field, sent, candidates.size)
+  report.print_ranking(candidates, field, sent, by_flips, lines => Console.print(lines))
   if rate is some(given) {
     under = Conditions { rate: given, traffic: sent, capacity: workspace.capacity() }
     kept = chance_contest.cells_to_keep(candidates)

@@ -5,6 +5,7 @@ import ./profile { Length, Profile }
 import ./ranking { Field, Place }
 import ./rate { Rate }
 import ./score { Cell, Score }
+import ./shortlist { Shortlist }
 import ./traffic { Messages }
 
 // Adds a heading, and a row for each stretch of lengths that has the same protection.
@@ -47,19 +48,28 @@ pub fn add_protection_table(edit text: Text, profile: Profile, longest: Length) 
 // How much of a long ranking is printed at a time.
 const piece_bytes = 16 << 10
 
-// Prints a row for each candidate, with the flips that it always catches at each length of the
-// traffic. `print` takes one or more lines, without the last one's ending.
-pub fn print_ranking(candidates: [Polynomial], field: Field, traffic: [Messages], print: fn(Str)) {
+// Prints a row for each candidate that's shown, with the flips that it always catches at each
+// length of the traffic. `print` takes one or more lines, without the last one's ending.
+pub fn print_ranking(
+  candidates: [Polynomial],
+  field: Field,
+  traffic: [Messages],
+  shown: Shortlist,
+  print: fn(Str),
+) {
   kinds = field.kinds()
-  places = ranking.rank(traffic, kinds, field.kind_of)
-  ranks = places.map(place => rank_text(place))
-  rank_width = max("rank".size, ranks.map(rank => rank.size).max() else 0)
-  name_width = widest_name(candidates)
+  ranks = shown.places.map(place => rank_text(place))
+  var has_row = List.filled(kinds.size, false)
+  for number in shown.rows { has_row[field.kind_of[number]] = true }
+
+  name_width = widest_name(candidates, shown.rows)
   headings = length_headings(traffic)
-  var widths: List<Size> = headings.map(heading => heading.size)
-  for kind in kinds {
+  var rank_width = "rank".size, widths: List<Size> = headings.map(heading => heading.size)
+  for kind, own in kinds {
+    if not has_row[kind] { continue }
+    rank_width = max(rank_width, ranks[kind].size)
     for i, messages in traffic {
-      widths[i] = max(widths[i], cover_size(kind.at(messages.length)))
+      widths[i] = max(widths[i], cover_size(own.at(messages.length)))
     }
   }
 
@@ -67,7 +77,7 @@ pub fn print_ranking(candidates: [Polynomial], field: Field, traffic: [Messages]
   add_cell(edit text, rank_width, (edit cell) => cell.add("rank"))
   add_cell(edit text, name_width, (edit cell) => cell.add("polynomial"))
   text.add(aligned(widths, (i, edit cell) => cell.add(headings[i])))
-  for alike in ranking.order(places, field.kind_of).chunks_by(number => field.kind_of[number]) {
+  for alike in shown.rows.chunks_by(number => field.kind_of[number]) {
     kind = field.kind_of[alike[0]]
     end = aligned(widths, (i, edit cell) => add_cover(edit cell, kinds[kind].at(traffic[i].length)))
     for number in alike {
@@ -85,11 +95,23 @@ pub fn print_ranking(candidates: [Polynomial], field: Field, traffic: [Messages]
   }
 
   print(text)
+  print_rest(shown, print)
 }
 
-fn widest_name(candidates: [Polynomial]) -> Size {
+// A ranking that was cut ends by counting the rest.
+pub fn print_rest(shown: Shortlist, print: fn(Str)) {
+  if shown.more == 0 { return }
+  var line = "and {shown.more.with_commas()} more"
+  if shown.tied > 0 {
+    line.add(", {shown.tied.with_commas()} of them tied at rank {shown.last_rank}")
+  }
+
+  print(line)
+}
+
+fn widest_name(candidates: [Polynomial], rows: [Size]) -> Size {
   var width = "polynomial".size
-  for candidate in candidates { width = max(width, candidate.name_size()) }
+  for number in rows { width = max(width, candidates[number].name_size()) }
   width
 }
 
@@ -105,11 +127,11 @@ const name_column = 1
 const total_column = 2
 const first_length_column = 3
 
-pub fn ChanceTable.new(candidates: [Polynomial], traffic: [Messages]) -> ChanceTable {
+pub fn ChanceTable.new(candidates: [Polynomial], rows: [Size], traffic: [Messages]) -> ChanceTable {
   labels: List<Text> = ["rank", "polynomial", "all traffic"]
   headings = labels + length_headings(traffic)
   var widths: List<Size> = headings.map(heading => heading.size)
-  widths[name_column] = widest_name(candidates)
+  widths[name_column] = widest_name(candidates, rows)
   ChanceTable { headings, widths }
 }
 

@@ -55,18 +55,28 @@ fn plain_rows(profile: Profile, longest: Length) -> Text {
   unicode.format_table(rows, [])
 }
 
-fn plain_ranking(candidates: [Polynomial], field: Field, traffic: [Messages]) -> Text {
+fn plain_ranking(candidates: [Polynomial], field: Field, traffic: [Messages], top: Size) -> Text {
   kinds = field.kinds()
   places = ranking.rank(traffic, kinds, field.kind_of)
   heading: List<Text> = ["rank", "polynomial"]
   var rows: List<List<Text>> = [heading + traffic.map(it => it.length.with_noun("bit", "bits"))]
-  for number in ranking.order(places, field.kind_of) {
+  order = ranking.order(places, field.kind_of)
+  for number in order.first_items(top) {
     kind = field.kind_of[number]
     labels: List<Text> = [rank_text(places[kind]), candidates[number].name()]
     rows.push(labels + traffic.map(it => cover_text(kinds[kind].at(it.length))))
   }
 
   "Ranking, with the flips always caught at each length\n{unicode.format_table(rows, [])}"
+    + plain_rest(order.map(number => places[field.kind_of[number]].rank), top)
+}
+
+fn plain_rest(ranks: [Int], top: Size) -> Text {
+  if top >= ranks.size { return "" }
+  more = "and {(ranks.size - top).with_commas()} more"
+  tied = ranks[top..].count(rank => rank == ranks[top - 1])
+  if tied == 0 { return "{more}\n" }
+  "{more}, {tied.with_commas()} of them tied at rank {ranks[top - 1]}\n"
 }
 
 test "a table is laid out as the library would" (width: Width, seed: u64, longest: Length) {
@@ -89,7 +99,7 @@ fn step(first: Length, caught: u8, unknown: u8) -> Step {
   Step { first, cover: Cover { caught: caught % 12, at_best: caught % 12 + unknown % 2 } }
 }
 
-fn expect_plain_ranking(entries: [(Width, [u8; 4])], traffic: [Messages]) {
+fn expect_plain_ranking(entries: [(Width, [u8; 4])], traffic: [Messages], top: Size) {
   var field = Field.new(), printed = ""
   longer = max(traffic[0].length, traffic[1].length)
   for (_, [a, b, c, d]) in entries {
@@ -97,21 +107,35 @@ fn expect_plain_ranking(entries: [(Width, [u8; 4])], traffic: [Messages]) {
   }
 
   candidates = entries.map(((width, _)) => drawn(width, 1))
-  print_ranking(candidates, field, traffic, lines => printed.add("{lines}\n"))
-  expect printed == plain_ranking(candidates, field, traffic)
+  shown = Shortlist.by_flips(field, traffic, top)
+  print_ranking(candidates, field, traffic, shown, lines => printed.add("{lines}\n"))
+  expect printed == plain_ranking(candidates, field, traffic, top)
 }
 
 test "a ranking is laid out as the library would" (
   entries: List<(Width, [u8; 4])>,
   traffic: [Messages; 2],
 ) {
-  expect_plain_ranking(entries, traffic)
+  expect_plain_ranking(entries, traffic, entries.size)
 }
 
 test "so is one that's printed in pieces" {
   entries = List<(Width, [u8; 4])>.filled_by(1000, i => (1 + i % 64, [u8(i % 7), 0, 3, u8(i % 2)]))
-  expect_plain_ranking(entries, [
-    Messages { length: 1, share: 1 },
-    Messages { length: 9, share: 2 },
-  ])
+  traffic = [Messages { length: 1, share: 1 }, Messages { length: 9, share: 2 }]
+  expect_plain_ranking(entries, traffic, each(700, 1000))
+}
+
+test "a cut ranking is only as wide as its own rows" (
+  entries: List<(Width, [u8; 4])>,
+  traffic: [Messages; 2],
+  seed: u8,
+) {
+  expect_plain_ranking(entries, traffic, 1 + Int(seed) % (entries.size + 1))
+}
+
+test "the counts of the rest have commas, and the rank has none" {
+  var printed = ""
+  shown = Shortlist { places: [], rows: [], more: 31_922, tied: 1841, last_rank: 1234 }
+  print_rest(shown, line => printed.add(line))
+  expect printed == "and 31,922 more, 1,841 of them tied at rank 1234"
 }

@@ -1,5 +1,6 @@
 // Chooses what a report shows: the first rows of each ranking, and those candidates' tables.
-import ./ranking { Place }
+import ./ranking { Field, Place }
+import ./traffic { Messages }
 
 // `rows` has the numbers of the candidates that are shown, with the best first. `more` are left
 // out, and `tied` of those share `last_rank` with the last row.
@@ -12,6 +13,11 @@ pub fn Shortlist.of(take places: List<Place>, kind_of: [Size], top: Size) -> Sho
   last_rank = if rows.last() is some(last) { places[kind_of[last]].rank } else { 0 }
   tied = rest.count(number => places[kind_of[number]].rank == last_rank)
   Shortlist { places, rows, more: rest.size, tied, last_rank }
+}
+
+// Ranks the candidates by the flips that they always catch.
+pub fn Shortlist.by_flips(field: Field, traffic: [Messages], top: Size) -> Shortlist {
+  Shortlist.of(ranking.rank(traffic, field.kinds(), field.kind_of), field.kind_of, top)
 }
 
 // Returns the candidates that have a row in either ranking, in the order that they were given.
