@@ -9,6 +9,7 @@ import ./polynomial { Polynomial }
 import ./ranking { Field }
 import ./report { ChanceTable }
 import ./score { Conditions, Score }
+import ./shortlist { Shortlist }
 import ./weights
 import ./workspace { Workspace }
 
@@ -17,15 +18,18 @@ pub fn cells_to_keep(candidates: [Polynomial]) -> Size { max(1 << 16, 32 * candi
 
 const max_batch = 512
 
-// `print` takes one or more lines, without the last one's ending.
+// A ranking by chance that's ready to print.
+pub type Outcome { pub readonly shown: Shortlist, layout: ChanceTable, scoresheet: Scoresheet }
+
+// Ranks all of the candidates, and lays out the first `top` rows.
 pub fn run(
   candidates: [Polynomial],
   field: Field,
-  under: Conditions,
+  take under: Conditions,
   kept_cells: Size,
+  top: Size,
   edit workspace: Workspace,
-  print: fn(Str),
-) {
+) -> Outcome {
   claim never uses Workspace.new
   claim never uses Workspace.shares
 
@@ -43,16 +47,42 @@ pub fn run(
     }
   }
 
-  places = chance_ranking.rank(standings)
-  layout.fit_ranks(places)
+  shown = Shortlist.of(chance_ranking.rank(standings), numbers, top)
+  scoresheet = Scoresheet { entrants, under, kept, batch_size }
+  if shown.more > 0 {
+    // The rows that are left out mustn't widen a column.
+    layout = ChanceTable.new(candidates, shown.rows, scoresheet.under.traffic)
+    scoresheet.for_each(shown.rows, edit workspace, (_, score) => layout.fit(score))
+  }
+
+  layout.fit_ranks(shown.rows.map(number => shown.places[number]))
+  Outcome { shown, layout, scoresheet }
+}
+
+// `print` takes one or more lines, without the last one's ending.
+pub fn Outcome.print(self, edit workspace: Workspace, print: fn(Str)) {
+  claim never uses Workspace.new
+  claim never uses Workspace.shares
+
   print("")
-  print(layout.heading(under.rate))
-  for batch in ranking.order(places, numbers).chunks(batch_size) {
-    dropped = batch.filter(number => number >= kept.size)
-    var again = entrants.scores(dropped.reversed(), under, edit workspace)
+  print(@layout.heading(@scoresheet.under.rate))
+  @scoresheet.for_each(@shown.rows, edit workspace, (number, score) => {
+    print(@layout.row(@shown.places[number], @scoresheet.entrants.candidates[number], score))
+  })
+
+  report.print_rest(@shown, print)
+}
+
+// The first candidates' scores, and what it takes to work out the others again.
+type Scoresheet { entrants: Entrants, under: Conditions, kept: List<Score>, batch_size: Size }
+
+fn Scoresheet.for_each(self, numbers: [Size], edit workspace: Workspace, visit: fn(Size, Score)) {
+  for batch in numbers.chunks(@batch_size) {
+    dropped = batch.filter(number => number >= @kept.size)
+    var again = @entrants.scores(dropped.reversed(), @under, edit workspace)
     for number in batch {
-      score = kept.get(number) else again.pop() else panic("it was scored again")
-      print(layout.row(places[number], candidates[number], score))
+      score = @kept.get(number) else again.pop() else panic("it was scored again")
+      visit(number, score)
     }
   }
 }

@@ -1,3 +1,4 @@
+import unicode
 import ./contest
 import ./rate { Rate }
 import ./samples { drawn }
@@ -5,12 +6,19 @@ import ./traffic { Messages }
 
 const sent: List<Messages> = [Messages { length: 9, share: 5 }, Messages { length: 200, share: 1 }]
 
-fn printed(candidates: [Polynomial], memory: Int, cores: Size, kept_cells: Size) -> Text {
+fn printed(
+  candidates: [Polynomial],
+  memory: Int,
+  cores: Size,
+  kept_cells: Size,
+  top: Size = 100,
+) -> Text {
   var workspace = Workspace.new(memory, cores), text = ""
   field = contest.run(candidates, sent, edit workspace, _ => {})
   rate = Rate.parse("1e-3") else panic("it's a rate")
   under = Conditions { rate, traffic: sent, capacity: workspace.capacity() }
-  run(candidates, field, under, kept_cells, edit workspace, lines => text.add("{lines}\n"))
+  outcome = run(candidates, field, under, kept_cells, top, edit workspace)
+  outcome.print(edit workspace, lines => text.add("{lines}\n"))
   text
 }
 
@@ -29,4 +37,24 @@ test "a slow candidate among quick ones gets its own figures" {
     alone = printed([candidate], 20_000, 1, 100).lines()[3].words().list()[1..].join(" ")
     expect together.any(line => line.ends_with(alone))
   }
+}
+
+fn cells_of(line: Str) -> List<Text> {
+  line.split_text("  ").filter(cell => not cell.is_empty()).map(cell => "{cell.trim()}")
+}
+
+// The widest name and figures are in the last row, since x^40+1 only has bounds.
+test "a cut ranking has the same first rows, and is only as wide as they need" {
+  candidates = [
+    drawn(3, 1),
+    Polynomial { width: 40, taps: 1 },
+    drawn(11, 2),
+    drawn(9, 3),
+    drawn(1, 1),
+  ]
+  top = each(1..candidates.size)
+  whole = printed(candidates, 100_000, 1, 100).lines()[2..].map(line => cells_of(line))
+  cut = printed(candidates, 100_000, each(1, 3), each(0, 6, 100), top).lines()
+  expect cut[2..cut.size - 1] == unicode.format_table(whole[..top + 1], []).lines()
+  expect cut[cut.size - 1] == "and {candidates.size - top} more"
 }

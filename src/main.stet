@@ -123,14 +123,8 @@ fn main() -> u8 {
   if rate is some(given) {
     under = Conditions { rate: given, traffic: sent, capacity: workspace.capacity() }
     kept = chance_contest.cells_to_keep(candidates)
-    chance_contest.run(
-      candidates,
-      field,
-      under,
-      kept,
-      edit workspace,
-      lines => Console.print(lines),
-    )
+    by_chance = chance_contest.run(candidates, field, under, kept, candidates.size, edit workspace)
+    by_chance.print(edit workspace, lines => Console.print(lines))
   }
 
   0
