@@ -39,6 +39,7 @@ length, and ranks candidate polynomials for your traffic. `stet build -o tmp/crc
 - **`--memory`**: the cap on the tables for searches and chances, 64M by default.
 - **`--error-rate`**, if you know it: the chance that each bit flips, from 1e-18 to 0.5. It adds a
   second ranking, by the chance of unnoticed damage.
+- **`--top`**, for a short report: how many rows of each ranking to print, from 1 to 1000000.
 
 ## What it prints
 Each row is a range of lengths, so protection drops where a row begins. The example has the fewest
@@ -87,6 +88,28 @@ your link's errors come in bursts, these aren't its chances.
 - Figures are rounded up to three digits. A chance that's exactly 1.00e-2 prints as 1.01e-2.
 - The lowest all-traffic figure ranks first, and equal figures share a rank. An `at most` chance could
   be anything down to zero, and a rank which that could change reads like `2 (could be 1-3)`.
+
+## Only the best few
+With `-t` or `--top N`, every candidate is still measured and ranked, but each ranking prints only its
+first N rows, even if that cuts a tie:
+
+    $ tmp/crcpick -t 1 -l 32B 16:0x1021 16:0x3D65 16:0x8005 16:0x5935 16:0x0589 16:0x8BB7
+    16:0x1021  x^16+x^12+x^5+1
+    message bits  always caught  unknown  unnoticed  example
+    1-256         3              -        4          0 4 11 16
+
+    Ranking, with the flips always caught at each length
+    rank  polynomial  256 bits
+    1     16:0x1021   3
+    and 5 more, 2 of them tied at rank 1
+
+- The last line counts the rest, and any of them that share the last row's rank. Those rank just as
+  well, and were only given later.
+- With an error rate, each ranking has its own first N.
+- Tables are printed for the candidates that have a row in either ranking, in the order that you gave
+  them. A candidate that's given twice counts as two.
+- Each table and row says just what it does in the whole report, apart from spacing. If N is at least
+  the number of candidates, you get the whole report. Otherwise nothing is printed until all are ranked.
 
 ## How long it takes
 A smaller cap is also quicker, since less gets examined. With the default, on four cores:

@@ -185,3 +185,208 @@ test "the help says what a rate assumes" with scenarios {
     expect run_command("--help").stdout.contains("independent flips, which bursts are not")
   })
 }
+
+test "--top prints the first rows, and only their tables" with scenarios {
+  stdout = """
+    16:0x1021  x^16+x^12+x^5+1
+    message bits  always caught  unknown  unnoticed  example
+    1-240         3              -        4          0 4 11 16
+
+    16:0x5935  x^16+x^14+x^12+x^11+x^8+x^5+x^4+x^2+1
+    message bits  always caught  unknown  unnoticed  example
+    1-3           8              -        9          0 2 4 5 8 11 12 14 16
+    4-8           7              -        8          0 1 5 9 10 14 18 19
+    9-10          6              -        7          0 3 10 11 15 16 24
+    11-35         5              -        6          0 2 3 23 24 26
+    36-240        4              -        5          0 7 15 45 51
+
+    Ranking, with the flips always caught at each length
+    rank  polynomial  64 bits  240 bits
+    1     16:0x5935   4        4
+    2     16:0x1021   3        3
+    and 1 more
+
+    """
+  with_tool(() => {
+    expect run_command("--top 2 -l 8B:90,30B:10 16:0x1021 16:0x3D65 16:0x5935")
+      == CommandResult { stdout }
+  })
+}
+
+test "each ranking has its own first rows, and both get their tables" with scenarios {
+  stdout = """
+    16:0x3D65  x^16+x^13+x^12+x^11+x^10+x^8+x^6+x^5+x^2+1
+    message bits  always caught  unknown  unnoticed  example
+    1-4           9              -        10         0 3 4 5 6 8 10 11 14 16
+    5-6           7              -        8          0 1 3 4 16 17 18 20
+    7-135         5              -        6          0 6 16 18 21 22
+    136-240       1              -        2          0 151
+
+    16:0x5935  x^16+x^14+x^12+x^11+x^8+x^5+x^4+x^2+1
+    message bits  always caught  unknown  unnoticed  example
+    1-3           8              -        9          0 2 4 5 8 11 12 14 16
+    4-8           7              -        8          0 1 5 9 10 14 18 19
+    9-10          6              -        7          0 3 10 11 15 16 24
+    11-35         5              -        6          0 2 3 23 24 26
+    36-240        4              -        5          0 7 15 45 51
+
+    Ranking, with the flips always caught at each length
+    rank  polynomial  64 bits  240 bits
+    1     16:0x5935   4        4
+    and 2 more
+
+    Ranking at an error rate of 0.01, with the chance of unnoticed damage
+    rank  polynomial  all traffic  64 bits  240 bits
+    1     16:0x3D65   5.20e-9      4.38e-9  8.23e-4
+    and 2 more
+
+    """
+  with_tool(() => {
+    expect run_command("-t 1 -e 0.01 -l 8B:1000000,30B:1 16:0x1021 16:0x3D65 16:0x5935")
+      == CommandResult { stdout }
+  })
+}
+
+test "--top cuts a tie, and says how many more share it" with scenarios {
+  stdout = """
+    16:0x1021  x^16+x^12+x^5+1
+    message bits  always caught  unknown  unnoticed  example
+    1-256         3              -        4          0 4 11 16
+
+    16:0x8005  x^16+x^15+x^2+1
+    message bits  always caught  unknown  unnoticed  example
+    1-256         3              -        4          0 1 14 16
+
+    Ranking, with the flips always caught at each length
+    rank  polynomial  256 bits
+    1     16:0x1021   3
+    1     16:0x8005   3
+    and 4 more, 1 of them tied at rank 1
+
+    """
+  with_tool(() => {
+    expect run_command("-t 2 -l 32B 16:0x1021 16:0x3D65 16:0x8005 16:0x5935 16:0x0589 16:0x8BB7")
+      == CommandResult { stdout }
+  })
+}
+
+test "one ranking may be cut in a tie and the other not" with scenarios {
+  stdout = """
+    8:0x07  x^8+x^2+x+1
+    message bits  always caught  unknown  unnoticed  example
+    1-64          3              -        4          0 6 7 8
+
+    8:0x2F  x^8+x^5+x^3+x^2+x+1
+    message bits  always caught  unknown  unnoticed  example
+    1-3           5              -        6          0 3 5 6 7 8
+    4-64          3              -        4          0 2 8 11
+
+    8:0x31  x^8+x^5+x^4+1
+    message bits  always caught  unknown  unnoticed  example
+    1-64          3              -        4          0 3 4 8
+
+    8:0x49  x^8+x^6+x^3+1
+    message bits  always caught  unknown  unnoticed  example
+    1-64          3              -        4          0 2 5 8
+
+    Ranking, with the flips always caught at each length
+    rank  polynomial  16 bits  64 bits
+    1     8:0x07      3        3
+    1     8:0x2F      3        3
+    1     8:0x31      3        3
+    and 5 more, 3 of them tied at rank 1
+
+    Ranking at an error rate of 1e-4, with the chance of unnoticed damage
+    rank  polynomial  all traffic  16 bits   64 bits
+    1     8:0x2F      2.10e-13     6.99e-15  8.16e-13
+    1     8:0x31      2.10e-13     7.99e-15  8.13e-13
+    1     8:0x49      2.10e-13     8.19e-15  8.15e-13
+    and 5 more
+
+    """
+  with_tool(() => {
+    expect run_command(
+      "--top 3 -e 1e-4 -l 2B:3,8B 8:0x07 8:0x1D 8:0x2F 8:0x31 8:0x39 8:0x49 8:0x9B 8:0xD5"
+    ) == CommandResult { stdout }
+  })
+}
+
+test "a repeated candidate counts as two, and one that's left out widens nothing" with scenarios {
+  stdout = """
+    16:0x1021  x^16+x^12+x^5+1
+    message bits  always caught  unknown  unnoticed  example
+    1-32          3              -        4          0 4 11 16
+
+    Ranking, with the flips always caught at each length
+    rank  polynomial  32 bits
+    1     16:0x1021   3
+    and 3 more, 2 of them tied at rank 1
+
+    """
+  with_tool(() => {
+    expect run_command("-t 1 -l 4B 24:0x000001 16:0x1021 8:0x07 16:0x1021")
+      == CommandResult { stdout }
+  })
+}
+
+test "--top with room for every candidate cuts nothing" with scenarios {
+  stdout = """
+    8:0x07  x^8+x^2+x+1
+    message bits  always caught  unknown  unnoticed  example
+    1-8           3              -        4          0 6 7 8
+
+    5:0x05  x^5+x^2+1
+    message bits  always caught  unknown  unnoticed  example
+    1-8           2              -        3          0 3 5
+
+    Ranking, with the flips always caught at each length
+    rank  polynomial  8 bits
+    1     8:0x07      3
+    2     5:0x05      2
+
+    """
+  with_tool(() => {
+    expect run_command("--top 1000000 -l 1B 8:0x07 5:0x05") == CommandResult { stdout }
+  })
+}
+
+test "every way to write --top gives the same report" with scenarios {
+  with_tool(() => {
+    rest = "-e 0.1 -l 9 8:0x07 5:0x05 3:0x3"
+    expect run_command("{each("--top=2", "-t2", "-t 002")} {rest}") == run_command("-t 2 {rest}")
+    expect run_command("-t 3 {rest}") == run_command(rest)
+  })
+}
+
+test "a bad number of rows is refused" with scenarios {
+  problem = "the number of rows to show is a whole number from 1 to 1000000, in digits alone"
+  with_tool(() => {
+    bad = each(
+      "0",
+      "1000001",
+      "18446744073709551617",
+      "-1",
+      "+1",
+      "1.0",
+      "1e3",
+      "1,000",
+      "1_0",
+      "x",
+    )
+    expect run_command("--top {bad} -l 8B 16:0x1021") == refusal("\"{bad}\": {problem}")
+  })
+}
+
+test "--top is given once, with a value" with scenarios {
+  with_tool(() => {
+    expect run_command("-t 1 --top 2 -l 8B 16:0x1021")
+      == refusal("--top was given twice (see --help)")
+    expect run_command(each("-l 8B 16:0x1021 -t", "--top= -l 8B 16:0x1021")).exit_code == 2
+  })
+}
+
+test "the help explains --top" with scenarios {
+  with_tool(() => {
+    expect run_command("--help").stdout.contains("print only the first N rows of each ranking")
+  })
+}
