@@ -37,6 +37,11 @@ every_16 = [f"16:{taps:#x}" for taps in range(1, 1 << 16, 2)]
 peak = peak_kb(["--memory", "1M", "--lengths", ",".join(f"{size}B" for size in range(1, 1501)), *every_16])
 assert peak <= SCRIPT_KB + SHARES_KB, f"every length of an Ethernet frame took {peak} KB"
 
+# With --top the tables wait for the ranking, and these ones come to 14 MB.
+for top in ["5", "32767"]:
+    peak = peak_kb(["--top", top, "--memory", "1M", "--lengths", "8B,64B,256B", *every_16])
+    assert peak <= SCRIPT_KB + SHARES_KB, f"the best {top} took {peak} KB"
+
 # Whatever the traffic is, each candidate and each length adds a little, and each pair of them nothing.
 random.seed(1)
 for width, count, lengths in [(12, 2000, 10_000), (16, 8000, 1000), (20, 4000, 3000), (32, 2000, 2000)]:
