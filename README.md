@@ -183,6 +183,11 @@ formulas and the counts that go into them are right is only tested.
 never ranks below one whose figure is no lower. If each true figure is between its least and the one
 that's printed, each true rank is in its "could be" range. Finding those two figures is only tested.
 
+**The best few.** A cut ranking has the first N rows of the whole one, and no candidate is left out for
+one that ranks below it. The counts of the rest, and of those tied with the last row, are exact. The
+candidates chosen for tables are just those with a row in either ranking, once each, in the order given.
+Passing those choices to the printing is only tested.
+
 ## What's only tested
 - That these miss nothing: the quick searches for four or more flips (src/five_flips.stet and
   src/free_flips.stet), and the plain meeting, which may stand in for any quick search. Nothing at
@@ -206,6 +211,8 @@ that's printed, each true rank is in its "could be" range. Finding those two fig
 - That regular polynomials, such as those with only low terms, take about as long as dense ones.
 - Reading the arguments, passing each candidate's kind to the ranking, and printing the report.
   Printed examples are tried on the CRCs of zlib and Python.
+- That `--top` prints each table and row as the whole report does, apart from spacing, and cuts a tie in
+  the order given. test/top.py cuts whole reports down by itself, and compares them.
 - That the searches and the chances keep no large table outside the blocks, and that the whole
   process stays within 4 MB of the cap with a few candidates. With hundreds, or with an error rate,
   it may take 512 KB more for each core.

@@ -203,7 +203,7 @@ pub fn rank(traffic: [Messages], kinds: [Kind], kind_of: [Size]) -> List<Place> 
   places
 }
 
-spec fn rank_of(places: [Place], kind_of: [Size], candidate: Int) -> Int {
+pub spec fn rank_of(places: [Place], kind_of: [Size], candidate: Int) -> Int {
   kind = kind_of.get(candidate) else return 0
   places.get(kind)?.rank else 0
 }

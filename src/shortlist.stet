@@ -1,5 +1,5 @@
 // Chooses what a report shows: the first rows of each ranking, and those candidates' tables.
-import ./ranking { Field, Place }
+import ./ranking { Field, Place, rank_of }
 import ./traffic { Messages }
 
 // `rows` has the numbers of the candidates that are shown, with the best first. `more` are left
@@ -8,6 +8,28 @@ pub data Shortlist { places: List<Place>, rows: List<Size>, more: Size, tied: Si
 
 // Takes each kind's place and each candidate's kind, and keeps up to `top` rows.
 pub fn Shortlist.of(take places: List<Place>, kind_of: [Size], top: Size) -> Shortlist {
+  require every kind in kind_of { kind < places.size }
+  claim result.places == old places
+  claim result.rows.size == min(top, kind_of.size)
+    and result.rows.size + result.more == kind_of.size
+  claim if result.rows.last() is some(last) {
+    result.last_rank == rank_of(old places, kind_of, last)
+  }
+
+  claim if ranking.order(old places, kind_of) returns whole {
+    result.rows == whole[..result.rows.size]
+      and result.tied == whole[result.rows.size..].count(
+        number => rank_of(old places, kind_of, number) == result.last_rank
+      )
+  }
+
+  // No candidate is left out for one that ranks below it.
+  claim every number in 0..kind_of.size {
+    result.rows.has(number) or every row in result.rows {
+      rank_of(old places, kind_of, row) <= rank_of(old places, kind_of, number)
+    }
+  }
+
   var rows = ranking.order(places, kind_of)
   rest = rows.split_off(min(top, rows.size))
   last_rank = if rows.last() is some(last) { places[kind_of[last]].rank } else { 0 }
@@ -22,6 +44,12 @@ pub fn Shortlist.by_flips(field: Field, traffic: [Messages], top: Size) -> Short
 
 // Returns the candidates that have a row in either ranking, in the order that they were given.
 pub fn in_either(first: [Size], second: [Size]) -> List<Size> {
+  claim every number: Size {
+    result.has(number) == (first.has(number) or second.has(number))
+  }
+
+  claim every i in 1..result.size { result[i - 1] < result[i] }
+
   var numbers = (first + second).sorted()
   numbers.dedup()
   numbers
