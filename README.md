@@ -136,6 +136,10 @@ An error rate adds time for each candidate at each length, and for these a small
 If the ranking has over 65,536 cells, and over 32 lengths, it takes up to twice as long, since cells
 are worked out again instead of being kept.
 
+A small `--top` takes about as long as the whole report. Only the first 1 MB of tables is held for it,
+so later candidates that make the list are surveyed again. With thousands of rows that can take twice
+as long, or three times for a ranking by chance whose cells aren't kept.
+
 src/contest.stet shares the candidates among the cores, and src/survey.stet runs the searches for
 each. Short messages are all tried, and two flips are found from the polynomial's period. The rest
 meet in the middle, and src/many_flips.stet chooses how:
