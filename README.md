@@ -106,6 +106,8 @@ first N rows, even if that cuts a tie:
 - The last line counts the rest, and any of them that share the last row's rank. Those rank just as
   well, and were only given later.
 - With an error rate, each ranking has its own first N.
+- The cut goes by the rank, so a candidate with unknowns may be left out though it could be better. A
+  printed row's "could be" range still allows for it.
 - Tables are printed for the candidates that have a row in either ranking, in the order that you gave
   them. A candidate that's given twice counts as two.
 - Each table and row says just what it does in the whole report, apart from spacing. If N is at least
@@ -190,7 +192,7 @@ that's printed, each true rank is in its "could be" range. Finding those two fig
 **The best few.** A cut ranking has the first N rows of the whole one, and no candidate is left out for
 one that ranks below it. The counts of the rest, and of those tied with the last row, are exact. The
 candidates chosen for tables are just those with a row in either ranking, once each, in the order given.
-Passing those choices to the printing is only tested.
+Passing N and the ranks to those choices, and printing what they choose, is only tested.
 
 ## What's only tested
 - That these miss nothing: the quick searches for four or more flips (src/five_flips.stet and
