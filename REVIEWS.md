@@ -63,3 +63,47 @@ or rank was found. The owner's questions above are in NOTES.md, apart from the o
   give up.
 - A check that misses three flips just beyond the longest length slows the search for five.
   `-l 6000B 64:0x179` takes about five times as long as a dense check.
+
+## Review of the chances and `--top`, 2027-01-07
+No wrong figure, row, rank or cut was found. The two bugs are in the time that an error rate takes.
+
+### What was tried
+- 6,900 reports with a rate, against a count in C that follows the remainder a bit at a time: 197,000
+  chances and `at most` bounds, the means, the tables' counts, and both rankings with their ranges.
+  They had checks of up to 23 bits, messages of up to 2^20 + 1 bits, rates from 1e-18 to 0.5, shares
+  of up to 2^63 - 1, caps from 0 up, and 1 to 64 cores. Each was also run with `--top`, and compared.
+- 50 checks of 32 bits at 2 bytes, against exact fractions from a list of every unnoticed change.
+- 43 lists of 1,500 or 2,500 checks, most of 33 to 64 bits and many regular, under small caps. Each was
+  cut twice, on other numbers of cores. Most had too many tables to hold.
+- The edges and odd spellings of N, the rate and the cap, a rate of 100,000 digits, and a full disk.
+- Time and peak memory with all checks of 16 bits, 9,000 lengths, a full cap of 200M, and 64 cores.
+
+### Bugs, worst first
+Both print the right figures. Times are on four cores.
+1. **Wide checks on very short messages take minutes.** Picking from 50 checks of 32 bits for a
+   message of 2 bytes takes 194 s, and 0.003 s without the rate:
+
+       crcpick -e 1e-6 -l 2B $(printf '32:0x4C11D%02X ' $(seq 1 2 99))
+
+   It should take seconds at most. Each check has only 65,535 unnoticed changes, and a Python script
+   that lists them confirmed all 50 figures in 3 s on one core. Even `-l 1` takes 3 s for one check.
+2. **Repeating a length takes minutes.** A list of captured packets' sizes is mostly repeats, and
+   NOTES.md allows them. Forty packets of 64 bytes take 131 s:
+
+       crcpick -e 1e-6 -l $(yes 64B | head -40 | paste -sd,) 32:0x04C11DB7
+
+   It should take about 3 s, as `-l 64B:40` does, since it's the same traffic and the same figure.
+   Giving a candidate twice doubles the time too.
+
+### For the owner to decide
+- **`--top` can leave out the best candidate,** as README.md says, and only a printed row's "could be"
+  range hints at it. `-t 1 -m 0 -l 1500B 8:0x07 16:0x1021 32:0x04C11DB7` shows just the check of 8 bits,
+  which is the worst of the three. It happens under the default cap too, since a check of over 32 bits
+  only gets an `at most` chance. With `-t 1 -e 0.001 -l 1500B 8:0x07 16:0x1021 64:0x42F0E1EBA9EA3693`,
+  the ranking by chance shows just the one of 16 bits. The last line could count those that were left
+  out and could be better.
+- **Each different length of a 32-bit check adds 3 s or more,** and the ranking prints nothing
+  meanwhile. At that pace every Ethernet size from 64B to 1514B would take over an hour for one
+  candidate. All lengths from 1B to 1500B took 27 s for one check of 24 bits.
+- **That no printed chance is too low rests on formulas and counts that are only tested,** and nothing
+  at run time would notice a slip. None of the runs above showed one.
