@@ -164,35 +164,33 @@ holds, *provided that the searches under "What's only tested" miss nothing*. The
 states that condition, as `tested_searches_missed_nothing`. The rest of the way is proved:
 - One flip is always caught, and so is any odd number if the polynomial has an even number of terms.
 - Trying short messages, the search for two flips and the quick search for three miss nothing in
-  the lengths that they clear. That each example has the right count is checked on every run.
-- Each finding is for its own flip count, and clears only what was searched or soundly skipped. The
-  rounds leave no length out, wherever a cap stops them or a quick search gives up.
-- A table's rows cover each length once, and their protection never rises. A row promises only flip
-  counts that were cleared for its whole range, and its example fits its shortest message.
+  the lengths that they cover. That each example has the right count is checked on every run.
+- A flip count is only called caught at lengths that were searched, or that need no search. No length
+  is skipped on the way, even where the cap stops a search or another search takes over.
+- A table's rows cover each length once, and their protection never rises. What a row promises holds
+  for its whole range, and its example fits its shortest message.
 
-**Memory.** A block that holds the search's tables never grows past its cap, and can't be copied.
-With many candidates, the cores take their blocks from one pool, which fits in what the main block
-has left of the cap. Outside the blocks, each worker of a quick search keeps at most 128 sets.
-The work on chances borrows from the main block, and makes no other.
+**Memory.** The blocks of memory that hold the tables, for searches and for chances, stay within the
+cap together, however many cores are at work. Outside them, a quick search keeps at most 128 sets of
+flips for each core. How much the whole program takes is only tested.
 
-**Ranking.** A rank is 1 plus the number of candidates that are better by the worst-case rule, and
-the candidates are listed once each, by rank. A candidate never ranks below one that protects no
-length better. However each candidate's unknowns turn out, its true rank is in the "could be" range.
-Candidates are ranked by kind, and a kind has the counts that were found for each of your lengths.
+**Both rankings** go by what's certain, so a candidate with unknowns can rank below one that's really
+worse. However the unknowns turn out, each true rank is in its "could be" range. The candidates are
+listed once each, by rank.
+- In the first, a rank is 1 plus the number of candidates that are better by the worst-case rule. A
+  candidate never ranks below one that's certain of no more protection at any of your lengths.
+- In the ranking by chance, a rank is 1 plus the number of candidates with a lower all-traffic figure.
+  Finding that figure, and how low it could really be if it reads `at most`, is only tested.
 
-**Chances.** Rounding never takes a chance down. Each step of the arithmetic keeps the exact answer
-between its bounds, so a length's bounds hold the exact value of its formula. A figure is never below
-the chance that it's for, however tiny, and a lower chance never gets a higher figure. That the
-formulas and the counts that go into them are right is only tested.
-
-**Ranking by chance.** A rank is 1 plus the number of candidates with a lower figure, so a candidate
-never ranks below one whose figure is no lower. If each true figure is between its least and the one
-that's printed, each true rank is in its "could be" range. Finding those two figures is only tested.
+**Chances.** No printed chance should ever be below the true one. What's proved is that rounding can't
+cause that: a figure is never below the exact value of its formula, however tiny, and a lower value
+never gets a higher figure. That the formulas are right, and are given the right numbers, is only
+tested. An `at most` figure is just a bound, so the true chance may be far lower.
 
 **The best few.** A cut ranking has the first N rows of the whole one, and no candidate is left out for
 one that ranks below it. The counts of the rest, and of those tied with the last row, are exact. The
 candidates chosen for tables are just those with a row in either ranking, once each, in the order given.
-Passing N and the ranks to those choices, and printing what they choose, is only tested.
+That the command hands the right N and ranks to this code, and prints what it chose, is only tested.
 
 ## What's only tested
 - That these miss nothing: the quick searches for four or more flips (src/five_flips.stet and
@@ -211,11 +209,11 @@ Passing N and the ranks to those choices, and printing what they choose, is only
   - a formula for interleaved parity, in messages of up to 2^20 bits
   - given figures for 16, 24 and 32 bits, and each check of 16 bits against its mirror image
 - That the ranking by chance is the same on any number of cores, and that the default cap is enough.
-- That enough memory leaves nothing unknown. The proofs would allow a search that cleared too little.
+- That enough memory leaves nothing unknown. The proofs would allow a search that stopped too soon.
 - That a large cap isn't taken for what a small one would settle.
 - That the quick searches print what the plain meeting would, on any number of cores.
 - That regular polynomials, such as those with only low terms, take about as long as dense ones.
-- Reading the arguments, passing each candidate's kind to the ranking, and printing the report.
+- Reading the arguments, passing each candidate's results to the ranking, and printing the report.
   Printed examples are tried on the CRCs of zlib and Python.
 - That `--top` prints each table and row as the whole report does, apart from spacing, and cuts a tie in
   the order given. test/top.py cuts whole reports down by itself, and compares them.
