@@ -107,3 +107,42 @@ Both print the right figures. Times are on four cores.
   candidate. All lengths from 1B to 1500B took 27 s for one check of 24 bits.
 - **That no printed chance is too low rests on formulas and counts that are only tested,** and nothing
   at run time would notice a slip. None of the runs above showed one.
+
+## Review of wide checks and large caps, 2027-01-07
+No wrong row, example or figure was found. The one new bug is in time. The last review's two bugs are
+still open, since the code hasn't changed.
+
+### What was tried
+- 4,961 reports for checks of 24 to 64 bits, of twelve patterns such as dense, Fire codes, palindromes
+  and products, under caps from 16K to 4G. None panicked or went 3 MB over its cap, and all 27,670
+  examples divide by their polynomials.
+- 22,000 of those rows, against a search in C that shares no method with the program. It tries random
+  information sets, and found no set of flips that a row calls caught. Given one more flip, it found a
+  set in all 1,624 rows where it should. Another 4,300 rows were too slow for it.
+- 101 chances for checks of 24 to 32 bits, at up to 2^20 bits and rates from 1e-18 to 0.5, against a
+  count that walks every cycle of the register. Only six were of 32 bits.
+- 3,000 checks under each of 19 caps, from 256 bytes to 64M. A larger cap never promised less.
+- The time that 3,200 Fire codes of 48 to 64 bits take under caps of 1G and 4G.
+- Options spelled with `=` or joined to their values, bytes that aren't UTF-8, wild exponents, 100 wide
+  checks at 1,500 lengths with a rate, and a report's own formulas given back as candidates.
+
+### Bug
+1. **Under a large cap, a few Fire codes take minutes on short messages.** A Fire code is x^m+1 times
+   another polynomial, and is a usual choice against bursts. This one, with m = 35, takes 134 s and
+   676 MB, and uses only one of four cores:
+
+       crcpick -m 16G -l 32B 64:0x1866E1E8230CDC3D
+
+   It should take about a second. Twenty dense checks of 64 bits each took at most 0.5 s and 2 MB with
+   the same options, and README.md says that regular polynomials take about as long as dense ones. The
+   report is the same as with `-m 3G`, which takes 11 s. A designer gets here by raising the cap to
+   settle the unknowns that `-m 2G` leaves.
+
+   Likewise `-m 4G -l 64B 64:0x175794000045D5E5`, with m = 42, takes 30 s and 190 MB, where `-m 2G`
+   prints the very same report in 0.02 s. NOTES.md says that memory is only taken as a search needs it.
+
+   It's rare: six of the 3,200 took over 4 s, and half took about 0.1 s or less. With `-m 16G`, one of
+   twenty more took 32 s (`-l 32B 64:0x8D88348831B10691`). None was seen under the default cap.
+
+### For the owner to decide
+Nothing new. That the searches for four or more flips miss nothing is still only tested.
