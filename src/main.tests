@@ -329,6 +329,73 @@ test "a repeated candidate counts as two, and one that's left out widens nothing
   })
 }
 
+test "--top names a candidate that its unknowns could put first" with scenarios {
+  stdout = """
+    16:0x3D65  x^16+x^13+x^12+x^11+x^10+x^8+x^6+x^5+x^2+1
+    message bits  always caught  unknown  unnoticed  example
+    1-4           9              -        10         0 3 4 5 6 8 10 11 14 16
+    5-6           7              -        8          0 1 3 4 16 17 18 20
+    7-45          5              -        6          0 6 16 18 21 22
+    46-128        3              4-5      6          0 6 16 18 21 22
+
+    Ranking, with the flips always caught at each length
+    rank  polynomial  128 bits
+    1     16:0x3D65   at least 3
+    and 1 more
+    unknowns leave 1 of them in the running: 16:0x8BB7
+
+    """
+  with_tool(() => {
+    expect run_command("-t 1 -m 4K -l 16B 16:0x8BB7 16:0x3D65") == CommandResult { stdout }
+  })
+}
+
+test "it names the first three, and a repeat counts as two" with scenarios {
+  stdout = """
+    8:0x07  x^8+x^2+x+1
+    message bits  always caught  unknown  unnoticed  example
+    1-5           3              -        4          0 6 7 8
+    6-12000       1              2-3      4          0 6 7 8
+
+    Ranking, with the flips always caught at each length
+    rank              polynomial  12,000 bits
+    1 (could be 1-5)  8:0x07      at least 1
+    and 4 more, 4 of them tied at rank 1
+    unknowns leave 4 of them in the running: 16:0x1021 32:0x04C11DB7 24:0x864CFB ...
+
+    """
+  with_tool(() => {
+    expect run_command("-t 1 -m 0 -l 1500B 8:0x07 16:0x1021 32:0x04C11DB7 24:0x864CFB 16:0x1021")
+      == CommandResult { stdout }
+  })
+}
+
+test "a tie alone doesn't keep a candidate in the running, and nor do unknowns alone"
+    with scenarios {
+  stdout = """
+    16:0x1021  x^16+x^12+x^5+1
+    message bits  always caught  unknown  unnoticed  example
+    1-256         3              -        4          0 4 11 16
+
+    16:0x8005  x^16+x^15+x^2+1
+    message bits  always caught  unknown  unnoticed  example
+    1-256         3              -        4          0 1 14 16
+
+    Ranking, with the flips always caught at each length
+    rank              polynomial  32 bits  256 bits
+    1 (could be 1-3)  16:0x1021   3        3
+    1 (could be 1-3)  16:0x8005   3        3
+    and 5 more, 2 of them tied at rank 1
+    unknowns leave 2 of them in the running: 24:0x864CFB 16:0x8BB7
+
+    """
+  with_tool(() => {
+    expect run_command(
+      "-t 2 -m 2K -l 4B,32B 16:0x1021 16:0x8005 12:0x80F 16:0x8BB7 24:0x864CFB 8:0x07 16:0x3D65"
+    ) == CommandResult { stdout }
+  })
+}
+
 test "--top with room for every candidate cuts nothing" with scenarios {
   stdout = """
     8:0x07  x^8+x^2+x+1

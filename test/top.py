@@ -50,6 +50,20 @@ def drawn(width):
     return f"{width}:{random.getrandbits(width) | 1:#x}"
 
 
+# A check of over 32 bits only gets a bound on its chance, so it could be first.
+assert report("-t 1 -e 0.001 -l 1500B 8:0x07 16:0x1021 64:0x42F0E1EBA9EA3693".split()).endswith("""
+Ranking, with the flips always caught at each length
+rank  polynomial             12,000 bits
+1     64:0x42F0E1EBA9EA3693  at least 5
+and 2 more
+
+Ranking at an error rate of 0.001, with the chance of unnoticed damage
+rank              polynomial  all traffic  12,000 bits
+1 (could be 1-2)  16:0x1021   1.53e-5      1.53e-5
+and 2 more
+unknowns leave 1 of them in the running: 64:0x42F0E1EBA9EA3693
+""")
+
 # Small caps and wide checks give unknowns, bounds and ranges, which make some cells wider than others.
 random.seed(1)
 for _ in range(150):
