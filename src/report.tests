@@ -61,14 +61,27 @@ fn plain_ranking(candidates: [Polynomial], field: Field, traffic: [Messages], to
   heading: List<Text> = ["rank", "polynomial"]
   var rows: List<List<Text>> = [heading + traffic.map(it => it.length.with_noun("bit", "bits"))]
   order = ranking.order(places, field.kind_of)
-  for number in order.first_items(top) {
+  var running = List<Text>()
+  for i, number in order {
     kind = field.kind_of[number]
     labels: List<Text> = [rank_text(places[kind]), candidates[number].name()]
-    rows.push(labels + traffic.map(it => cover_text(kinds[kind].at(it.length))))
+    cells = traffic.map(it => cover_text(kinds[kind].at(it.length)))
+    if i < top {
+      rows.push(labels + cells)
+    } else if cells.any(cell => cell.starts_with("at least")) and places[kind].best <= top {
+      running.push(candidates[number].name())
+    }
   }
 
   "Ranking, with the flips always caught at each length\n{unicode.format_table(rows, [])}"
     + plain_rest(order.map(number => places[field.kind_of[number]].rank), top)
+    + plain_running(running)
+}
+
+fn plain_running(names: [Text]) -> Text {
+  if names.is_empty() { return "" }
+  named = if names.size > 3 { "{names[..3].join(" ")} ..." } else { names.join(" ") }
+  "unknowns leave {names.size.with_commas()} of them in the running: {named}\n"
 }
 
 fn plain_rest(ranks: [Int], top: Size) -> Text {
@@ -125,7 +138,7 @@ test "so is one that's printed in pieces" {
   expect_plain_ranking(entries, traffic, each(700, 1000))
 }
 
-test "a cut ranking is only as wide as its own rows" (
+test "a cut ranking is only as wide as its own rows, and tells of those in the running" (
   entries: List<(Width, [u8; 4])>,
   traffic: [Messages; 2],
   seed: u8,

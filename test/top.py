@@ -11,6 +11,11 @@ def report(arguments, **environment):
                           capture_output=True, text=True).stdout
 
 
+def is_in_the_running(row, top):
+    best = re.search(r"could be (\d+)", row[0])
+    return any(cell.startswith(("at least", "at most")) for cell in row) and int(best[1] if best else row[0]) <= top
+
+
 def cut_ranking(ranking, top):
     title, *lines = ranking.split("\n")
     heading, *rows = [re.split("  +", line) for line in lines]
@@ -21,6 +26,9 @@ def cut_ranking(ranking, top):
         rank = shown[-1][0].split()[0]
         tied = sum(row[0].split()[0] == rank for row in rest)
         lines.append(f"and {len(rest):,} more" + (f", {tied:,} of them tied at rank {rank}" if tied else ""))
+    if running := [row[1] for row in rest if is_in_the_running(row, top)]:
+        names = " ".join(running[:3]) + (" ..." if running[3:] else "")
+        lines.append(f"unknowns leave {len(running):,} of them in the running: {names}")
     return "\n".join([title, *lines]), [row[1] for row in shown]
 
 
