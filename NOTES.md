@@ -16,6 +16,8 @@ None.
 7. The same arguments print the same report on any machine, with any number of cores.
 8. With `--top`, each table and each row that's printed says just what it says without it, apart from
    spacing.
+9. With `--top`, I'm told of every candidate left out whose own unknowns could put it among the printed
+   rows.
 
 ## Other rules
 - A bare number such as 0x1021 is refused as a polynomial, since catalogs disagree on what it means.
@@ -63,6 +65,9 @@ None.
   cuts a tie, in columns that are only as wide as those rows need.
 - A ranking that was cut ends by counting the rest, and those of them that share its last row's rank.
   That goes by the rank alone, whatever their "could be" ranges are.
+- One more line counts those of the rest that are in the running, if there are any, and names the first
+  three. Such a row has an `at least` or `at most` cell, and its best possible rank is N or less. One
+  that could only move up through others' unknowns isn't counted. Being named earns no table.
 - Only candidates with a row in either ranking get tables, in the order that they were given. One
   that's given twice counts as two.
 - If N is at least the number of candidates, the report is the usual one. Otherwise nothing is printed

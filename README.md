@@ -103,15 +103,28 @@ first N rows, even if that cuts a tie:
     1     16:0x1021   3
     and 5 more, 2 of them tied at rank 1
 
-- The last line counts the rest, and any of them that share the last row's rank. Those rank just as
+- The `and` line counts the rest, and any of them that share the last row's rank. Those rank just as
   well, and were only given later.
 - With an error rate, each ranking has its own first N.
-- The cut goes by the rank, so a candidate with unknowns may be left out though it could be better. A
-  printed row's "could be" range still allows for it.
 - Tables are printed for the candidates that have a row in either ranking, in the order that you gave
   them. A candidate that's given twice counts as two.
 - Each table and row says just what it does in the whole report, apart from spacing. If N is at least
   the number of candidates, you get the whole report. Otherwise nothing is printed until all are ranked.
+
+The cut goes by the rank, so a candidate with unknowns may be left out though it could be better. The
+ranking then ends with one more line:
+
+    $ tmp/crcpick -t 1 -m 4K -l 16B 16:0x8BB7 16:0x3D65
+    ...
+    rank  polynomial  128 bits
+    1     16:0x3D65   at least 3
+    and 1 more
+    unknowns leave 1 of them in the running: 16:0x8BB7
+
+A candidate that's left out is *in the running* if its row in that ranking has an `at least` or `at most`
+cell, and its best possible rank is N or less. That's the start of its "could be" range, or else its
+rank. The line counts them all, names the first three in the ranking's order, and ends with `...` if
+there are more. Being named earns no table, so raise N to see one, or the cap to settle more.
 
 ## How long it takes
 A smaller cap is also quicker, since less gets examined. With the default, on four cores:

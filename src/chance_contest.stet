@@ -38,16 +38,17 @@ pub fn run(
   kept_rows = kept_cells / under.traffic.size
   batch_size = max(min(kept_rows, max_batch), workspace.cores)
   var layout = ChanceTable.new(candidates, numbers, under.traffic)
-  var standings = List<Standing>(), kept = List<Score>()
+  var standings = List<Standing>(), has_unknown = List<Bool>(), kept = List<Score>()
   for batch in numbers.chunks(batch_size) {
     for score in take entrants.scores(batch, under, edit workspace) {
       layout.fit(score)
       standings.push(Standing.of(score))
+      has_unknown.push(not score.total.is_worked_out)
       if kept.size < kept_rows { kept.push(score) }
     }
   }
 
-  shown = Shortlist.of(chance_ranking.rank(standings), numbers, top)
+  shown = Shortlist.of(chance_ranking.rank(standings), has_unknown, numbers, top)
   scoresheet = Scoresheet { entrants, under, kept, batch_size }
   if shown.more > 0 {
     // The rows that are left out mustn't widen a column.
@@ -70,7 +71,7 @@ pub fn Outcome.print(self, edit workspace: Workspace, print: fn(Str)) {
     print(@layout.row(@shown.places[number], @scoresheet.entrants.candidates[number], score))
   })
 
-  report.print_rest(@shown, print)
+  report.print_rest(@scoresheet.entrants.candidates, @shown, print)
 }
 
 // The first candidates' scores, and what it takes to work out the others again.

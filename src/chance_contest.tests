@@ -55,6 +55,7 @@ test "a cut ranking has the same first rows, and is only as wide as they need" {
   top = each(1..candidates.size)
   whole = printed(candidates, 100_000, 1, 100).lines()[2..].map(line => cells_of(line))
   cut = printed(candidates, 100_000, each(1, 3), each(0, 6, 100), top).lines()
-  expect cut[2..cut.size - 1] == unicode.format_table(whole[..top + 1], []).lines()
-  expect cut[cut.size - 1] == "and {candidates.size - top} more"
+  expect cut[2..cut.size - 2] == unicode.format_table(whole[..top + 1], []).lines()
+  expect cut[cut.size - 2] == "and {candidates.size - top} more"
+  expect cut[cut.size - 1] == "unknowns leave 1 of them in the running: 40:0x0000000001"
 }

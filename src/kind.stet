@@ -11,6 +11,8 @@ pub type Caught = Int where 0 <= it <= max_width
 // How a candidate protects one length. The two counts differ where some are unknown.
 pub data Cover { caught: Caught, at_best: Caught } where caught <= at_best
 
+pub inline fn Cover.has_unknown(self) -> Bool { @caught < @at_best }
+
 fn Cover.of(profile: Profile, length: Length) -> Cover {
   Cover { caught: profile.caught(length), at_best: profile.caught_at_best(length) }
 }

@@ -29,7 +29,8 @@ data Options {
   // 0.5. It assumes independent flips, which bursts are not
   error_rate: Text?,
   // print only the first N rows of each ranking, from 1 to 1000000, and those candidates' tables.
-  // All are still measured and ranked
+  // All are still measured and ranked. A last line tells of any that were left out and are still
+  // "in the running", because their own unknowns could rank them N or better
   top: Text?,
 }
 

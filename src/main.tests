@@ -455,5 +455,6 @@ test "--top is given once, with a value" with scenarios {
 test "the help explains --top" with scenarios {
   with_tool(() => {
     expect run_command("--help").stdout.contains("print only the first N rows of each ranking")
+    expect run_command("--help").stdout.contains("in the running")
   })
 }

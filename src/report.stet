@@ -95,11 +95,13 @@ pub fn print_ranking(
   }
 
   print(text)
-  print_rest(shown, print)
+  print_rest(candidates, shown, print)
 }
 
-// A ranking that was cut ends by counting the rest.
-pub fn print_rest(shown: Shortlist, print: fn(Str)) {
+const max_named = 3
+
+// A ranking that was cut ends by counting the rest, and naming the first that are in the running.
+pub fn print_rest(candidates: [Polynomial], shown: Shortlist, print: fn(Str)) {
   if shown.more == 0 { return }
   var line = "and {shown.more.with_commas()} more"
   if shown.tied > 0 {
@@ -107,6 +109,11 @@ pub fn print_rest(shown: Shortlist, print: fn(Str)) {
   }
 
   print(line)
+  if shown.running.is_empty() { return }
+  var names = shown.running.first_items(max_named).map(number => candidates[number].name())
+  if shown.running.size > max_named { names.push("...") }
+  count = shown.running.size.with_commas()
+  print("unknowns leave {count} of them in the running: {names.join(" ")}")
 }
 
 fn widest_name(candidates: [Polynomial], rows: [Size]) -> Size {
@@ -193,12 +200,12 @@ fn rank_text(place: Place) -> Text {
 const at_least = "at least "
 
 inline fn add_cover(edit text: Text, cover: Cover) {
-  if cover.caught < cover.at_best { text.add(at_least) }
+  if cover.has_unknown() { text.add(at_least) }
   text.add_int(cover.caught)
 }
 
 inline fn cover_size(cover: Cover) -> Size {
-  (if cover.caught < cover.at_best { at_least.size } else { 0 }) + 1 + Int(cover.caught >= 10)
+  (if cover.has_unknown() { at_least.size } else { 0 }) + 1 + Int(cover.caught >= 10)
 }
 
 // An empty range is a dash, so that every row has all of its columns.

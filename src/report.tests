@@ -148,7 +148,20 @@ test "a cut ranking is only as wide as its own rows, and tells of those in the r
 
 test "the counts of the rest have commas, and the rank has none" {
   var printed = ""
-  shown = Shortlist { places: [], rows: [], more: 31_922, tied: 1841, last_rank: 1234 }
-  print_rest(shown, line => printed.add(line))
+  shown = Shortlist { places: [], rows: [], more: 31_922, tied: 1841, last_rank: 1234, running: [] }
+  print_rest([], shown, line => printed.add(line))
   expect printed == "and 31,922 more, 1,841 of them tied at rank 1234"
+}
+
+test "up to three that are in the running are named, and their count has commas" {
+  (count, end) = each(
+    (3, "3 of them in the running: 1:0x1 2:0x1 3:0x1"),
+    (1000, "1,000 of them in the running: 1:0x1 2:0x1 3:0x1 ..."),
+  )
+  candidates = List.filled_by(count, i => Polynomial { width: 1 + i % 64, taps: 1 })
+  running = List<Size>.filled_by(count, i => i)
+  shown = Shortlist { places: [], rows: [], more: 1000, tied: 0, last_rank: 1, running }
+  var printed = List<Text>()
+  print_rest(candidates, shown, line => printed.push(line))
+  expect printed == ["and 1,000 more", "unknowns leave {end}"]
 }
