@@ -1,0 +1,30 @@
+#!/usr/bin/env python3
+# Checks how long the built program's chances take. It goes by processor time on one core, so a busy
+# machine doesn't matter.
+import os
+import resource
+import subprocess
+
+
+def timed(arguments, limit):
+    """Returns the report and its time, which has to be within the limit, in seconds."""
+    stop = int(limit) + 1
+    process = subprocess.Popen([os.environ["PROGRAM"], *arguments], env=os.environ | {"STET_CORES": "1"},
+                               preexec_fn=lambda: resource.setrlimit(resource.RLIMIT_CPU, (stop, stop)),
+                               stdout=subprocess.PIPE, text=True)
+    report = process.stdout.read()
+    _, status, usage = os.wait4(process.pid, 0)
+    taken = usage.ru_utime + usage.ru_stime
+    assert taken <= limit, f"{' '.join(arguments)[:100]} took over {limit:.1f} s"
+    assert status == 0, f"{arguments} ended with status {status}"
+    return report, taken
+
+
+timed("-e 1e-6 -l 1 32:0x04C11DB7".split(), 0.5)
+report, _ = timed(["-t", "2", "-e", "1e-6", "-l", "2B", *[f"32:0x04C11D{low:02X}" for low in range(1, 100, 2)]], 3)
+assert report.endswith("""
+rank  polynomial     all traffic  16 bits
+1     32:0x04C11D53  4.00e-72     4.00e-72
+2     32:0x04C11D17  1.10e-71     1.10e-71
+and 48 more, 1 of them tied at rank 2
+""")
