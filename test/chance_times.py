@@ -2,6 +2,7 @@
 # Checks how long the built program's chances take. It goes by processor time on one core, so a busy
 # machine doesn't matter.
 import os
+import random
 import resource
 import subprocess
 
@@ -28,3 +29,10 @@ rank  polynomial     all traffic  16 bits
 2     32:0x04C11D17  1.10e-71     1.10e-71
 and 48 more, 1 of them tied at rank 2
 """)
+
+# Any one check is quick on a message of up to 3 bytes.
+random.seed(1)
+for width in range(1, 65):
+    for length in [random.randint(1, 23), 24]:
+        rate = random.choice(["1e-18", "1e-6", "0.5"])
+        timed(["-e", rate, "-l", str(length), f"{width}:{random.getrandbits(width) | 1:#x}"], 0.5)
