@@ -145,6 +145,7 @@ An error rate adds time for each candidate at each length, and for these a small
 |-|-|-|
 | All 32,768 of 16 bits | three, of up to 256 bytes | about 8 s |
 | One of 24 bits | one | about 0.1 s or less |
+| One of 32 bits | up to 3 bytes | about 0.01 s |
 | One of 32 bits | 1,514 bytes | about 5 s |
 | One of 32 bits | 2^20 bits | about 20 s |
 
@@ -164,8 +165,9 @@ meet in the middle, and src/many_flips.stet chooses how:
   less work, by letting spare bits of a remainder stand for some of the flips. They leave very long
   frames, tiny caps and a few very regular polynomials to the plain meeting.
 
-For the chances, src/weights.stet counts a check's parity tests by how many bits each covers, and
-src/chance.stet turns those counts into a chance. That uses whole numbers of any size, with a bound on
+For the chances, src/weights.stet counts a check's parity tests by how many bits each covers. If a
+message is no longer than its check, it gets those counts by listing the unnoticed changes.
+src/chance.stet turns the counts into a chance. That uses whole numbers of any size, with a bound on
 each side of the exact answer, and src/score.stet takes more bits until both bounds give one figure.
 
 ## What's proved
@@ -218,7 +220,7 @@ That the command hands the right N and ranks to this code, and prints what it ch
 - That the chances' formulas and counts are right, and so are the means for all traffic. They're
   compared with:
   - exact fractions from a slow model, for checks of up to 6 bits, and plain counts for up to 12
-  - every undetected change to a short message, for checks of up to 28 bits (test/chances.py)
+  - every undetected change to a short message, for checks of up to 32 bits (test/chances.py)
   - a formula for interleaved parity, in messages of up to 2^20 bits
   - given figures for 16, 24 and 32 bits, and each check of 16 bits against its mirror image
 - That the ranking by chance is the same on any number of cores, and that the default cap is enough.

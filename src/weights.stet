@@ -6,6 +6,9 @@
 //
 // There are 2^width masks, so they're weighed a block at a time by a Walsh-Hadamard transform. A
 // mask's top bits choose its block, the middle ones its row, and the low three its lane in the row.
+//
+// A message that's no longer than its check has no more unnoticed changes than there are masks. So
+// those are counted instead, and the tests' counts follow from theirs.
 import parallel
 import ./polynomial { Polynomial }
 import ./remainders { times_x }
@@ -47,22 +50,92 @@ pub fn words_needed(polynomial: Polynomial, frame_size: FrameSize) -> Size {
 pub fn count(polynomial: Polynomial, frame_size: FrameSize, edit words: [u64]) {
   require polynomial.width <= max_width, words.size >= words_needed(polynomial, frame_size)
 
-  own = words_needed(polynomial, frame_size)
+  length = frame_size - polynomial.width
+  if length <= polynomial.width {
+    low_bits = min(length, message_block_bits)
+    tally_blocks(
+      polynomial,
+      frame_size,
+      1 << (length - low_bits),
+      edit words,
+      (block, edit counts, edit _rows) => {
+        tally_changes(polynomial, block, low_bits, edit counts)
+      },
+    )
+
+    return changes_to_tests(
+      edit words[..frame_size + 1],
+      length,
+      mask_bits(polynomial) - polynomial.width,
+    )
+  }
+
   blocks = 1 << (mask_bits(polynomial) - lane_bits - row_bits(polynomial, frame_size))
+  tally_blocks(polynomial, frame_size, blocks, edit words, (block, edit counts, edit rows) => {
+    fill(polynomial, frame_size, block, edit rows)
+    transform(edit rows)
+    tally(rows, edit counts)
+  })
+}
+
+// Shares the blocks among workers, who each have counts and rows, and then adds up their counts.
+inline fn tally_blocks(
+  polynomial: Polynomial,
+  frame_size: FrameSize,
+  blocks: Int,
+  edit words: [u64],
+  tally_block: pure fn(u64, edit [u64], edit [u64]),
+) {
+  own = words_needed(polynomial, frame_size)
   workers = if polynomial.width <= max_quick_width { 1 } else { min(words.size / own, blocks) }
   bounds = List.filled_by(workers + 1, worker => worker * own)
   parallel.parts(edit words, bounds, (worker, edit part) => {
     part[..frame_size + 1].fill(0)
     for block in worker..blocks by workers {
-      fill(polynomial, frame_size, u64(block), edit part[frame_size + 1..])
-      transform(edit part[frame_size + 1..])
-      tally(part[frame_size + 1..], edit part[..frame_size + 1])
+      tally_block(u64(block), edit part[..frame_size + 1], edit part[frame_size + 1..])
     }
   })
 
   for worker in 1..workers {
     for weight in 0..=frame_size { words[weight] += words[worker * own + weight] }
   }
+}
+
+// A block of changes is long enough to be worth handing to another core.
+const message_block_bits = 16
+
+// The unnoticed changes are the polynomial's multiples. This counts them by their flips, for the
+// multipliers that have `block` above their low bits, in Gray code.
+simd fn tally_changes(polynomial: Polynomial, block: u64, low_bits: Int, edit counts: [u64]) {
+  itself = (u64(1) << polynomial.width) | polynomial.taps
+  var change: u64 = 0
+  for bit in 0..block.bit_width() {
+    if (block >> bit) & 1 == 1 { change ^= itself << (low_bits + bit) }
+  }
+
+  counts[change.count_ones()] += 1
+  for step in 1..u64(1) << low_bits {
+    change ^= itself <<% step.trailing_zeros()
+    counts[change.count_ones()] += 1
+  }
+}
+
+// Turns the counts of changes into those of tests, each of which is counted 2^spare_bits times. By
+// MacWilliams's identity, they're the coefficients of the mean, over all changes, of
+// (1 - z)^flips * (1 + z)^(the other bits). That's summed by Horner's rule.
+fn changes_to_tests(edit counts: [u64], length: Int, spare_bits: Int) {
+  var sum = [i128(0); 2 * max_width + 1], power = [0; 2 * max_width + 1]
+  (sum[0], power[0]) = (counts[0], 1)
+  for flips in 1..counts.size {
+    for i in reverse 1..flips + 1 {
+      sum[i] += sum[i - 1]
+      power[i] -= power[i - 1]
+    }
+
+    for i in 0..=flips { sum[i] += i128(counts[flips]) * power[i] }
+  }
+
+  for weight, edit tests in counts { tests = u64(sum[weight] >> length) << spare_bits }
 }
 
 // What a bit adds to its row: 1 to each lane whose test covers it, and -1 to the others. The index

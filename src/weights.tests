@@ -36,6 +36,15 @@ test "it counts what the plain version does" (width: NarrowWidth, seed: u64, len
   expect counted(polynomial, frame_size) == plain_counts(polynomial, frame_size)
 }
 
+test "so it does for messages that are about as short as the check, or shorter" (
+  width: NarrowWidth,
+  seed: u64,
+) {
+  polynomial = drawn(width, seed)
+  frame_size = width + 1 + Int(seed % u64(width + 1))
+  expect counted(polynomial, frame_size) == plain_counts(polynomial, frame_size)
+}
+
 test "the longest frame's sums stay in their lanes" {
   polynomial = each(Polynomial { width: 1, taps: 1 }, Polynomial { width: 4, taps: 0xF })
   frame_size = max_length + polynomial.width
@@ -44,6 +53,7 @@ test "the longest frame's sums stay in their lanes" {
 
 test "several workers count what one does" {
   polynomial = drawn(max_quick_width + 1, 5)
-  counts = counted(polynomial, 100, workers: 3)
-  expect counts.sum() == 1 << polynomial.width and counts == counted(polynomial, 100)
+  frame_size = each(polynomial.width + message_block_bits + 2, 100)
+  counts = counted(polynomial, frame_size, workers: 3)
+  expect counts.sum() == 1 << polynomial.width and counts == counted(polynomial, frame_size)
 }

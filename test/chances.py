@@ -49,13 +49,18 @@ def assert_rounded_up(figure, chance):
 
 
 random.seed(1)
-for width in range(1, 29):
+for width in range(1, 33):
     for taps in [random.getrandbits(width) | 1, (1 << width) - 1]:
         length, rate = random.randint(1, 14), random.choice(["1e-18", "3.7e-11", "1e-6", "0.013", "0.31", "0.5"])
         figure = ranking(["-e", rate, "-l", str(length), f"{width}:{taps:#x}"]).split()[-1]
         assert_rounded_up(figure, listed_chance(width, taps, length, Fraction(rate)))
 
 # x^width+1 is a parity check on each of `width` interleaved parts, which gives a long message's chance.
+# In a message that's as long as the check, each part has two bits.
+for width in [20, 27, 32]:
+    figure = ranking(["-e", "0.3", "-l", str(width), f"{width}:0x1"]).split()[-1]
+    assert_rounded_up(figure, Fraction(58, 100) ** width - Fraction(49, 100) ** width)
+
 for width, length in [(1, 1 << 20), (7, 99_995), (16, 1 << 20), (22, 22 * 40_000)]:
     part = length // width + 1
     chance = ((1 + (1 - 2e-6) ** part) / 2) ** width - math.exp((length + width) * math.log1p(-1e-6))
