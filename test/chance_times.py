@@ -36,3 +36,17 @@ for width in range(1, 65):
     for length in [random.randint(1, 23), 24]:
         rate = random.choice(["1e-18", "1e-6", "0.5"])
         timed(["-e", rate, "-l", str(length), f"{width}:{random.getrandbits(width) | 1:#x}"], 0.5)
+
+# The sizes of captured packets are mostly repeats, which add next to no time.
+once, usual = timed("-e 1e-6 -l 64B:40 28:0x4C11DB7".split(), 20)
+report, _ = timed(["-e", "1e-6", "-l", ",".join(["64B"] * 40), "28:0x4C11DB7"], 2 * usual)
+assert report.split()[-41:] == once.split()[-1:] * 41
+report, _ = timed(["-e", "1e-6", "-l", "64B:40", *["28:0x4C11DB7"] * 3], 2 * usual)
+assert report.splitlines()[-3:] == once.splitlines()[-1:] * 3
+
+lengths = ",".join(["64B,512:3,1B"] * 10)
+report, _ = timed(["-e", "1e-6", "-l", lengths, "30:0x2030B9C7", "16:0x1021", "koopman:0x30185CE3", "30:0x2030B9C7"], 12 * usual)
+assert report.count("30:0x2030B9C7  x^30") == 3 and [row.split() for row in report.splitlines()[-4:]] == [
+    *[["1", "30:0x2030B9C7", "4.47e-32", *["5.59e-32", "5.59e-32", "7.00e-72"] * 10]] * 3,
+    ["4", "16:0x1021", "7.60e-20", *["9.50e-20", "9.50e-20", "8.00e-24"] * 10],
+]
