@@ -50,3 +50,31 @@ assert report.count("30:0x2030B9C7  x^30") == 3 and [row.split() for row in repo
     *[["1", "30:0x2030B9C7", "4.47e-32", *["5.59e-32", "5.59e-32", "7.00e-72"] * 10]] * 3,
     ["4", "16:0x1021", "7.60e-20", *["9.50e-20", "9.50e-20", "8.00e-24"] * 10],
 ]
+
+
+def spellings(width, taps):
+    terms = [f"x^{power}" for power in range(width + 1) if (1 << width | taps) >> power & 1]
+    return [f"{width}:{taps:#x}", f"koopman:{(1 << width | taps) >> 1:#x}", "+".join(terms)]
+
+
+def chance_rows(report):
+    return [row.split()[1:] for row in report.split("unnoticed damage\n")[1].splitlines()[1:] if row[0].isdigit()]
+
+
+# However they're spelled and wherever they come, repeats take about as long as the same traffic without
+# them, and each keeps its own cells. The longest lists have too many cells to keep one for each repeat.
+for columns, rows, top in [(12, 9, []), (200, 30, []), (200, 30, ["-t", "20"]), (4000, 200, [])]:
+    sizes = random.sample(range(4, 200), 3)
+    checks = [spellings(24, random.getrandbits(24) | 1) for _ in range(3)]
+    sent = [(size, random.randint(1, 9)) for size in sizes + random.choices(sizes, k=columns - 3)]
+    given = checks + random.choices(checks, k=rows - 3)
+    random.shuffle(sent)
+    random.shuffle(given)
+
+    merged = ",".join(f"{size}B:{sum(share for other, share in sent if other == size)}" for size in sizes)
+    once, usual = timed(["-e", "1e-6", "-l", merged, *[names[0] for names in checks]], 20)
+    lengths = ",".join(f"{random.choice([f'{size}B', 8 * size])}:{share}" for size, share in sent)
+    report, _ = timed([*top, "-e", "1e-6", "-l", lengths, *map(random.choice, given)], 2 * usual + 1)
+    expected = {name: [total, *[cells[sizes.index(size)] for size, _ in sent]] for name, total, *cells in chance_rows(once)}
+    assert len(chance_rows(report)) == int(top[1] if top else rows)
+    assert all(cells == expected[name] for name, *cells in chance_rows(report))
