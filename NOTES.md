@@ -51,6 +51,8 @@ None.
   passes. It's worked out for checks of up to 32 bits and messages of up to 2^20 bits, if its tables
   fit in the cap, as they always do in the default. That doesn't depend on the other arguments.
 - Any other length reads `at most`, and the chance that more bits flip than are always caught there.
+- A repeated length or candidate is the same one however it's spelled. It keeps its own column, row and
+  table, and shares the work on its chance.
 - All traffic is the mean of the unrounded chances, weighted by the shares. It reads `at most` if any
   length does.
 - Figures are rounded up to three digits, and 1.00e0 is the largest. A chance that equals a figure,

@@ -139,7 +139,8 @@ A smaller cap is also quicker, since less gets examined. With the default, on fo
 | One of 64 bits | up to 16,384 bytes | about 5 s |
 | ECMA-182's, ISO's or Jones's, of 64 bits | up to 2^60 bits | 0.5 to 23 s |
 
-An error rate adds time for each candidate at each length, and for these a smaller cap can be slower:
+An error rate adds time for each different candidate at each different length, and next to none for a
+repeat. For these a smaller cap can be slower:
 
 | Candidates | Lengths | Time with a rate |
 |-|-|-|
@@ -149,8 +150,9 @@ An error rate adds time for each candidate at each length, and for these a small
 | One of 32 bits | 1,514 bytes | about 5 s |
 | One of 32 bits | 2^20 bits | about 20 s |
 
-If the ranking has over 65,536 cells, and over 32 lengths, it takes up to twice as long, since cells
-are worked out again instead of being kept.
+If the ranking has over 65,536 cells, and over 32 lengths, not counting repeats, it takes up to twice as
+long, since cells are worked out again instead of being kept. A repeated candidate's may then be too,
+if it ties with many others whose rows come between its own.
 
 A small `--top` takes about as long as the whole report. Only the first 1 MB of tables is held for it,
 so later candidates that make the list are surveyed again. With thousands of rows that can take twice

@@ -107,15 +107,15 @@ pub fn Bounds.times(self, other: Bounds) -> Bounds {
   Bounds { low, high, bits: @bits, exact: proof_only(@exact.times(other.exact)) }
 }
 
-pub fn Bounds.scaled(self, factor: Int) -> Bounds {
-  require factor >= 0
-  claim result.exact == @exact.scaled(factor)
+pub fn Bounds.scaled(self, factor: Integer) -> Bounds {
+  require not factor.negative
+  claim result.exact == @exact.scaled(factor.value())
 
   Bounds {
-    low: @low.mul_int(factor),
-    high: @high.mul_int(factor),
+    low: @low.mul(factor),
+    high: @high.mul(factor),
     bits: @bits,
-    exact: proof_only(@exact.scaled(factor)),
+    exact: proof_only(@exact.scaled(factor.value())),
   }
 }
 

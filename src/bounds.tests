@@ -16,7 +16,10 @@ test "each answer is between its bounds" (a: u8, b: Divisor, c: u8, d: Divisor, 
   expect x.plus(y).holds(whole(a * d + c * b), whole(b * d))
   expect x.minus(y).holds(whole(a * d - c * b), whole(b * d))
   expect x.times(y).holds(whole(Int(a) * c), whole(b * d))
-  expect x.minus(y).scaled(c).over(whole(d)).holds(whole((a * d - c * b) * c), whole(b * d * d))
+  expect x.minus(y)
+    .scaled(whole(c))
+    .over(whole(d))
+    .holds(whole((a * d - c * b) * c), whole(b * d * d))
   expect x.times_power(y, a).holds(whole(c).pow(a).mul_int(a), whole(d).pow(a).mul_int(b))
 }
 

@@ -65,7 +65,8 @@ pub fn too_many_flips(frame_size: Int, caught: Caught, rate: Rate, bits: Size) -
     invariant exactly.exact == chance_of_flips(frame_size, flips - 1, rate)
     invariant more.exact == chance_of_more(frame_size, flips - 1, rate)
 
-    exactly = exactly.scaled(frame_size - flips + 1).times(odds).over(Integer.from_int(flips))
+    intact = Integer.from_int(frame_size - flips + 1)
+    exactly = exactly.scaled(intact).times(odds).over(Integer.from_int(flips))
     more = more.minus(exactly)
   }
 

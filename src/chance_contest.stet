@@ -1,9 +1,11 @@
 // Scores all of the candidates at an error rate, and prints their ranking.
 //
-// The ranking has a cell for each candidate at each length, which may be too many to hold. So only
-// the first candidates' cells are kept, and any others are worked out again as they're printed.
+// A check is one *entrant*, however often it was given. There's a cell for each entrant at each
+// different length, which may be too many to hold. So only the first entrants' cells are kept, and
+// any others are worked out again as they're printed.
 import parallel
 import ./chance_ranking { Standing }
+import ./distinct { Distinct }
 import ./kind { Kind }
 import ./polynomial { Polynomial }
 import ./ranking { Field }
@@ -19,7 +21,12 @@ pub fn cells_to_keep(candidates: [Polynomial]) -> Size { max(1 << 16, 32 * candi
 const max_batch = 512
 
 // A ranking by chance that's ready to print.
-pub type Outcome { pub readonly shown: Shortlist, layout: ChanceTable, scoresheet: Scoresheet }
+pub type Outcome {
+  candidates: [Polynomial],
+  pub readonly shown: Shortlist,
+  layout: ChanceTable,
+  scoresheet: Scoresheet,
+}
 
 // Ranks all of the candidates, and lays out the first `top` rows.
 pub fn run(
@@ -33,13 +40,13 @@ pub fn run(
   claim never uses Workspace.new
   claim never uses Workspace.shares
 
-  entrants = Entrants { candidates, kinds: field.kinds(), kind_of: field.kind_of }
-  numbers = List<Size>.filled_by(candidates.size, i => i)
-  kept_rows = kept_cells / under.traffic.size
+  entrants = Entrants.of(candidates, field)
+  kept_rows = kept_cells / under.lengths.items.size
   batch_size = max(min(kept_rows, max_batch), workspace.cores)
-  var layout = ChanceTable.new(candidates, numbers, under.traffic)
+  numbers = List<Size>.filled_by(candidates.size, i => i)
+  var layout = ChanceTable.new(candidates, numbers, under.lengths)
   var standings = List<Standing>(), has_unknown = List<Bool>(), kept = List<Score>()
-  for batch in numbers.chunks(batch_size) {
+  for batch in numbers[..entrants.checks.items.size].chunks(batch_size) {
     for score in take entrants.scores(batch, under, edit workspace) {
       layout.fit(score)
       standings.push(Standing.of(score))
@@ -48,16 +55,18 @@ pub fn run(
     }
   }
 
-  shown = Shortlist.of(chance_ranking.rank(standings), has_unknown, numbers, top)
+  entrant_of = entrants.checks.number_of
+  places = chance_ranking.rank(entrant_of.map(entrant => standings[entrant]))
+  shown = Shortlist.of(places, entrant_of.map(entrant => has_unknown[entrant]), numbers, top)
   scoresheet = Scoresheet { entrants, under, kept, batch_size }
   if shown.more > 0 {
     // The rows that are left out mustn't widen a column.
-    layout = ChanceTable.new(candidates, shown.rows, scoresheet.under.traffic)
+    layout = ChanceTable.new(candidates, shown.rows, scoresheet.under.lengths)
     scoresheet.for_each(shown.rows, edit workspace, (_, score) => layout.fit(score))
   }
 
   layout.fit_ranks(shown.rows.map(number => shown.places[number]))
-  Outcome { shown, layout, scoresheet }
+  Outcome { candidates, shown, layout, scoresheet }
 }
 
 // `print` takes one or more lines, without the last one's ending.
@@ -68,31 +77,54 @@ pub fn Outcome.print(self, edit workspace: Workspace, print: fn(Str)) {
   print("")
   print(@layout.heading(@scoresheet.under.rate))
   @scoresheet.for_each(@shown.rows, edit workspace, (number, score) => {
-    print(@layout.row(@shown.places[number], @scoresheet.entrants.candidates[number], score))
+    print(@layout.row(@shown.places[number], @candidates[number], score))
   })
 
-  report.print_rest(@scoresheet.entrants.candidates, @shown, print)
+  report.print_rest(@candidates, @shown, print)
 }
 
-// The first candidates' scores, and what it takes to work out the others again.
+// The first entrants' scores, and what it takes to work out the others again.
 type Scoresheet { entrants: Entrants, under: Conditions, kept: List<Score>, batch_size: Size }
 
+// Visits these candidates in order. A batch is as many of them as need no more than `batch_size`
+// scores to be worked out again, so the repeats in it are free.
 fn Scoresheet.for_each(self, numbers: [Size], edit workspace: Workspace, visit: fn(Size, Score)) {
-  for batch in numbers.chunks(@batch_size) {
-    dropped = batch.filter(number => number >= @kept.size)
-    var again = @entrants.scores(dropped.reversed(), @under, edit workspace)
-    for number in batch {
-      score = @kept.get(number) else again.pop() else panic("it was scored again")
-      visit(number, score)
+  entrant_of = @entrants.checks.number_of
+  var first = 0
+  while first < numbers.size {
+    var dropped = Set<Size>(), end = first
+    for number in numbers[first..] {
+      entrant = entrant_of[number]
+      if entrant >= @kept.size and not dropped.has(entrant) {
+        if dropped.size == @batch_size { break }
+        dropped.add(entrant)
+      }
+
+      end += 1
     }
+
+    again = @entrants.scores(dropped.keys(), @under, edit workspace)
+    for number in numbers[first..end] {
+      entrant = entrant_of[number]
+      visit(number, if dropped.position(entrant) is some(at) { again[at] } else { @kept[entrant] })
+    }
+
+    first = end
   }
 }
 
-// The candidates, with the kinds that their surveys found.
-type Entrants { candidates: [Polynomial], kinds: List<Kind>, kind_of: [Size] }
+// The different checks among the candidates, with the kinds that their surveys found.
+type Entrants { checks: Distinct<Polynomial>, kinds: List<Kind>, kind_of: List<Size> }
+
+fn Entrants.of(candidates: [Polynomial], field: Field) -> Entrants {
+  checks = Distinct.of(candidates)
+  var kind_of = List<Size>.filled(checks.items.size, 0)
+  for number, entrant in checks.number_of { kind_of[entrant] = field.kind_of[number] }
+  Entrants { checks, kinds: field.kinds(), kind_of }
+}
 
 fn Entrants.score(self, number: Size, under: Conditions, edit words: [u64]) -> Score {
-  Score.of(@candidates[number], @kinds[@kind_of[number]], under, edit words)
+  Score.of(@checks.items[number], @kinds[@kind_of[number]], under, edit words)
 }
 
 // The cores share out the quick candidates, and then they all work on each slow one in turn.
@@ -102,8 +134,8 @@ fn Entrants.scores(
   under: Conditions,
   edit workspace: Workspace,
 ) -> List<Score> {
-  quick = numbers.filter(number => not is_slow(@candidates[number], under))
-  most = quick.map(number => under.words_needed(@candidates[number])).max() else 0
+  quick = numbers.filter(number => not is_slow(@checks.items[number], under))
+  most = quick.map(number => under.words_needed(@checks.items[number])).max() else 0
   var done = with_team(edit workspace, most, (edit words, team) => {
     bounds = List.filled_by(team + 1, worker => worker * most)
     parallel
@@ -115,8 +147,8 @@ fn Entrants.scores(
   })
 
   done.reverse()
-  numbers.map(number => if is_slow(@candidates[number], under) {
-    own = under.words_needed(@candidates[number])
+  numbers.map(number => if is_slow(@checks.items[number], under) {
+    own = under.words_needed(@checks.items[number])
     with_team(edit workspace, own, (edit words, _) => @score(number, under, edit words))
   } else {
     done.pop() else panic("each quick one was scored")

@@ -16,7 +16,7 @@ fn printed(
   var workspace = Workspace.new(memory, cores), text = ""
   field = contest.run(candidates, sent, edit workspace, _ => {})
   rate = Rate.parse("1e-3") else panic("it's a rate")
-  under = Conditions { rate, traffic: sent, capacity: workspace.capacity() }
+  under = Conditions.new(rate, sent, workspace.capacity())
   outcome = run(candidates, field, under, kept_cells, top, edit workspace)
   outcome.print(edit workspace, lines => text.add("{lines}\n"))
   text
@@ -28,6 +28,17 @@ test "the ranking is the same on any number of cores, and however few cells are 
   memory = each(0, 1000, 6000, 100_000)
   expect printed(candidates, memory, each(1, 5), each(0, 10, 100))
     == printed(candidates, memory, 1, 100)
+}
+
+// A check and its mirror image tie, so their repeats' rows come in turn.
+test "each repeat has its own row, however few cells are kept" {
+  checks = [u64(0x03), 0x41, 0x09, 0x11, 0x27].map(taps => Polynomial { width: 7, taps })
+  candidates = List.filled_by(17, i => checks[i * 3 % 7 % 5])
+  rows = printed(candidates, 100_000, each(1, 3), each(0, 2, 4, 100)).lines()[3..]
+  alone =
+    candidates.map(check => cells_of(printed([check], 100_000, 1, 100).lines()[3])[1..].join(" "))
+  expect rows.map(row => cells_of(row)[1..].join(" "))
+    == alone.sorted_by(row => row.words().get(1)?.to_float() else 1.0)
 }
 
 test "a slow candidate among quick ones gets its own figures" {

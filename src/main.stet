@@ -162,7 +162,7 @@ fn rank_by_chance(
   edit workspace: Workspace,
 ) -> Outcome? {
   rate = try request.rate
-  under = Conditions { rate, traffic: request.sent, capacity: workspace.capacity() }
+  under = Conditions.new(rate, request.sent, workspace.capacity())
   kept = chance_contest.cells_to_keep(request.candidates)
   chance_contest.run(request.candidates, field, under, kept, top, edit workspace)
 }

@@ -1,4 +1,5 @@
 // The text that the command prints. Each column is as wide as its widest cell, and then two spaces.
+import ./distinct { Distinct }
 import ./kind { Cover }
 import ./polynomial { Polynomial }
 import ./profile { Length, Profile }
@@ -63,7 +64,7 @@ pub fn print_ranking(
   for number in shown.rows { has_row[field.kind_of[number]] = true }
 
   name_width = widest_name(candidates, shown.rows)
-  headings = length_headings(traffic)
+  headings = traffic.map(messages => length_heading(messages.length))
   var rank_width = "rank".size, widths: List<Size> = headings.map(heading => heading.size)
   for kind, own in kinds {
     if not has_row[kind] { continue }
@@ -122,24 +123,30 @@ fn widest_name(candidates: [Polynomial], rows: [Size]) -> Size {
   width
 }
 
-fn length_headings(traffic: [Messages]) -> List<Text> {
-  traffic.map(messages => messages.length.with_noun("bit", "bits"))
-}
+fn length_heading(length: Length) -> Text { length.with_noun("bit", "bits") }
 
 // The layout of the ranking by chance. Every row has to be fitted before the first is printed.
-pub type ChanceTable { headings: List<Text>, widths: List<Size> }
+//
+// A repeated length has one heading and width, and `printed` has its column once for each repeat.
+pub type ChanceTable { headings: List<Text>, widths: List<Size>, printed: List<Size> }
 
 const rank_column = 0
 const name_column = 1
 const total_column = 2
 const first_length_column = 3
 
-pub fn ChanceTable.new(candidates: [Polynomial], rows: [Size], traffic: [Messages]) -> ChanceTable {
+pub fn ChanceTable.new(
+  candidates: [Polynomial],
+  rows: [Size],
+  lengths: Distinct<Length>,
+) -> ChanceTable {
   labels: List<Text> = ["rank", "polynomial", "all traffic"]
-  headings = labels + length_headings(traffic)
+  headings = labels + lengths.items.map(length => length_heading(length))
   var widths: List<Size> = headings.map(heading => heading.size)
   widths[name_column] = widest_name(candidates, rows)
-  ChanceTable { headings, widths }
+  var printed: List<Size> = [rank_column, name_column, total_column]
+  for number in lengths.number_of { printed.push(first_length_column + number) }
+  ChanceTable { headings, widths, printed }
 }
 
 pub fn ChanceTable.fit(edit self, score: Score) {
@@ -157,16 +164,23 @@ fn ChanceTable.widen(edit self, column: Size, content: Str) {
 
 pub fn ChanceTable.heading(self, rate: Rate) -> Text {
   "Ranking at an error rate of {rate.text}, with the chance of unnoticed damage\n"
-    + aligned(@widths, (column, edit cell) => cell.add(@headings[column]))
+    + @line((column, edit cell) => cell.add(@headings[column]))
 }
 
 pub fn ChanceTable.row(self, place: Place, candidate: Polynomial, score: Score) -> Text {
-  aligned(@widths, (column, edit cell) => match column {
+  @line((column, edit cell) => match column {
     report.rank_column => cell.add(rank_text(place))
     report.name_column => candidate.add_name(edit cell)
     report.total_column => cell.add(chance_text(score.total))
     else => cell.add(chance_text(score.cells[column - first_length_column]))
   })
+}
+
+inline fn ChanceTable.line(self, add_content: fn(Size, edit Text)) -> Text {
+  aligned(
+    @printed.map(column => @widths[column]),
+    (i, edit cell) => add_content(@printed[i], edit cell),
+  )
 }
 
 fn chance_text(cell: Cell) -> Text {

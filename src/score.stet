@@ -2,6 +2,7 @@
 import big { Integer }
 import ./bounds { Bounds }
 import ./chance
+import ./distinct { Distinct }
 import ./figure { Figure }
 import ./kind { Kind }
 import ./polynomial { Polynomial }
@@ -10,14 +11,27 @@ import ./rate { Rate }
 import ./traffic { Messages }
 import ./weights { FrameSize }
 
-// `capacity` is how many words the whole memory cap holds.
-pub data Conditions { rate: Rate, traffic: List<Messages>, capacity: Int }
+// shares[i] is the total share of lengths.items[i]. `capacity` is how many words the whole memory
+// cap holds.
+pub type Conditions {
+  pub readonly rate: Rate,
+  pub readonly lengths: Distinct<Length>,
+  shares: List<Integer>,
+  capacity: Int,
+}
+
+pub fn Conditions.new(take rate: Rate, traffic: [Messages], capacity: Int) -> Conditions {
+  lengths = Distinct.of(traffic.map(messages => messages.length))
+  var shares = List.filled(lengths.items.size, Integer.from_int(0))
+  for i, number in lengths.number_of { shares[number] = shares[number].add_int(traffic[i].share) }
+  Conditions { rate, lengths, shares, capacity }
+}
 
 // A chance that wasn't worked out is at most its figure.
 pub data Cell { figure: Figure, is_worked_out: Bool }
 
 // `least` is what the total would be if the chances that weren't worked out were 0. It's none if
-// that's all of them.
+// that's all of them. There's a cell for each different length.
 pub data Score { total: Cell, least: Figure?, cells: List<Cell> }
 
 // Returns the size of the frame if its chance is to be worked out.
@@ -30,8 +44,8 @@ fn Conditions.workable(self, polynomial: Polynomial, length: Length) -> FrameSiz
 // Returns the fewest words that the candidate can be scored with.
 pub fn Conditions.words_needed(self, polynomial: Polynomial) -> Size {
   var most: Size = 0
-  for messages in @traffic {
-    if @workable(polynomial, messages.length) is some(frame_size) {
+  for length in @lengths.items {
+    if @workable(polynomial, length) is some(frame_size) {
       most = max(most, weights.words_needed(polynomial, frame_size))
     }
   }
@@ -54,9 +68,9 @@ fn likely_bits(kind: Kind, under: Conditions) -> Size {
   rate_bits =
     under.rate.denominator.magnitude.bit_length() - under.rate.numerator.magnitude.bit_length() + 1
   var most = 0
-  for messages in under.traffic {
-    flips = kind.at(messages.length).at_best + 1
-    most = max(most, flips * (rate_bits + u64(messages.length).bit_width()))
+  for length in under.lengths.items {
+    flips = kind.at(length).at_best + 1
+    most = max(most, flips * (rate_bits + u64(length).bit_width()))
   }
 
   most + 192
@@ -72,8 +86,7 @@ fn Score.within(
 ) -> Score? {
   var cells = List<Cell>(), shares = Integer.from_int(0)
   var sum = Bounds.of_int(0, bits), worked_out = Bounds.of_int(0, bits)
-  for messages in under.traffic {
-    Messages { length, share } = messages
+  for i, length in under.lengths.items {
     workable = under.workable(polynomial, length)
     own = if workable is some(frame_size) {
       chance.unnoticed(polynomial, frame_size, under.rate, bits, edit words)
@@ -82,9 +95,10 @@ fn Score.within(
     }
 
     cells.push(Cell { figure: try Figure.of(own), is_worked_out: workable is not none })
-    shares = shares.add_int(share)
-    sum = sum.plus(own.scaled(share))
-    if workable is not none { worked_out = worked_out.plus(own.scaled(share)) }
+    shares = shares.add(under.shares[i])
+    weighted = own.scaled(under.shares[i])
+    sum = sum.plus(weighted)
+    if workable is not none { worked_out = worked_out.plus(weighted) }
   }
 
   var least: Figure? = none

@@ -7,15 +7,15 @@ import ./workspace { Workspace }
 const default_capacity = (64 << 20) / workspace.word_bytes
 
 fn conditions(rate: Str, lengths: Str, capacity: Int = default_capacity) -> Conditions {
-  Conditions {
-    rate: Rate.parse(rate) else panic("that's no rate"),
-    traffic: lengths.split(',').list().map(text => Messages.parse(text)),
+  Conditions.new(
+    Rate.parse(rate) else panic("that's no rate"),
+    lengths.split(',').list().map(text => Messages.parse(text)),
     capacity,
-  }
+  )
 }
 
 fn kind_of(polynomial: Polynomial, under: Conditions) -> Kind {
-  lengths = traffic.lengths_of(under.traffic)
+  lengths = under.lengths.items.sorted()
   var room = Workspace.new(10_000)
   Kind.of(survey(polynomial, lengths[lengths.size - 1], edit room), lengths)
 }
@@ -42,17 +42,19 @@ type Short = Int where 1 <= it <= 40
 test "each figure is the model's chance, rounded up" (
   width: TinyWidth,
   seed: u64,
-  sent: [(Short, Share); 3],
+  different: [(Short, Share); 3],
+  repeated_share: Share,
   rate: (u8, u8),
   capacity: u8,
 ) {
   polynomial = drawn(width, seed)
-  under = Conditions {
-    rate: drawn_rate(rate.0, rate.1),
-    traffic: sent.map(((length, share)) => Messages { length, share }),
-    capacity: capacity % 64,
-  }
-
+  var sent = copy different[..]
+  sent.push((different[Int(seed % 3)].0, repeated_share))
+  under = Conditions.new(
+    drawn_rate(rate.0, rate.1),
+    sent.map(((length, share)) => Messages { length, share }),
+    capacity % 64,
+  )
   score = scored(polynomial, under)
   shares = sent.sum(((_, share)) => i128(share))
   var total = Fraction.zero(), least = Fraction.zero()
@@ -60,11 +62,12 @@ test "each figure is the model's chance, rounded up" (
     caught = kind_of(polynomial, under).at(length).caught
     truth = chance_model.unnoticed(polynomial, length, under.rate)
     bound = chance_model.more_flips(length + width, caught, under.rate)
-    shown = if score.cells[i].is_worked_out { truth } else { bound }
+    cell = score.cells[under.lengths.number_of[i]]
+    shown = if cell.is_worked_out { truth } else { bound }
     expect truth.is_at_most(bound)
-    expect_rounded_up(score.cells[i].figure, shown)
+    expect_rounded_up(cell.figure, shown)
     total = total.plus(shown.times(share, shares))
-    if score.cells[i].is_worked_out { least = least.plus(truth.times(share, shares)) }
+    if cell.is_worked_out { least = least.plus(truth.times(share, shares)) }
   }
 
   expect_rounded_up(score.total.figure, total)
@@ -121,7 +124,7 @@ test "a lower chance never gets a higher figure, however close they are to one" 
   under = conditions("0.4", "{each(1..150)}")
   found = [u64(1), 3, 5, 7].map(taps => {
     polynomial = Polynomial { width: 3, taps }
-    truth = chance_model.unnoticed(polynomial, under.traffic[0].length, under.rate)
+    truth = chance_model.unnoticed(polynomial, under.lengths.items[0], under.rate)
     (truth, scored(polynomial, under).total.figure.level())
   })
 

@@ -31,11 +31,13 @@ assert peak <= SCRIPT_KB, f"a short frame took {peak} KB"
 # Each candidate and each length adds a little, and each pair of them nothing. By the second heading
 # every cell has been worked out, and the program then waits for its output to be read.
 count, lengths = 500, 3000
-arguments = ["-e", "0.5", "-m", "0", "-l", ",".join(["1"] * lengths), *["1:0x1"] * count]
-with subprocess.Popen([os.environ["PROGRAM"], *arguments], stdout=subprocess.PIPE) as process:
-    next(line for line in process.stdout if line.startswith(b"Ranking at"))
-    with open(f"/proc/{process.pid}/status") as status:
-        peak = next(int(line.split()[1]) for line in status if line.startswith("VmHWM"))
-    process.kill()
+for sizes, candidates in [([1] * lengths, ["1:0x1"] * count),
+                          (range(1, lengths + 1), [f"10:{2 * i + 1:#x}" for i in range(count)])]:
+    arguments = ["-e", "0.5", "-m", "0", "-l", ",".join(map(str, sizes)), *candidates]
+    with subprocess.Popen([os.environ["PROGRAM"], *arguments], stdout=subprocess.PIPE) as process:
+        next(line for line in process.stdout if line.startswith(b"Ranking at"))
+        with open(f"/proc/{process.pid}/status") as status:
+            peak = next(int(line.split()[1]) for line in status if line.startswith("VmHWM"))
+        process.kill()
 
-assert peak <= OVERHEAD_KB + 2 * count + lengths // 2, f"{count} candidates at {lengths} lengths took {peak} KB"
+    assert peak <= OVERHEAD_KB + 2 * count + lengths // 2, f"{count} candidates at {lengths} lengths took {peak} KB"
