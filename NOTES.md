@@ -1,7 +1,12 @@
 # Notes
 
 ## Open questions
-None.
+- **May the choice among equally short examples stop depending on the cap?** To keep reports as they
+  were, it follows the plain meeting's order, which goes by a count over a table as large as the cap
+  allows. Counting it all takes seconds to minutes. So under caps of over 64M, it stops once the part
+  that's counted puts the answer 20 standard deviations beyond doubt. That's a statistical argument and
+  not a proof. If it ever failed, a row would show another true example, with as many flips and as short.
+  A rule such as "the lowest positions win" would need no count, but would change some examples.
 
 ## Rules that must always hold
 1. Every example really passes the check unnoticed, at the length that it's shown for.

@@ -137,6 +137,7 @@ A smaller cap is also quicker, since less gets examined. With the default, on fo
 | 300 of 32 bits | up to 9,000 bytes | 0.1 s |
 | One of 64 bits | up to 1,500 bytes | 0.12 s |
 | One of 64 bits | up to 16,384 bytes | about 5 s |
+| One of 64 bits, dense or a Fire code, with `-m 16G` | up to 32 bytes | under 1 s |
 | ECMA-182's, ISO's or Jones's, of 64 bits | up to 2^60 bits | 0.5 to 23 s |
 
 An error rate adds time for each different candidate at each different length, and next to none for a
@@ -166,6 +167,8 @@ meet in the middle, and src/many_flips.stet chooses how:
 - src/three_flips.stet, src/five_flips.stet and src/free_flips.stet give the same answers with far
   less work, by letting spare bits of a remainder stand for some of the flips. They leave very long
   frames, tiny caps and a few very regular polynomials to the plain meeting.
+- src/ties.stet picks the example that the plain meeting would. Where that takes one of the meeting's
+  filters, src/suspects.stet builds it a piece at a time, and stops when the choice is clear.
 
 For the chances, src/weights.stet counts a check's parity tests by how many bits each covers. If a
 message is no longer than its check, it gets those counts by listing the unnoticed changes.
@@ -229,7 +232,10 @@ That the command hands the right N and ranks to this code, and prints what it ch
 - That enough memory leaves nothing unknown. The proofs would allow a search that stopped too soon.
 - That a large cap isn't taken for what a small one would settle.
 - That the quick searches print what the plain meeting would, on any number of cores.
-- That regular polynomials, such as those with only low terms, take about as long as dense ones.
+  Under a cap of over 64M, the choice among equally short examples may rest on a large sample of the
+  plain meeting's work, as NOTES.md explains. Any of them would be a true example.
+- That regular polynomials, such as Fire codes and those with only low terms, take about as long as
+  dense ones, and that repeats and very short messages add little time with a rate.
 - Reading the arguments, passing each candidate's results to the ranking, and printing the report.
   Printed examples are tried on the CRCs of zlib and Python.
 - That `--top` prints each table and row as the whole report does, apart from spacing, and cuts a tie in
