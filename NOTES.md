@@ -45,6 +45,7 @@
   each length.
 - A cap reaches as far as the plain meeting's tables would fit, even where a quick search needs less.
   That depends on the longest length, so adding a longer one can settle or unsettle a shorter one.
+  A larger cap can also settle less at some lengths, and the report doesn't warn of that.
 - Time has no limit, and nothing is printed until a candidate is done.
 
 ### With an error rate

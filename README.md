@@ -58,6 +58,11 @@ Flip counts that the cap kept it from examining are listed as unknown, and never
     rank  polynomial  2,048 bits
     1     16:0x1021   at least 1
 
+**A larger cap usually settles more, but it can settle less.** The cap decides where each round of a
+search ends, and a round that doesn't fit is cut short. For `-l 1500B 40:0x8AF6F22F41`, 101 bits always
+catches 7 flips with `-m 304K`, but only 5 with `-m 356K`, where 6 to 11 are unknown. Both reports are
+true, so you can rely on the higher figure.
+
 The ranking goes by the worst case: the higher lowest protection wins, then the smaller share of
 traffic at that level, and so on upward. That comes down to who protects the longest length best,
 then the next longest, and so on, whatever the shares are. A rank that an unknown could change reads
@@ -127,7 +132,7 @@ rank. The line counts them all, names the first three in the ranking's order, an
 there are more. Being named earns no table, so raise N to see one, or the cap to settle more.
 
 ## How long it takes
-A smaller cap is also quicker, since less gets examined. With the default, on four cores:
+A smaller cap is usually quicker, since less gets examined. With the default, on four cores:
 
 | Candidates | Lengths | Time |
 |-|-|-|
