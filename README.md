@@ -215,7 +215,10 @@ tested. An `at most` figure is just a bound, so the true chance may be far lower
 **The best few.** A cut ranking has the first N rows of the whole one, and no candidate is left out for
 one that ranks below it. The counts of the rest, and of those tied with the last row, are exact. The
 candidates chosen for tables are just those with a row in either ranking, once each, in the order given.
-That the command hands the right N and ranks to this code, and prints what it chose, is only tested.
+Those in the running are just the left-out ones that have an unknown and a best rank of N or less, in the
+ranking's order. So however the unknowns turn out, a candidate that has one, and that truly ranks N or
+better, has a row or is in the running. That the command hands the right N and ranks to this code, marks
+the rows that read `at most`, and prints what it chose, is only tested.
 
 ## What's only tested
 - That these miss nothing: the quick searches for four or more flips (src/five_flips.stet and

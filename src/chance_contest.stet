@@ -56,8 +56,11 @@ pub fn run(
   }
 
   entrant_of = entrants.checks.number_of
-  places = chance_ranking.rank(entrant_of.map(entrant => standings[entrant]))
-  shown = Shortlist.of(places, entrant_of.map(entrant => has_unknown[entrant]), numbers, top)
+  shown = Shortlist.by_chance(
+    entrant_of.map(entrant => standings[entrant]),
+    entrant_of.map(entrant => has_unknown[entrant]),
+    top,
+  )
   scoresheet = Scoresheet { entrants, under, kept, batch_size }
   if shown.more > 0 {
     // The rows that are left out mustn't widen a column.

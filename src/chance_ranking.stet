@@ -33,7 +33,7 @@ pub proof fn true_rank_is_in_range(standings: [Standing], truths: [Int], candida
   }
 }
 
-spec fn could_be(standings: [Standing], truths: [Int]) -> Bool {
+pub spec fn could_be(standings: [Standing], truths: [Int]) -> Bool {
   truths.size == standings.size
     and every i, own in standings { own.least <= truths[i] <= own.printed }
 }

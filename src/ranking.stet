@@ -49,7 +49,13 @@ spec fn exposed(traffic: [Messages], own: Kind, is_hoped: Bool, level: Int) -> I
 
 // The worst case decides: at the lowest level where they differ, `a` has less traffic exposed. Each
 // side is taken at what's certain, or else at what's hoped for.
-spec fn beats(traffic: [Messages], a: Kind, is_a_hoped: Bool, b: Kind, is_b_hoped: Bool) -> Bool {
+pub spec fn beats(
+  traffic: [Messages],
+  a: Kind,
+  is_a_hoped: Bool,
+  b: Kind,
+  is_b_hoped: Bool,
+) -> Bool {
   opaque
   any level in 0..level_count {
     exposed(traffic, a, is_a_hoped, level) < exposed(traffic, b, is_b_hoped, level)
@@ -132,7 +138,7 @@ pub proof fn true_rank_is_in_range(
   truth_is_between(traffic, kinds, kind_of, truths, candidate, kind_of.size)
 }
 
-spec fn could_be(traffic: [Messages], kinds: [Kind], kind_of: [Size], truths: [Kind]) -> Bool {
+pub spec fn could_be(traffic: [Messages], kinds: [Kind], kind_of: [Size], truths: [Kind]) -> Bool {
   truths.size == kind_of.size and every i, kind in kind_of {
     kind < kinds.size
       and is_as_good(traffic, truths[i], false, kinds[kind], false)

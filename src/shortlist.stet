@@ -1,4 +1,6 @@
 // Chooses what a report shows: the first rows of each ranking, and those candidates' tables.
+import ./chance_ranking { Standing }
+import ./kind { Kind }
 import ./ranking { Field, Place, rank_of }
 import ./traffic { Messages }
 
@@ -13,6 +15,8 @@ pub data Shortlist {
   last_rank: Int,
   running: List<Size>,
 }
+
+spec fn Shortlist.mentions(self, number: Size) -> Bool { @rows.has(number) or @running.has(number) }
 
 // Takes each kind's place, whether its row has an unknown, and each candidate's kind. It keeps up
 // to `top` rows.
@@ -44,6 +48,17 @@ pub fn Shortlist.of(
     }
   }
 
+  claim if ranking.order(old places, kind_of) returns whole {
+    result.running == whole[result.rows.size..].filter(
+      number => has_unknown[kind_of[number]] and (old places)[kind_of[number]].best <= top
+    )
+  }
+
+  // None that's in the running goes unmentioned.
+  claim every number, kind in kind_of {
+    if has_unknown[kind] and (old places)[kind].best <= top { result.mentions(number) }
+  }
+
   var rows = ranking.order(places, kind_of)
   rest = rows.split_off(min(top, rows.size))
   last_rank = if rows.last() is some(last) { places[kind_of[last]].rank } else { 0 }
@@ -58,6 +73,55 @@ pub fn Shortlist.by_flips(field: Field, traffic: [Messages], top: Size) -> Short
   kinds = field.kinds()
   has_unknown = kinds.map(own => traffic.any(messages => own.at(messages.length).has_unknown()))
   Shortlist.of(ranking.rank(traffic, kinds, field.kind_of), has_unknown, field.kind_of, top)
+}
+
+// Ranks the candidates by their chances.
+pub fn Shortlist.by_chance(standings: [Standing], has_unknown: [Bool], top: Size) -> Shortlist {
+  require has_unknown.size == standings.size
+
+  numbers = List<Size>.filled_by(standings.size, i => i)
+  Shortlist.of(chance_ranking.rank(standings), has_unknown, numbers, top)
+}
+
+// However the unknowns turn out, a candidate that has one and truly ranks within the cut is never
+// hidden. truths[i] has what candidate i really catches.
+pub proof fn none_is_hidden_by_flips(
+  field: Field,
+  traffic: [Messages],
+  top: Size,
+  truths: [Kind],
+  candidate: Size,
+) {
+  require candidate < field.kind_of.size,
+    ranking.could_be(traffic, field.kinds(), field.kind_of, truths)
+  require any messages in traffic {
+    field.candidate(candidate).at(messages.length).caught
+      != field.candidate(candidate).at(messages.length).at_best
+  }
+
+  require truths.count(other => ranking.beats(traffic, other, false, truths[candidate], false))
+    < top
+  claim if Shortlist.by_flips(field, traffic, top) returns shown { shown.mentions(candidate) }
+
+  ranking.true_rank_is_in_range(traffic, field.kinds(), field.kind_of, truths, candidate)
+}
+
+// The same, where truths[i] is the level of candidate i's true figure.
+pub proof fn none_is_hidden_by_chance(
+  standings: [Standing],
+  has_unknown: [Bool],
+  top: Size,
+  truths: [Int],
+  candidate: Size,
+) {
+  require candidate < standings.size, chance_ranking.could_be(standings, truths)
+  require has_unknown.size == standings.size, has_unknown[candidate]
+  require truths.count(other => other < truths[candidate]) < top
+  claim if Shortlist.by_chance(standings, has_unknown, top) returns shown {
+    shown.mentions(candidate)
+  }
+
+  chance_ranking.true_rank_is_in_range(standings, truths, candidate)
 }
 
 // Returns the candidates that have a row in either ranking, in the order that they were given.
