@@ -9,8 +9,7 @@ pub fn Distinct.of<T: Key + Copy>(all: [T]) -> Distinct<T> {
   claim result.items.all_distinct(item => item)
 
   var numbers = Map<T, Size>(), number_of = List<Size>()
-  for done, item in all {
-    invariant number_of.size == done
+  for item in all {
     invariant every i, entry in numbers.entry_list() { entry.value == i }
     invariant every i, number in number_of {
       number < numbers.size and numbers.entry_list()[number].key == all[i]
