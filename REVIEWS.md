@@ -78,7 +78,7 @@ No wrong figure, row, rank or cut was found. The two bugs are in the time that a
 - The edges and odd spellings of N, the rate and the cap, a rate of 100,000 digits, and a full disk.
 - Time and peak memory with all checks of 16 bits, 9,000 lengths, a full cap of 200M, and 64 cores.
 
-### Bugs, worst first
+### Bugs, worst first (both since fixed)
 Both print the right figures. Times are on four cores.
 1. **Wide checks on very short messages take minutes.** Picking from 50 checks of 32 bits for a
    message of 2 bytes takes 194 s, and 0.003 s without the rate:
@@ -126,7 +126,7 @@ still open, since the code hasn't changed.
 - Options spelled with `=` or joined to their values, bytes that aren't UTF-8, wild exponents, 100 wide
   checks at 1,500 lengths with a rate, and a report's own formulas given back as candidates.
 
-### Bug
+### Bug (since fixed)
 1. **Under a large cap, a few Fire codes take minutes on short messages.** A Fire code is x^m+1 times
    another polynomial, and is a usual choice against bursts. This one, with m = 35, takes 134 s and
    676 MB, and uses only one of four cores:
