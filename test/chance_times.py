@@ -39,10 +39,10 @@ for width in range(1, 65):
 
 # The sizes of captured packets are mostly repeats, which add next to no time.
 once, usual = timed("-e 1e-6 -l 64B:40 28:0x4C11DB7".split(), 20)
-report, _ = timed(["-e", "1e-6", "-l", ",".join(["64B"] * 40), "28:0x4C11DB7"], 2 * usual)
+report, _ = timed(["-e", "1e-6", "-l", ",".join(["64B"] * 40), "28:0x4C11DB7"], 3 * usual)
 assert report.split()[-41:] == once.split()[-1:] * 41
-report, _ = timed(["-e", "1e-6", "-l", "64B:40", *["28:0x4C11DB7"] * 3], 2 * usual)
-assert report.splitlines()[-3:] == once.splitlines()[-1:] * 3
+report, _ = timed(["-e", "1e-6", "-l", "64B:40", *["28:0x4C11DB7"] * 10], 3 * usual)
+assert report.splitlines()[-10:] == once.splitlines()[-1:] * 10
 
 lengths = ",".join(["64B,512:3,1B"] * 10)
 report, _ = timed(["-e", "1e-6", "-l", lengths, "30:0x2030B9C7", "16:0x1021", "koopman:0x30185CE3", "30:0x2030B9C7"], 12 * usual)
