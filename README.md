@@ -240,8 +240,8 @@ the rows that read `at most`, and prints what it chose, is only tested.
 - That enough memory leaves nothing unknown. The proofs would allow a search that stopped too soon.
 - That a large cap isn't taken for what a small one would settle.
 - That the quick searches print what the plain meeting would, on any number of cores.
-  Under a cap of over 64M, the choice among equally short examples may rest on a large sample of the
-  plain meeting's work, as NOTES.md explains. Any of them would be a true example.
+  Under a cap of over 64M, the choice among equally short examples stops early, so it's statistical and
+  not proved. Any of them would be a true example.
 - That regular polynomials, such as Fire codes and those with only low terms, take about as long as
   dense ones, and that repeats and very short messages add little time with a rate.
 - Reading the arguments, passing each candidate's results to the ranking, and printing the report.
