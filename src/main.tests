@@ -458,3 +458,181 @@ test "the help explains --top" with scenarios {
     expect run_command("--help").stdout.contains("in the running")
   })
 }
+
+test "each spelling of a polynomial is printed in the usual one" with scenarios {
+  stdout = """
+    8:0x07  x^8+x^2+x+1
+    message bits  always caught  unknown  unnoticed  example
+    1-119         3              -        4          0 6 7 8
+    120-200       1              -        2          0 127
+
+    8:0x2F  x^8+x^5+x^3+x^2+x+1
+    message bits  always caught  unknown  unnoticed  example
+    1-3           5              -        6          0 3 5 6 7 8
+    4-119         3              -        4          0 2 8 11
+    120-200       1              -        2          0 127
+
+    8:0x1D  x^8+x^4+x^3+x^2+1
+    message bits  always caught  unknown  unnoticed  example
+    1-6           4              -        5          0 4 5 6 8
+    7-13          3              -        4          0 10 13 14
+    14-200        2              -        3          0 11 21
+
+    Ranking, with the flips always caught at each length
+    rank  polynomial  1 bit  64 bits  200 bits
+    1     8:0x1D      4      2        2
+    2     8:0x2F      5      3        1
+    3     8:0x07      3      3        1
+
+    """
+  with_tool(() => {
+    expect run_command("-l 1,8B:9,200 8:0x7 koopman:0x97 '1 + x^2 + x^3 + x^4 + x^8'")
+      == CommandResult { stdout }
+  })
+}
+
+test "a comma always separates lengths, and options may follow a candidate" with scenarios {
+  stdout = """
+    16:0x1021  x^16+x^12+x^5+1
+    message bits  always caught  unknown  unnoticed  example
+    1-1009        3              -        4          0 4 11 16
+    1010-4000     1              2-3      4          0 4 11 16
+
+    8:0x07  x^8+x^2+x+1
+    message bits  always caught  unknown  unnoticed  example
+    1-119         3              -        4          0 6 7 8
+    120-4000      1              -        2          0 127
+
+    Ranking, with the flips always caught at each length
+    rank              polynomial  1 bit  4,000 bits
+    1                 16:0x1021   3      at least 1
+    1 (could be 1-2)  8:0x07      3      1
+
+    """
+  with_tool(() => {
+    expect run_command("16:0x1021 --lengths=1,500B -m1K -- 8:0x07") == CommandResult { stdout }
+  })
+}
+
+test "the longest message, with the narrowest check and the widest" with scenarios {
+  stdout = """
+    1:0x1  x+1
+    message bits           always caught  unknown  unnoticed  example
+    1-1152921504606846976  1              -        2          0 1
+
+    64:0xFFFFFFFFFFFFFFFF  x^64+x^63+x^62+x^61+x^60+x^59+x^58+x^57+x^56+x^55+x^54+x^53+x^52+x^51+x^50+x^49+x^48+x^47+x^46+x^45+x^44+x^43+x^42+x^41+x^40+x^39+x^38+x^37+x^36+x^35+x^34+x^33+x^32+x^31+x^30+x^29+x^28+x^27+x^26+x^25+x^24+x^23+x^22+x^21+x^20+x^19+x^18+x^17+x^16+x^15+x^14+x^13+x^12+x^11+x^10+x^9+x^8+x^7+x^6+x^5+x^4+x^3+x^2+x+1
+    message bits           always caught  unknown  unnoticed  example
+    1                      64             -        65         0 1 2 3 4 5 6 7 8 9 10 11 12 13 14 15 16 17 18 19 20 21 22 23 24 25 26 27 28 29 30 31 32 33 34 35 36 37 38 39 40 41 42 43 44 45 46 47 48 49 50 51 52 53 54 55 56 57 58 59 60 61 62 63 64
+    2-1152921504606846976  1              -        2          0 65
+
+    7:0x03  x^7+x+1
+    message bits             always caught  unknown  unnoticed  example
+    1-120                    2              -        3          0 6 7
+    121-1152921504606846976  1              -        2          0 127
+
+    Ranking, with the flips always caught at each length
+    rank  polynomial             1,152,921,504,606,846,976 bits
+    1     1:0x1                  1
+    1     64:0xFFFFFFFFFFFFFFFF  1
+    1     7:0x03                 1
+
+    """
+  with_tool(() => {
+    expect run_command("-l 1152921504606846976 x+1 64:0xFFFFFFFFFFFFFFFF x^7+x+1")
+      == CommandResult { stdout }
+  })
+}
+
+test "a cap may have room for one short message's chance, and not for the next" with scenarios {
+  stdout = """
+    32:0x04C11DB7  x^32+x^26+x^23+x^22+x^16+x^12+x^11+x^10+x^8+x^7+x^5+x^4+x^2+x+1
+    message bits  always caught  unknown  unnoticed  example
+    1-10          14             -        15         0 6 9 10 16 20 21 22 24 25 27 28 30 31 32
+    11-12         11             -        12         0 12 16 18 21 24 29 34 35 37 39 42
+    13-17         10             -        11         0 1 3 7 9 12 13 28 37 39 44
+    18-24         2              3-10     11         0 1 3 7 9 12 13 28 37 39 44
+
+    Ranking, with the flips always caught at each length
+    rank  polynomial     16 bits  24 bits
+    1     32:0x04C11DB7  10       at least 2
+
+    Ranking at an error rate of 1e-6, with the chance of unnoticed damage
+    rank  polynomial     all traffic       16 bits   24 bits
+    1     32:0x04C11DB7  at most 1.39e-14  4.00e-66  at most 2.78e-14
+
+    """
+  with_tool(() => {
+    expect run_command("-m 1416 -e 1e-6 -l 2B,3B 32:0x04C11DB7") == CommandResult { stdout }
+  })
+}
+
+test "repeats keep their rows and columns in both cut rankings" with scenarios {
+  stdout = """
+    24:0x864CFB  x^24+x^23+x^18+x^17+x^14+x^11+x^10+x^7+x^6+x^5+x^4+x^3+x+1
+    message bits  always caught  unknown  unnoticed  example
+    1             13             -        14         0 1 6 7 10 13 14 17 18 19 20 21 23 24
+    2-3           11             -        12         0 2 6 8 10 11 13 15 17 22 23 25
+    4-9           9              -        10         0 4 6 11 12 19 22 23 24 27
+    10-18         7              -        8          0 5 14 19 21 29 30 33
+    19-191        5              6-7      8          0 5 14 19 21 29 30 33
+    192-256       3              4-7      8          0 5 14 19 21 29 30 33
+
+    24:0x864CFB  x^24+x^23+x^18+x^17+x^14+x^11+x^10+x^7+x^6+x^5+x^4+x^3+x+1
+    message bits  always caught  unknown  unnoticed  example
+    1             13             -        14         0 1 6 7 10 13 14 17 18 19 20 21 23 24
+    2-3           11             -        12         0 2 6 8 10 11 13 15 17 22 23 25
+    4-9           9              -        10         0 4 6 11 12 19 22 23 24 27
+    10-18         7              -        8          0 5 14 19 21 29 30 33
+    19-191        5              6-7      8          0 5 14 19 21 29 30 33
+    192-256       3              4-7      8          0 5 14 19 21 29 30 33
+
+    Ranking, with the flips always caught at each length
+    rank              polynomial   16 bits  256 bits    16 bits
+    1 (could be 1-4)  24:0x864CFB  7        at least 3  7
+    1 (could be 1-4)  24:0x864CFB  7        at least 3  7
+    and 6 more
+    unknowns leave 2 of them in the running: 40:0x0004820009 21:0x102899
+
+    Ranking at an error rate of 1e-4, with the chance of unnoticed damage
+    rank              polynomial   all traffic  16 bits   256 bits  16 bits
+    1 (could be 1-2)  24:0x864CFB  1.42e-20     8.98e-32  7.07e-20  8.98e-32
+    1 (could be 1-2)  24:0x864CFB  1.42e-20     8.98e-32  7.07e-20  8.98e-32
+    and 6 more
+    unknowns leave 1 of them in the running: 40:0x0004820009
+
+    """
+  with_tool(() => {
+    expect run_command(
+      "-t 2 -m 12K -e 1e-4 -l 16:3,32B,2B 8:0x07 24:0x864CFB 40:0x0004820009 16:0x1021 24:0x864CFB 16:0x0811 21:0x102899 8:0x07"
+    ) == CommandResult { stdout }
+  })
+}
+
+test "a chance that equals a figure gets the next one up" with scenarios {
+  stdout = """
+    1:0x1  x+1
+    message bits  always caught  unknown  unnoticed  example
+    1             1              -        2          0 1
+
+    Ranking, with the flips always caught at each length
+    rank  polynomial  1 bit
+    1     1:0x1       1
+
+    Ranking at an error rate of 0.1, with the chance of unnoticed damage
+    rank  polynomial  all traffic  1 bit
+    1     1:0x1       1.01e-2      1.01e-2
+
+    """
+  with_tool(() => {
+    expect run_command("-e 0.1 -l 1 1:0x1") == CommandResult { stdout }
+  })
+}
+
+test "a bare number is refused as a polynomial, and so is one with no +1 term" with scenarios {
+  with_tool(() => {
+    expect run_command("-l 8B 16:0x1021 0x8005")
+      == refusal(`"0x8005": write it as 16:0x1021, koopman:0x8810 or x^16+x^12+x^5+1`)
+    expect run_command("-l 8B 16:0x8408")
+      == refusal(`"16:0x8408": it has no +1 term, so its lowest bit has to be set`)
+  })
+}
