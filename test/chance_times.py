@@ -1,28 +1,12 @@
 #!/usr/bin/env python3
-# Checks how long the built program's chances take. It goes by processor time on one core, so a busy
-# machine doesn't matter.
-import os
+# Checks how long the built program's chances take.
 import random
-import resource
-import subprocess
 
-
-def timed(arguments, limit):
-    """Returns the report and its time, which has to be within the limit, in seconds."""
-    stop = int(limit) + 1
-    process = subprocess.Popen([os.environ["PROGRAM"], *arguments], env=os.environ | {"STET_CORES": "1"},
-                               preexec_fn=lambda: resource.setrlimit(resource.RLIMIT_CPU, (stop, stop)),
-                               stdout=subprocess.PIPE, text=True)
-    report = process.stdout.read()
-    _, status, usage = os.wait4(process.pid, 0)
-    taken = usage.ru_utime + usage.ru_stime
-    assert taken <= limit, f"{' '.join(arguments)[:100]} took over {limit:.1f} s"
-    assert status == 0, f"{arguments} ended with status {status}"
-    return report, taken
-
+from harness import ranking_by_chance, timed
 
 timed("-e 1e-6 -l 1 32:0x04C11DB7".split(), 0.5)
-report, _ = timed(["-t", "2", "-e", "1e-6", "-l", "2B", *[f"32:0x04C11D{low:02X}" for low in range(1, 100, 2)]], 3)
+fifty = [f"32:0x04C11D{low:02X}" for low in range(1, 100, 2)]
+report = timed(["-t", "2", "-e", "1e-6", "-l", "2B", *fifty], 3).report
 assert report.endswith("""
 rank  polynomial     all traffic  16 bits
 1     32:0x04C11D53  4.00e-72     4.00e-72
@@ -38,14 +22,15 @@ for width in range(1, 65):
         timed(["-e", rate, "-l", str(length), f"{width}:{random.getrandbits(width) | 1:#x}"], 0.5)
 
 # The sizes of captured packets are mostly repeats, which add next to no time.
-once, usual = timed("-e 1e-6 -l 64B:40 28:0x4C11DB7".split(), 20)
-report, _ = timed(["-e", "1e-6", "-l", ",".join(["64B"] * 40), "28:0x4C11DB7"], 3 * usual)
+once, usual, _ = timed("-e 1e-6 -l 64B:40 28:0x4C11DB7".split(), 20)
+report = timed(["-e", "1e-6", "-l", ",".join(["64B"] * 40), "28:0x4C11DB7"], 3 * usual).report
 assert report.split()[-41:] == once.split()[-1:] * 41
-report, _ = timed(["-e", "1e-6", "-l", "64B:40", *["28:0x4C11DB7"] * 10], 3 * usual)
+report = timed(["-e", "1e-6", "-l", "64B:40", *["28:0x4C11DB7"] * 10], 3 * usual).report
 assert report.splitlines()[-10:] == once.splitlines()[-1:] * 10
 
 lengths = ",".join(["64B,512:3,1B"] * 10)
-report, _ = timed(["-e", "1e-6", "-l", lengths, "30:0x2030B9C7", "16:0x1021", "koopman:0x30185CE3", "30:0x2030B9C7"], 12 * usual)
+candidates = ["30:0x2030B9C7", "16:0x1021", "koopman:0x30185CE3", "30:0x2030B9C7"]
+report = timed(["-e", "1e-6", "-l", lengths, *candidates], 12 * usual).report
 assert report.count("30:0x2030B9C7  x^30") == 3 and [row.split() for row in report.splitlines()[-4:]] == [
     *[["1", "30:0x2030B9C7", "4.47e-32", *["5.59e-32", "5.59e-32", "7.00e-72"] * 10]] * 3,
     ["4", "16:0x1021", "7.60e-20", *["9.50e-20", "9.50e-20", "8.00e-24"] * 10],
@@ -58,7 +43,7 @@ def spellings(width, taps):
 
 
 def chance_rows(report):
-    return [row.split()[1:] for row in report.split("unnoticed damage\n")[1].splitlines()[1:] if row[0].isdigit()]
+    return [row.split()[1:] for row in ranking_by_chance(report).splitlines()[1:] if row[0].isdigit()]
 
 
 # However they're spelled and wherever they come, repeats take about as long as the same traffic without
@@ -72,9 +57,9 @@ for columns, rows, top in [(12, 9, []), (200, 30, []), (200, 30, ["-t", "20"]), 
     random.shuffle(given)
 
     merged = ",".join(f"{size}B:{sum(share for other, share in sent if other == size)}" for size in sizes)
-    once, usual = timed(["-e", "1e-6", "-l", merged, *[names[0] for names in checks]], 20)
+    once, usual, _ = timed(["-e", "1e-6", "-l", merged, *[names[0] for names in checks]], 20)
     lengths = ",".join(f"{random.choice([f'{size}B', 8 * size])}:{share}" for size, share in sent)
-    report, _ = timed([*top, "-e", "1e-6", "-l", lengths, *map(random.choice, given)], 2 * usual + 1)
+    report = timed([*top, "-e", "1e-6", "-l", lengths, *map(random.choice, given)], 2 * usual + 1).report
     expected = {name: [total, *[cells[sizes.index(size)] for size, _ in sent]] for name, total, *cells in chance_rows(once)}
     assert len(chance_rows(report)) == int(top[1] if top else rows)
     assert all(cells == expected[name] for name, *cells in chance_rows(report))

@@ -2,16 +2,14 @@
 # Checks the built program's chances where they take too long for a Stet test: wide checks, the
 # longest messages and every check of 16 bits.
 import math
-import os
 import random
-import subprocess
 from fractions import Fraction
 
+from harness import every_16, ranking_by_chance, report
 
-def ranking(arguments, **environment):
-    run = subprocess.run([os.environ["PROGRAM"], *arguments], env=os.environ | environment, check=True,
-                         capture_output=True, text=True)
-    return run.stdout.split("unnoticed damage\n")[1]
+
+def ranking(arguments, cores=None):
+    return ranking_by_chance(report(arguments, cores))
 
 
 assert ranking("-e 2.5e-7 -l 8B:9,32B 24:0x864CFB 40:0x0004820009 24:0x5D6DCB 16:0x1021".split()) == """\
@@ -22,8 +20,8 @@ rank              polynomial       all traffic       64 bits           256 bits
 4                 16:0x1021        3.15e-24          6.33e-25          2.58e-23
 """
 
-for cores in ["1", "3", "16"]:
-    assert ranking("-e 1e-18 -l 1048576:3,1048577 8:0x07 16:0x1021 24:0x864CFB".split(), STET_CORES=cores) == """\
+for cores in [1, 3, 16]:
+    assert ranking("-e 1e-18 -l 1048576:3,1048577 8:0x07 16:0x1021 24:0x864CFB".split(), cores) == """\
 rank              polynomial   all traffic       1,048,576 bits  1,048,577 bits
 1                 24:0x864CFB  at most 1.26e-50  6.01e-57        at most 5.04e-50
 2 (could be 2-3)  16:0x1021    at most 1.38e-25  1.63e-29        at most 5.50e-25
@@ -67,9 +65,8 @@ for width, length in [(1, 1 << 20), (7, 99_995), (16, 1 << 20), (22, 22 * 40_000
     assert_rounded_up(ranking(["-e", "1e-6", "-l", str(length), f"{width}:0x1"]).split()[-1], chance)
 
 # A check's mirror image has the same chances, so it has the same rank too.
-every_16 = [f"16:0x{taps:04X}" for taps in range(1, 1 << 16, 2)]
-rows = [row.split() for row in ranking(["-e", "1e-6", "-l", "8B,32B,256B", *every_16]).splitlines()[1:]]
+rows = [row.split() for row in ranking(["-e", "1e-6", "-l", "8B,32B,256B", *every_16()]).splitlines()[1:]]
 found = {int(name[3:], 16): (rank, figures) for rank, name, *figures in rows}
-assert len(found) == len(every_16) and found[0x002B][1][2] == "1.81e-21" and found[0x3827][1][2] == "1.58e-19"
+assert len(found) == len(every_16()) and found[0x002B][1][2] == "1.81e-21" and found[0x3827][1][2] == "1.58e-19"
 assert all(found[taps] == found[int(f"1{taps:016b}"[::-1], 2) & 0xFFFF] for taps in found)
 assert rows == sorted(rows, key=lambda row: (float(row[2]), row[1]))

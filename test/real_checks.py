@@ -1,29 +1,16 @@
 #!/usr/bin/env python3
 # Reads the built program's reports as a user would, and tries them on CRCs that others wrote.
 import binascii
-import os
 import random
-import subprocess
 import zlib
+
+from harness import ECMA, LONGEST, first_table, report
 
 random.seed(1)
 
 
-def report(*arguments):
-    return subprocess.run([os.environ["PROGRAM"], *arguments], check=True, capture_output=True, text=True).stdout
-
-
-def rows(text):
-    """Yields the first table's (first, last, caught, unknown, positions)."""
-    for line in text.split("\n\n")[0].splitlines()[2:]:
-        lengths, caught, unknown, flips, *positions = line.split()
-        ends = [int(end) for end in lengths.split("-")]
-        assert len(set(positions)) == int(flips), line
-        yield ends[0], ends[-1], int(caught), unknown, [int(position) for position in positions]
-
-
 def try_examples(name, check_of, mask_of):
-    for first, _, _, _, positions in rows(report("-l", "12000B", name)):
+    for first, _, _, _, positions in first_table(report(["-l", "12000B", name])):
         for size in [(first + 7) // 8, (first + 7) // 8 + 5]:
             message = random.randbytes(size)
             frame = bytearray(message + check_of(message))
@@ -37,12 +24,12 @@ try_examples("32:0x04C11DB7", lambda message: zlib.crc32(message).to_bytes(4, "l
 try_examples("16:0x1021", lambda message: binascii.crc_hqx(message, 0xFFFF).to_bytes(2, "big"), lambda bit: 128 >> bit)
 
 # The widest check and the longest message. What a small cap can't reach is marked unknown.
-ecma = [row[:4] for row in rows(report("-m", "8M", "-l", str(1 << 60), "64:0x42F0E1EBA9EA3693"))]
+ecma = [row[:4] for row in first_table(report(["-m", "8M", "-l", LONGEST, ECMA]))]
 assert ecma[-2:] == [(126702, 8589606850, 3, "-"), (8589606851, 1 << 60, 1, "-")], ecma
 assert ecma[-3][1:] == (126701, 5, "6-21"), ecma
 
 # Every 12-bit polynomial at once. In Koopman's tables, the best of them catch four flips up to 53 bits.
 everything = [f"koopman:{pattern:#x}" for pattern in range(1 << 11, 1 << 12)]
 for length, caught in [("53", "4"), ("54", "3")]:
-    ranking = [line.split() for line in report("-l", length, *everything).split("\n\n")[-1].splitlines()[2:]]
+    ranking = [line.split() for line in report(["-l", length, *everything]).split("\n\n")[-1].splitlines()[2:]]
     assert len(ranking) == len(everything) and ranking[0][2] == caught, ranking[0]

@@ -1,34 +1,23 @@
 #!/usr/bin/env python3
 # Checks that a regular polynomial, which is cheap in hardware, takes about as long as a dense one.
-# It compares processor times on one core, so a slow or busy machine doesn't matter.
-import os
 import random
-import subprocess
 
-JONES = "64:0xAD93D23594C93659"
+from harness import JONES, timed
 
 # Leaving a search to the plain meeting takes from 30 to 100 times as long.
 SLACK = 8
 
 
-def seconds(arguments):
-    command = [os.environ["PROGRAM"], *arguments]
-    process = subprocess.Popen(command, env=os.environ | {"STET_CORES": "1"}, stdout=subprocess.DEVNULL)
-    _, status, usage = os.wait4(process.pid, 0)
-    assert status == 0, f"{arguments} ended with status {status}"
-    return usage.ru_utime + usage.ru_stime
-
-
 def expect_usual_time(options, candidates):
-    usual = seconds([*options, JONES])
+    usual = timed([*options, JONES]).seconds
     for candidate in candidates:
-        taken = seconds([*options, candidate])
+        taken = timed([*options, candidate]).seconds
         if taken <= SLACK * usual:
             continue
 
         # One run's time varies by a third, and a square takes six or seven times as long as a dense
         # check. So a miss is decided by several more runs of each, in turn.
-        runs = [(seconds([*options, candidate]), seconds([*options, JONES])) for _ in range(5)]
+        runs = [(timed([*options, candidate]).seconds, timed([*options, JONES]).seconds) for _ in range(5)]
         own, dense = (sum(times) / len(runs) for times in zip(*runs))
         assert own <= SLACK * dense, f"{candidate} took {own:.1f} s, and a dense check {dense:.1f} s"
 

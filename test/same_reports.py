@@ -2,11 +2,8 @@
 # Runs the built program on large loads, with all cores and with one. The digests are of the reports
 # that it printed when every search was the plain meeting, on one candidate at a time.
 import hashlib
-import os
-import subprocess
 
-LONGEST = str(1 << 60)
-JONES, ECMA, ISO = "64:0xAD93D23594C93659", "64:0x42F0E1EBA9EA3693", "64:0x1B"
+from harness import ECMA, ISO, JONES, LONGEST, digest, every_16, report
 
 
 def drawn(width, count):
@@ -15,7 +12,7 @@ def drawn(width, count):
 
 
 LOADS = {
-    "16 bits": ["-l", "8B,64B,256B", *[f"16:{taps:#x}" for taps in range(1, 1 << 16, 2)]],
+    "16 bits": ["-l", "8B,64B,256B", *every_16()],
     "24 bits": ["-l", "8B,64B,256B", *drawn(24, 2000)],
     "32 bits": ["-l", "64B,576B,1500B,9000B", *drawn(32, 300)],
     "64 bits": ["-l", "64B,576B,1500B", ECMA, JONES],
@@ -33,6 +30,5 @@ DIGESTS = {
 }
 
 for name, arguments in LOADS.items():
-    for cores in [{}, {"STET_CORES": "1"}]:
-        run = subprocess.run([os.environ["PROGRAM"], *arguments], env=os.environ | cores, check=True, capture_output=True)
-        assert hashlib.sha256(run.stdout).hexdigest()[:16] == DIGESTS[name], (name, cores)
+    for cores in [None, 1]:
+        assert digest(report(arguments, cores)) == DIGESTS[name], (name, cores)

@@ -1,14 +1,9 @@
 #!/usr/bin/env python3
 # Cuts the built program's whole reports down as the ticket says, and compares what --top prints.
-import os
 import random
 import re
-import subprocess
 
-
-def report(arguments, **environment):
-    return subprocess.run([os.environ["PROGRAM"], *arguments], env=os.environ | environment, check=True,
-                          capture_output=True, text=True).stdout
+from harness import every_16, report
 
 
 def is_in_the_running(row, top):
@@ -50,7 +45,7 @@ def cut_report(whole, top):
 def compare(arguments, tops):
     whole = report(arguments)
     for top in tops:
-        found = report(["--top", str(top), *arguments], STET_CORES=random.choice(["1", "3", "4"]))
+        found = report(["--top", str(top), *arguments], cores=random.choice([1, 3, 4]))
         assert found == cut_report(whole, top), (top, arguments[:50])
 
 
@@ -85,7 +80,6 @@ for _ in range(150):
             {1, random.randint(1, count), max(count - 1, 1), count})
 
 # These have too many tables to hold, and the last has too many cells to keep.
-every_16 = [f"16:{taps:#x}" for taps in range(1, 1 << 16, 2)]
-compare(["-l", "8B,64B,256B", *every_16], [5, 20_000, 32_767, 1_000_000])
-compare(["-e", "1e-6", "-l", "2B", *every_16], [5])
+compare(["-l", "8B,64B,256B", *every_16()], [5, 20_000, 32_767, 1_000_000])
+compare(["-e", "1e-6", "-l", "2B", *every_16()], [5])
 compare(["-e", "0.5", "-m", "0", "-l", ",".join(map(str, range(1, 41))), *[drawn(9) for _ in range(1800)]], [1700])

@@ -2,9 +2,9 @@
 # Looks for a miss in the built program, on dense checks of 33 to 64 bits and at real lengths. The
 # answers come from this script's own arithmetic, so they don't depend on an earlier report.
 import itertools
-import os
 import random
-import subprocess
+
+from harness import first_table, report
 
 random.seed(1)
 
@@ -15,19 +15,14 @@ def reduced(number, divisor):
     return number
 
 
-def rows(polynomial, longest):
-    """Returns the table's (first, last, caught, flips in the example), and checks each example."""
+def checked_table(polynomial, longest):
+    """Returns the polynomial's table, and checks that each example is a multiple of it."""
     width = polynomial.bit_length() - 1
-    command = [os.environ["PROGRAM"], "-l", str(longest), f"{width}:{polynomial ^ (1 << width):#x}"]
-    report = subprocess.run(command, check=True, capture_output=True, text=True).stdout
-    found = []
-    for line in report.split("\n\n")[0].splitlines()[2:]:
-        lengths, caught, _, flips, *positions = line.split()
-        ends = [int(end) for end in lengths.split("-")]
-        frame = sum(1 << (ends[0] + width - 1 - int(position)) for position in positions)
-        assert bin(frame).count("1") == int(flips) and reduced(frame, polynomial) == 0, (command, line)
-        found.append((ends[0], ends[-1], int(caught), int(flips)))
-    return found
+    table = first_table(report(["-l", str(longest), f"{width}:{polynomial ^ (1 << width):#x}"]))
+    for row in table:
+        frame = sum(1 << (row.first + width - 1 - position) for position in row.positions)
+        assert reduced(frame, polynomial) == 0, (hex(polynomial), longest, row)
+    return table
 
 
 def wide_factor(multiple):
@@ -57,8 +52,8 @@ for flips, longest_span, count in [(2, 9000, 1), (3, 9000, 2), (4, 9000, 4), (5,
     for _ in range(count):
         polynomial, length = plant(flips, longest_span)
         for longest in [length, length + random.randrange(length)]:
-            for _, last, caught, _ in rows(polynomial, longest):
-                assert last < length or caught < flips, (hex(polynomial), flips, length, longest)
+            for row in checked_table(polynomial, longest):
+                assert row.last < length or row.caught < flips, (hex(polynomial), flips, length, longest)
 
 
 def first_miss(polynomial, flips, longest):
@@ -86,8 +81,8 @@ def sums(start, remainders, count):
 for width in [33, 34, 35, 36, 37]:
     polynomial = (1 << width) | random.getrandbits(width) | 1
     polynomial ^= 2 * (bin(polynomial).count("1") % 2 == 0)
-    table, longest = rows(polynomial, 2500), 2500
+    table, longest = checked_table(polynomial, 2500), 2500
     for flips in range(3, 8):
         miss = first_miss(polynomial, flips, longest)
         longest = miss - 1 if miss else longest
-        assert max(last for _, last, caught, _ in table if caught >= flips) == longest, (hex(polynomial), flips)
+        assert max(row.last for row in table if row.caught >= flips) == longest, (hex(polynomial), flips)
