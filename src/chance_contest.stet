@@ -9,7 +9,7 @@ import ./distinct { Distinct }
 import ./kind { Kind }
 import ./polynomial { Polynomial }
 import ./ranking { Field }
-import ./report { ChanceTable }
+import ./report { Columns }
 import ./score { Conditions, Score }
 import ./shortlist { Shortlist }
 import ./weights
@@ -24,7 +24,7 @@ const max_batch = 512
 pub type Outcome {
   candidates: [Polynomial],
   pub readonly shown: Shortlist,
-  layout: ChanceTable,
+  columns: Columns,
   scoresheet: Scoresheet,
 }
 
@@ -44,11 +44,11 @@ pub fn run(
   kept_rows = kept_cells / under.lengths.items.size
   batch_size = max(min(kept_rows, max_batch), workspace.cores)
   numbers = List<Size>.filled_by(candidates.size, i => i)
-  var layout = ChanceTable.new(candidates, numbers, under.lengths)
+  var columns = Columns.for_chances(under.lengths)
   var standings = List<Standing>(), has_unknown = List<Bool>(), kept = List<Score>()
   for batch in numbers[..entrants.checks.items.size].chunks(batch_size) {
     for score in take entrants.scores(batch, under, edit workspace) {
-      layout.fit(score)
+      columns.fit(score)
       standings.push(Standing.of(score))
       has_unknown.push(not score.total.is_worked_out)
       if kept.size < kept_rows { kept.push(score) }
@@ -64,12 +64,11 @@ pub fn run(
   scoresheet = Scoresheet { entrants, under, kept, batch_size }
   if shown.more > 0 {
     // The rows that are left out mustn't widen a column.
-    layout = ChanceTable.new(candidates, shown.rows, scoresheet.under.lengths)
-    scoresheet.for_each(shown.rows, edit workspace, (_, score) => layout.fit(score))
+    columns = Columns.for_chances(scoresheet.under.lengths)
+    scoresheet.for_each(shown.rows, edit workspace, (_, score) => columns.fit(score))
   }
 
-  layout.fit_ranks(shown.rows.map(number => shown.places[number]))
-  Outcome { candidates, shown, layout, scoresheet }
+  Outcome { candidates, shown, columns, scoresheet }
 }
 
 // `print` takes one or more lines, without the last one's ending.
@@ -77,13 +76,9 @@ pub fn Outcome.print(self, edit workspace: Workspace, print: fn(Str)) {
   claim never uses Workspace.new
   claim never uses Workspace.shares
 
-  print("")
-  print(@layout.heading(@scoresheet.under.rate))
-  @scoresheet.for_each(@shown.rows, edit workspace, (number, score) => {
-    print(@layout.row(@shown.places[number], @candidates[number], score))
+  report.print_by_chance(@candidates, @scoresheet.under.rate, @columns, @shown, print, visit => {
+    @scoresheet.for_each(@shown.rows, edit workspace, visit)
   })
-
-  report.print_rest(@candidates, @shown, print)
 }
 
 // The first entrants' scores, and what it takes to work out the others again.

@@ -135,7 +135,7 @@ fn print_all(request: Request, edit workspace: Workspace, print: fn(Str)) {
   Request { candidates, sent, .. } = request
   field = contest.run(candidates, sent, edit workspace, print)
   by_flips = Shortlist.by_flips(field, sent, candidates.size)
-  report.print_ranking(candidates, field, sent, by_flips, print)
+  report.print_by_flips(candidates, field, sent, by_flips, print)
   by_chance = rank_by_chance(request, field, candidates.size, edit workspace)
   if by_chance is some(outcome) { outcome.print(edit workspace, print) }
 }
@@ -150,7 +150,7 @@ fn print_best(request: Request, top: Top, edit workspace: Workspace, print: fn(S
 
   chosen = shortlist.in_either(by_flips.rows, by_chance?.shown.rows else [])
   tables.print(chosen, candidates, sent, edit workspace, print)
-  report.print_ranking(candidates, field, sent, by_flips, print)
+  report.print_by_flips(candidates, field, sent, by_flips, print)
   if by_chance is some(outcome) { outcome.print(edit workspace, print) }
 }
 

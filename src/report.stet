@@ -5,7 +5,7 @@ import ./polynomial { Polynomial }
 import ./profile { Length, Profile }
 import ./ranking { Field, Place }
 import ./rate { Rate }
-import ./score { Cell, Score }
+import ./score { Score }
 import ./shortlist { Shortlist }
 import ./traffic { Messages }
 
@@ -46,12 +46,9 @@ pub fn add_protection_table(edit text: Text, profile: Profile, longest: Length) 
   }
 }
 
-// How much of a long ranking is printed at a time.
-const piece_bytes = 16 << 10
-
 // Prints a row for each candidate that's shown, with the flips that it always catches at each
 // length of the traffic. `print` takes one or more lines, without the last one's ending.
-pub fn print_ranking(
+pub fn print_by_flips(
   candidates: [Polynomial],
   field: Field,
   traffic: [Messages],
@@ -59,41 +56,118 @@ pub fn print_ranking(
   print: fn(Str),
 ) {
   kinds = field.kinds()
-  ranks = shown.places.map(place => rank_text(place))
   var has_row = List.filled(kinds.size, false)
   for number in shown.rows { has_row[field.kind_of[number]] = true }
 
-  name_width = widest_name(candidates, shown.rows)
-  headings = traffic.map(messages => length_heading(messages.length))
-  var rank_width = "rank".size, widths: List<Size> = headings.map(heading => heading.size)
+  lengths = Distinct.of(traffic.map(messages => messages.length))
+  var columns = Columns.new([], lengths)
   for kind, own in kinds {
     if not has_row[kind] { continue }
-    rank_width = max(rank_width, ranks[kind].size)
-    for i, messages in traffic {
-      widths[i] = max(widths[i], cover_size(own.at(messages.length)))
-    }
+    for column, length in lengths.items { columns.widen(column, cover_size(own.at(length))) }
   }
 
-  var text = "Ranking, with the flips always caught at each length\n"
+  title = "Ranking, with the flips always caught at each length"
+  print_ranking(title, columns, candidates, shown, print, add_row => {
+    for alike in shown.rows.chunks_by(number => field.kind_of[number]) {
+      own = kinds[field.kind_of[alike[0]]]
+      cells =
+        columns.line((column, edit cell) => add_cover(edit cell, own.at(lengths.items[column])))
+      for number in alike { add_row(number, cells) }
+    }
+  })
+}
+
+// Prints a row for each candidate that's shown, with its chances. `each_score` visits those
+// candidates in order, and the columns have to have been fitted to their scores.
+pub fn print_by_chance(
+  candidates: [Polynomial],
+  rate: Rate,
+  columns: Columns,
+  shown: Shortlist,
+  print: fn(Str),
+  each_score: fn(fn(Size, Score)),
+) {
+  print("")
+  title = "Ranking at an error rate of {rate.text}, with the chance of unnoticed damage"
+  print_ranking(title, columns, candidates, shown, print, add_row => {
+    each_score((number, score) => {
+      add_row(number, columns.line((column, edit cell) => cell.add(chance_text(score, column))))
+    })
+  })
+}
+
+pub fn Columns.for_chances(lengths: Distinct<Length>) -> Columns {
+  Columns.new(["all traffic"], lengths)
+}
+
+pub fn Columns.fit(edit self, score: Score) {
+  for column in 0..@widths.size { @widen(column, chance_text(score, column).size) }
+}
+
+fn chance_text(score: Score, column: Size) -> Text {
+  cell = if column == 0 { score.total } else { score.cells[column - 1] }
+  if cell.is_worked_out { cell.figure.text() } else { "at most {cell.figure.text()}" }
+}
+
+// A ranking's columns after the polynomial. Some have labels, and then there's one for each
+// different length. `printed` has a length's column once for each time that it was given.
+pub type Columns { headings: List<Text>, widths: List<Size>, printed: List<Size> }
+
+fn Columns.new(take labels: List<Text>, lengths: Distinct<Length>) -> Columns {
+  var printed = List<Size>.filled_by(labels.size, column => column)
+  for number in lengths.number_of { printed.push(labels.size + number) }
+  headings = labels + lengths.items.map(length => length.with_noun("bit", "bits"))
+  Columns { widths: headings.map(heading => heading.size), headings, printed }
+}
+
+inline fn Columns.widen(edit self, column: Size, size: Size) {
+  @widths[column] = max(@widths[column], size)
+}
+
+// Returns a row's cells, with no spaces after the last.
+inline fn Columns.line(self, add_content: fn(Size, edit Text)) -> Text {
+  var line = ""
+  for column in @printed {
+    add_cell(edit line, @widths[column], (edit cell) => add_content(column, edit cell))
+  }
+
+  line.trim_end()
+}
+
+// How much of a long ranking is printed at a time.
+const piece_bytes = 16 << 10
+
+// Prints either ranking. `each_row` passes on each shown candidate's number, and its line of cells.
+inline fn print_ranking(
+  title: Str,
+  columns: Columns,
+  candidates: [Polynomial],
+  shown: Shortlist,
+  print: fn(Str),
+  each_row: fn(fn(Size, Str)),
+) {
+  var rank_width = "rank".size, name_width = "polynomial".size
+  for number in shown.rows {
+    rank_width = max(rank_width, rank_size(shown.place_of(number)))
+    name_width = max(name_width, candidates[number].name_size())
+  }
+
+  var text = "{title}\n"
   add_cell(edit text, rank_width, (edit cell) => cell.add("rank"))
   add_cell(edit text, name_width, (edit cell) => cell.add("polynomial"))
-  text.add(aligned(widths, (i, edit cell) => cell.add(headings[i])))
-  for alike in shown.rows.chunks_by(number => field.kind_of[number]) {
-    kind = field.kind_of[alike[0]]
-    end = aligned(widths, (i, edit cell) => add_cover(edit cell, kinds[kind].at(traffic[i].length)))
-    for number in alike {
-      if text.size < piece_bytes {
-        text.push('\n')
-      } else {
-        print(text)
-        text.clear()
-      }
-
-      add_cell(edit text, rank_width, (edit cell) => cell.add(ranks[kind]))
-      add_cell(edit text, name_width, (edit cell) => candidates[number].add_name(edit cell))
-      text.add(end)
+  text.add(columns.line((column, edit cell) => cell.add(columns.headings[column])))
+  each_row((number, cells) => {
+    if text.size < piece_bytes {
+      text.push('\n')
+    } else {
+      print(text)
+      text.clear()
     }
-  }
+
+    add_cell(edit text, rank_width, (edit cell) => add_rank(edit cell, shown.place_of(number)))
+    add_cell(edit text, name_width, (edit cell) => candidates[number].add_name(edit cell))
+    text.add(cells)
+  })
 
   print(text)
   print_rest(candidates, shown, print)
@@ -102,7 +176,7 @@ pub fn print_ranking(
 const max_named = 3
 
 // A ranking that was cut ends by counting the rest, and naming the first that are in the running.
-pub fn print_rest(candidates: [Polynomial], shown: Shortlist, print: fn(Str)) {
+fn print_rest(candidates: [Polynomial], shown: Shortlist, print: fn(Str)) {
   if shown.more == 0 { return }
   var line = "and {shown.more.with_commas()} more"
   if shown.tied > 0 {
@@ -117,86 +191,6 @@ pub fn print_rest(candidates: [Polynomial], shown: Shortlist, print: fn(Str)) {
   print("unknowns leave {count} of them in the running: {names.join(" ")}")
 }
 
-fn widest_name(candidates: [Polynomial], rows: [Size]) -> Size {
-  var width = "polynomial".size
-  for number in rows { width = max(width, candidates[number].name_size()) }
-  width
-}
-
-fn length_heading(length: Length) -> Text { length.with_noun("bit", "bits") }
-
-// The layout of the ranking by chance. Every row has to be fitted before the first is printed.
-//
-// A repeated length has one heading and width, and `printed` has its column once for each repeat.
-pub type ChanceTable { headings: List<Text>, widths: List<Size>, printed: List<Size> }
-
-const rank_column = 0
-const name_column = 1
-const total_column = 2
-const first_length_column = 3
-
-pub fn ChanceTable.new(
-  candidates: [Polynomial],
-  rows: [Size],
-  lengths: Distinct<Length>,
-) -> ChanceTable {
-  labels: List<Text> = ["rank", "polynomial", "all traffic"]
-  headings = labels + lengths.items.map(length => length_heading(length))
-  var widths: List<Size> = headings.map(heading => heading.size)
-  widths[name_column] = widest_name(candidates, rows)
-  var printed: List<Size> = [rank_column, name_column, total_column]
-  for number in lengths.number_of { printed.push(first_length_column + number) }
-  ChanceTable { headings, widths, printed }
-}
-
-pub fn ChanceTable.fit(edit self, score: Score) {
-  @widen(total_column, chance_text(score.total))
-  for i, cell in score.cells { @widen(first_length_column + i, chance_text(cell)) }
-}
-
-pub fn ChanceTable.fit_ranks(edit self, places: [Place]) {
-  for place in places { @widen(rank_column, rank_text(place)) }
-}
-
-fn ChanceTable.widen(edit self, column: Size, content: Str) {
-  @widths[column] = max(@widths[column], content.size)
-}
-
-pub fn ChanceTable.heading(self, rate: Rate) -> Text {
-  "Ranking at an error rate of {rate.text}, with the chance of unnoticed damage\n"
-    + @line((column, edit cell) => cell.add(@headings[column]))
-}
-
-pub fn ChanceTable.row(self, place: Place, candidate: Polynomial, score: Score) -> Text {
-  @line((column, edit cell) => match column {
-    report.rank_column => cell.add(rank_text(place))
-    report.name_column => candidate.add_name(edit cell)
-    report.total_column => cell.add(chance_text(score.total))
-    else => cell.add(chance_text(score.cells[column - first_length_column]))
-  })
-}
-
-inline fn ChanceTable.line(self, add_content: fn(Size, edit Text)) -> Text {
-  aligned(
-    @printed.map(column => @widths[column]),
-    (i, edit cell) => add_content(@printed[i], edit cell),
-  )
-}
-
-fn chance_text(cell: Cell) -> Text {
-  if cell.is_worked_out { cell.figure.text() } else { "at most {cell.figure.text()}" }
-}
-
-// Returns a cell for each width, with no spaces after the last.
-inline fn aligned(widths: [Size], add_content: fn(Int, edit Text)) -> Text {
-  var line = ""
-  for i, width in widths {
-    add_cell(edit line, width, (edit cell) => add_content(i, edit cell))
-  }
-
-  line.trim_end()
-}
-
 // There are enough for a range of two of the longest lengths.
 const spaces = "                                          "
 
@@ -206,9 +200,14 @@ inline fn add_cell(edit text: Text, width: Size, add_content: fn(edit Text)) {
   text.add(spaces.first_bytes(end - text.size))
 }
 
-fn rank_text(place: Place) -> Text {
-  if place.best == place.worst { return "{place.rank}" }
-  "{place.rank} (could be {place.best}-{place.worst})"
+inline fn add_rank(edit text: Text, place: Place) {
+  text.add_int(place.rank)
+  if place.best != place.worst { text.add(" (could be {place.best}-{place.worst})") }
+}
+
+inline fn rank_size(place: Place) -> Size {
+  if place.best == place.worst { return digits(place.rank) }
+  digits(place.rank) + " (could be )".size + range_size(place.best, place.worst)
 }
 
 const at_least = "at least "
@@ -233,6 +232,8 @@ inline fn add_range(edit text: Text, first: Int, last: Int) {
   }
 }
 
-fn range_size(first: Length, last: Length) -> Size {
-  u64(last).ilog10() + 1 + (if first < last { u64(first).ilog10() + 2 } else { 0 })
+fn range_size(first: Int, last: Int) -> Size {
+  digits(last) + (if first < last { digits(first) + 1 } else { 0 })
 }
+
+inline fn digits(number: Int) -> Size { u64(number).ilog10() + 1 }

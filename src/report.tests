@@ -33,6 +33,11 @@ fn range_text(first: Int, last: Int) -> Text {
   if first > last { "-" } else if first == last { "{first}" } else { "{first}-{last}" }
 }
 
+fn rank_text(place: Place) -> Text {
+  if place.best == place.worst { return "{place.rank}" }
+  "{place.rank} (could be {place.best}-{place.worst})"
+}
+
 fn cover_text(cover: Cover) -> Text {
   if cover.caught == cover.at_best { "{cover.caught}" } else { "at least {cover.caught}" }
 }
@@ -121,7 +126,7 @@ fn expect_plain_ranking(entries: [(Width, [u8; 4])], traffic: [Messages], top: S
 
   candidates = entries.map(((width, _)) => drawn(width, 1))
   shown = Shortlist.by_flips(field, traffic, top)
-  print_ranking(candidates, field, traffic, shown, lines => printed.add("{lines}\n"))
+  print_by_flips(candidates, field, traffic, shown, lines => printed.add("{lines}\n"))
   expect printed == plain_ranking(candidates, field, traffic, top)
 }
 
@@ -138,6 +143,10 @@ test "so is one that's printed in pieces" {
   expect_plain_ranking(entries, traffic, each(700, 1000))
 }
 
+test "so is one with a repeated length" (entries: List<(Width, [u8; 4])>, traffic: [Messages; 2]) {
+  expect_plain_ranking(entries, [traffic[0], traffic[1], traffic[0]], entries.size)
+}
+
 test "a cut ranking is only as wide as its own rows, and tells of those in the running" (
   entries: List<(Width, [u8; 4])>,
   traffic: [Messages; 2],
@@ -148,7 +157,16 @@ test "a cut ranking is only as wide as its own rows, and tells of those in the r
 
 test "the counts of the rest have commas, and the rank has none" {
   var printed = ""
-  shown = Shortlist { places: [], rows: [], more: 31_922, tied: 1841, last_rank: 1234, running: [] }
+  shown = Shortlist {
+    places: [],
+    kind_of: [],
+    rows: [],
+    more: 31_922,
+    tied: 1841,
+    last_rank: 1234,
+    running: [],
+  }
+
   print_rest([], shown, line => printed.add(line))
   expect printed == "and 31,922 more, 1,841 of them tied at rank 1234"
 }
@@ -160,7 +178,16 @@ test "up to three that are in the running are named, and their count has commas"
   )
   candidates = List.filled_by(count, i => Polynomial { width: 1 + i % 64, taps: 1 })
   running = List<Size>.filled_by(count, i => i)
-  shown = Shortlist { places: [], rows: [], more: 1000, tied: 0, last_rank: 1, running }
+  shown = Shortlist {
+    places: [],
+    kind_of: [],
+    rows: [],
+    more: 1000,
+    tied: 0,
+    last_rank: 1,
+    running,
+  }
+
   var printed = List<Text>()
   print_rest(candidates, shown, line => printed.push(line))
   expect printed == ["and 1,000 more", "unknowns leave {end}"]

@@ -4,17 +4,22 @@ import ./kind { Kind }
 import ./ranking { Field, Place, rank_of }
 import ./traffic { Messages }
 
+// `places` has each kind's place, and `kind_of` each candidate's kind.
+//
 // `rows` has the numbers of the candidates that are shown, with the best first. `more` are left
 // out, and `tied` of those share `last_rank` with the last row. `running` has those of them whose
 // own unknowns could give them a row, in the ranking's order.
 pub data Shortlist {
   places: List<Place>,
+  kind_of: List<Size>,
   rows: List<Size>,
   more: Size,
   tied: Size,
   last_rank: Int,
   running: List<Size>,
 }
+
+pub inline fn Shortlist.place_of(self, number: Size) -> Place { @places[@kind_of[number]] }
 
 spec fn Shortlist.mentions(self, number: Size) -> Bool { @rows.has(number) or @running.has(number) }
 
@@ -27,7 +32,7 @@ pub fn Shortlist.of(
   top: Size,
 ) -> Shortlist {
   require has_unknown.size == places.size, every kind in kind_of { kind < places.size }
-  claim result.places == old places
+  claim result.places == old places and result.kind_of == kind_of
   claim result.rows.size == min(top, kind_of.size)
     and result.rows.size + result.more == kind_of.size
   claim if result.rows.last() is some(last) {
@@ -65,7 +70,7 @@ pub fn Shortlist.of(
   tied = rest.count(number => places[kind_of[number]].rank == last_rank)
   running =
     rest.filter(number => has_unknown[kind_of[number]] and places[kind_of[number]].best <= top)
-  Shortlist { places, rows, more: rest.size, tied, last_rank, running }
+  Shortlist { places, kind_of, rows, more: rest.size, tied, last_rank, running }
 }
 
 // Ranks the candidates by the flips that they always catch.
