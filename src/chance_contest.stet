@@ -45,22 +45,17 @@ pub fn run(
   batch_size = max(min(kept_rows, max_batch), workspace.cores)
   numbers = List<Size>.filled_by(candidates.size, i => i)
   var columns = Columns.for_chances(under.lengths)
-  var standings = List<Standing>(), has_unknown = List<Bool>(), kept = List<Score>()
+  var standings = List<Standing>(), kept = List<Score>()
   for batch in numbers[..entrants.checks.items.size].chunks(batch_size) {
     for score in take entrants.scores(batch, under, edit workspace) {
       columns.fit(score)
       standings.push(Standing.of(score))
-      has_unknown.push(not score.total.is_worked_out)
       if kept.size < kept_rows { kept.push(score) }
     }
   }
 
   entrant_of = entrants.checks.number_of
-  shown = Shortlist.by_chance(
-    entrant_of.map(entrant => standings[entrant]),
-    entrant_of.map(entrant => has_unknown[entrant]),
-    top,
-  )
+  shown = Shortlist.by_chance(entrant_of.map(entrant => standings[entrant]), top)
   scoresheet = Scoresheet { entrants, under, kept, batch_size }
   if shown.more > 0 {
     // The rows that are left out mustn't widen a column.

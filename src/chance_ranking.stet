@@ -2,11 +2,16 @@
 import ./ranking { Place }
 import ./score { Score }
 
-// The levels of a candidate's figure as it's printed, and of the least that it could truly be.
-pub data Standing { least: Int, printed: Int } where least <= printed
+// The levels of a candidate's figure as it's printed, and of the least that it could truly be. It
+// has an unknown if it reads `at most`, even where that's too little to make the levels differ.
+pub data Standing { least: Int, printed: Int, has_unknown: Bool } where least <= printed
 
 pub fn Standing.of(score: Score) -> Standing {
-  Standing { least: score.least?.level() else 0, printed: score.total.figure.level() }
+  Standing {
+    least: score.least?.level() else 0,
+    printed: score.total.figure.level(),
+    has_unknown: not score.total.is_worked_out,
+  }
 }
 
 spec fn is_place_of(standings: [Standing], own: Standing, place: Place) -> Bool {

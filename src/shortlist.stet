@@ -81,9 +81,8 @@ pub fn Shortlist.by_flips(field: Field, traffic: [Messages], top: Size) -> Short
 }
 
 // Ranks the candidates by their chances.
-pub fn Shortlist.by_chance(standings: [Standing], has_unknown: [Bool], top: Size) -> Shortlist {
-  require has_unknown.size == standings.size
-
+pub fn Shortlist.by_chance(standings: [Standing], top: Size) -> Shortlist {
+  has_unknown = standings.map(own => own.has_unknown)
   numbers = List<Size>.filled_by(standings.size, i => i)
   Shortlist.of(chance_ranking.rank(standings), has_unknown, numbers, top)
 }
@@ -114,17 +113,14 @@ pub proof fn none_is_hidden_by_flips(
 // The same, where truths[i] is the level of candidate i's true figure.
 pub proof fn none_is_hidden_by_chance(
   standings: [Standing],
-  has_unknown: [Bool],
   top: Size,
   truths: [Int],
   candidate: Size,
 ) {
   require candidate < standings.size, chance_ranking.could_be(standings, truths)
-  require has_unknown.size == standings.size, has_unknown[candidate]
+  require standings[candidate].has_unknown
   require truths.count(other => other < truths[candidate]) < top
-  claim if Shortlist.by_chance(standings, has_unknown, top) returns shown {
-    shown.mentions(candidate)
-  }
+  claim if Shortlist.by_chance(standings, top) returns shown { shown.mentions(candidate) }
 
   chance_ranking.true_rank_is_in_range(standings, truths, candidate)
 }
