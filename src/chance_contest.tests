@@ -3,6 +3,7 @@ import ./contest
 import ./rate { Rate }
 import ./samples { drawn }
 import ./traffic { Messages }
+import ./weights
 
 const sent: List<Messages> = [Messages { length: 9, share: 5 }, Messages { length: 200, share: 1 }]
 

@@ -12,6 +12,7 @@ import ./ranking { Field }
 import ./rate { Rate }
 import ./report
 import ./score { Conditions }
+import ./scoresheet
 import ./shortlist { Shortlist }
 import ./traffic { Messages }
 import ./workspace { Workspace }
@@ -163,7 +164,7 @@ fn rank_by_chance(
 ) -> Outcome? {
   rate = try request.rate
   under = Conditions.new(rate, request.sent, workspace.capacity())
-  kept = chance_contest.cells_to_keep(request.candidates)
+  kept = scoresheet.cells_to_keep(request.candidates)
   chance_contest.run(request.candidates, field, under, kept, top, edit workspace)
 }
 
