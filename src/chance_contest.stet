@@ -25,7 +25,7 @@ pub fn run(
   edit workspace: Workspace,
 ) -> Outcome {
   claim never uses Workspace.new
-  claim never uses Workspace.shares
+  claim never uses Workspace.quotas
 
   // A whole ranking's columns are fitted as the scores come, which saves working out again those
   // that aren't kept. A cut one has to wait for its rows, since the rest mustn't widen a column.
@@ -46,7 +46,7 @@ pub fn run(
 // `print` takes one or more lines, without the last one's ending.
 pub fn Outcome.print(self, edit workspace: Workspace, print: fn(Str)) {
   claim never uses Workspace.new
-  claim never uses Workspace.shares
+  claim never uses Workspace.quotas
 
   report.print_by_chance(@candidates, @sheet.rate(), @columns, @shown, print, visit => {
     @sheet.for_each(@shown.rows, edit workspace, visit)

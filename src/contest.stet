@@ -1,7 +1,7 @@
 // Surveys all of the candidates, and prints their tables in order.
 //
-// When there are many, each core takes a few at a time, with a share of the memory cap. A candidate
-// that needs more than a share is surveyed again by itself, so its answer is the same either way.
+// When there are many, each core takes a few at a time, with a quota of the memory cap. A candidate
+// that needs more than a quota is surveyed again by itself, so its answer is the same either way.
 import parallel
 import ./kind { Kind }
 import ./polynomial { Polynomial }
@@ -28,7 +28,7 @@ pub fn run(
   print: fn(Str),
 ) -> Field {
   claim never uses Workspace.new
-  claim never uses Workspace.shares except [on_all_cores]
+  claim never uses Workspace.quotas except [on_all_cores]
 
   lengths = traffic.lengths_of(sent)
   var field = Field.new()
@@ -53,32 +53,32 @@ pub fn run(
   field
 }
 
-// A job has to hold one of the shares while it runs, so no more of them are ever alive.
+// A job has to hold one of the quotas while it runs, so no more of them are ever alive.
 type Agenda { idle: List<Workspace>, started: Size, sheets: List<Sheet?> }
-type Job { number: Size, share: Workspace, sheet: Sheet? = none }
+type Job { number: Size, quota: Workspace, sheet: Sheet? = none }
 
-// Returns each job's sheet, or none if it needs more than a share. The workspace can't grow
-// meanwhile, and the shares are gone when this returns.
+// Returns each job's sheet, or none if it needs more than a quota. The workspace can't grow
+// meanwhile, and the quotas are gone when this returns.
 fn on_all_cores(jobs: [[Polynomial]], lengths: [Length], workspace: Workspace) -> List<Sheet?> {
-  claim Workspace.shares.calls.size <= 1
+  claim Workspace.quotas.calls.size <= 1
 
   agenda = parallel.work_through(
-    Agenda { idle: workspace.shares(), started: 0, sheets: List.filled_by(jobs.size, _ => none) },
+    Agenda { idle: workspace.quotas(), started: 0, sheets: List.filled_by(jobs.size, _ => none) },
     at_once: workspace.cores,
     next: (edit plan) => {
       if plan.started == jobs.size { return none }
-      share = try plan.idle.pop()
+      quota = try plan.idle.pop()
       plan.started += 1
-      Job { number: plan.started - 1, share }
+      Job { number: plan.started - 1, quota }
     },
     run: (take job) => {
-      job.sheet = Sheet.of(jobs[job.number], lengths, edit job.share) catch _ { none }
+      job.sheet = Sheet.of(jobs[job.number], lengths, edit job.quota) catch _ { none }
       job
     },
     finish: (edit plan, take job) => {
-      Job { number, share, sheet } = take job
+      Job { number, quota, sheet } = take job
       plan.sheets[number] = sheet
-      plan.idle.push(share)
+      plan.idle.push(quota)
     },
   )
 
@@ -94,7 +94,7 @@ fn one_by_one(
 ) {
   for job in candidates.chunks(1) {
     sheet = Sheet.of(job, lengths, edit workspace) catch _ {
-      panic("only a share can be too small")
+      panic("only a quota can be too small")
     }
 
     print(sheet.text)

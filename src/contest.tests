@@ -12,8 +12,8 @@ fn outcome(candidates: [Polynomial], memory: Int, cores: Size) -> (Text, List<Si
 // With this many cores, the candidates are surveyed one by one.
 const plenty = 10_000
 
-// Under the small caps, some candidates fit in a share and some don't.
-test "sharing the cap among cores doesn't change the report" {
+// Under the small caps, some candidates fit in a quota and some don't.
+test "dividing the cap among cores doesn't change the report" {
   candidates = List.filled_by(40, i => drawn(each_width(i), u64(i)))
   memory = each(0, 3000, 20_000, 100_000, 64 << 20)
   expect outcome(candidates, memory, each(1, 4, 16)) == outcome(candidates, memory, plenty)

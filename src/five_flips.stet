@@ -123,7 +123,7 @@ fn search(step: Step, shared: [u64], edit scratch: [u64], workers: Int) -> Short
 
   filter_end = step.filter_words()
   table_end = filter_end + (1 << step.table_bits())
-  quick.share(edit scratch, workers, (worker, edit own) => {
+  quick.on_workers(edit scratch, workers, (worker, edit own) => {
     tables.meet(
       worker,
       workers,

@@ -37,7 +37,7 @@ pub fn shortest_sets(
     // The remainders that the last pass listed are still there.
     shortest = quick.with_room(edit workspace, pass.is_long(), powers, own, (edit words, team) => {
       list_remainders(polynomial, edit words[..powers], min(listed, powers))
-      share(pass, words[..powers], edit words[powers..], team)
+      search(pass, words[..powers], edit words[powers..], team)
     })
 
     if not shortest.sets.is_empty() { return shortest.all_sets() }
@@ -56,8 +56,8 @@ fn list_remainders(polynomial: Polynomial, edit remainders: [u64], listed: Size)
 }
 
 // If there are no sets, the result's limit is how far it got, which may be less than was planned.
-fn share(pass: Pass, remainders: [u64], edit scratch: [u64], workers: Int) -> Shortest {
-  quick.share(edit scratch, workers, (worker, edit own) => {
+fn search(pass: Pass, remainders: [u64], edit scratch: [u64], workers: Int) -> Shortest {
+  quick.on_workers(edit scratch, workers, (worker, edit own) => {
     run(pass, remainders, edit own, worker, workers)
   })
 }

@@ -43,8 +43,8 @@ test "workers that share a pass find what one finds alone" {
   var remainders = List.filled(pass.top() + 1, u64(0))
   var scratch = List.filled(3 * pass.worker_words(), u64(0))
   list_remainders(ethernet, edit remainders, 0)
-  alone = share(pass, remainders, edit scratch, 1).sets
-  expect not alone.is_empty() and share(pass, remainders, edit scratch, each(2, 3)).sets == alone
+  alone = search(pass, remainders, edit scratch, 1).sets
+  expect not alone.is_empty() and search(pass, remainders, edit scratch, each(2, 3)).sets == alone
 }
 
 // The list of halves comes last in a worker's words, so that's what gets shorter.
@@ -53,11 +53,11 @@ test "a worker that's short of room misses nothing without saying that it's crow
   var remainders = List.filled(pass.top() + 1, u64(0))
   var scratch = List.filled(pass.worker_words(), u64(0)), size = scratch.size
   list_remainders(ethernet, edit remainders, 0)
-  expected = share(pass, remainders, edit scratch, 1).sets
+  expected = search(pass, remainders, edit scratch, 1).sets
   expect not expected.is_empty()
   loop {
     size -= 50
-    shortest = share(pass, remainders, edit scratch[..size], 1) catch Crowded(_) { return }
+    shortest = search(pass, remainders, edit scratch[..size], 1) catch Crowded(_) { return }
     expect shortest.sets == expected
   }
 }

@@ -36,7 +36,7 @@ pub fn HeldTables.print(
 ) {
   require numbers.is_sorted()
   claim never uses Workspace.new
-  claim never uses Workspace.shares except [contest.run]
+  claim never uses Workspace.quotas except [contest.run]
 
   held = numbers.partition_point(number => number < @tables.size)
   for number in numbers[..held] { print(@tables[number]) }

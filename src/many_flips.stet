@@ -62,7 +62,7 @@ spec fn is_shortest(polynomial: Polynomial, flips: Int, reach: Int, found: Examp
 
 // Examines the messages that are longer than `cleared` bits, up to `longest` or as far as the
 // workspace allows. There mustn't be an example of this many flips within `cleared`. It only
-// fails in a share of the cap.
+// fails in a quota.
 pub fn search(
   polynomial: Polynomial,
   flips: Int,
@@ -97,7 +97,7 @@ pub fn search(
 
     found = if is_quick {
       quick_example(polynomial, flips, done, reach, edit workspace) catch e {
-        if workspace.is_share() { fail e }
+        if workspace.is_quota() { fail e }
         is_quick = false
         continue
       }

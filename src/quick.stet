@@ -151,7 +151,7 @@ pub inline fn spread(remainder: u64, window: Int, width: Int) -> u64 {
 }
 
 // Gives each worker an equal part of `scratch`, and returns the shortest sets that they find.
-pub inline fn share(
+pub inline fn on_workers(
   edit scratch: [u64],
   workers: Int,
   work: pure fn(Int, edit [u64]) -> Shortest fails Crowded | Unsuited,

@@ -21,7 +21,7 @@ const cached_words = 4096
 const few_steps = 4096
 
 // Examines messages of up to `longest` bits, or as far as the workspace allows. It only
-// fails in a share of the cap.
+// fails in a quota.
 pub fn search(polynomial: Polynomial, longest: Length, edit workspace: Workspace) -> Finding {
   claim if succeeds and result.cleared > 0 { catches(polynomial, 2, result.cleared) }
 

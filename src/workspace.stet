@@ -2,18 +2,21 @@
 //
 // Tables that were allocated and freed in turn would overshoot the cap, because the allocator keeps
 // freed blocks. This block only grows, and only as far as a search needs.
+//
+// While the cores survey different candidates, each has a small workspace of its own. That's its
+// *quota*, and comes out of the same cap.
 
 pub const word_bytes = 8
 
 pub type Cores = Int where it >= 1
 
 // A candidate that needs more than this takes long enough to have all the cores to itself. The
-// allocator may keep a share after it's freed, which is another reason for it to be small.
-const max_share = 512 << 10
+// allocator may keep a quota after it's freed, which is another reason for it to be small.
+const max_quota = 512 << 10
 
 const max_reserved = 64 << 20
 
-// `cap` is in bytes, and so is `whole_cap`, which is the user's. They only differ in a share. A
+// `cap` is in bytes, and so is `whole_cap`, which is the user's. They only differ in a quota. A
 // search may divide its work among `cores`, which never changes its answer. A copy would double the
 // memory, so there can't be one.
 pub unique type Workspace {
@@ -32,21 +35,21 @@ pub fn Workspace.new(cap: Int, cores: Cores = 1) -> Workspace {
 }
 
 // Returns a workspace for each core, to use while this one is idle.
-pub fn Workspace.shares(self) -> List<Workspace> {
-  claim @words.size * word_bytes + result.sum(share => share.cap) <= @cap
+pub fn Workspace.quotas(self) -> List<Workspace> {
+  claim @words.size * word_bytes + result.sum(quota => quota.cap) <= @cap
 
-  cap = min((@cap - @words.size * word_bytes) / @cores, max_share)
-  var shares = List<Workspace>()
+  cap = min((@cap - @words.size * word_bytes) / @cores, max_quota)
+  var quotas = List<Workspace>()
   for count in 0..@cores {
-    invariant shares.sum(share => share.cap) == count * cap
+    invariant quotas.sum(quota => quota.cap) == count * cap
 
-    shares.push(Workspace { words: [], cap, whole_cap: @whole_cap, cores: 1 })
+    quotas.push(Workspace { words: [], cap, whole_cap: @whole_cap, cores: 1 })
   }
 
-  shares
+  quotas
 }
 
-pub fn Workspace.is_share(self) -> Bool { @cap < @whole_cap }
+pub fn Workspace.is_quota(self) -> Bool { @cap < @whole_cap }
 
 // Returns how many words a search may plan for. That decides how far it looks.
 pub fn Workspace.whole_capacity(self) -> Int { @whole_cap / word_bytes }
@@ -61,7 +64,7 @@ pub fn Workspace.lend<R, E>(edit self, count: Size, use: fn(edit [u64]) -> R fai
 
   if count > @words.size {
     // Room takes no memory until it's used, and a block that has to move leaves the old one behind.
-    room = min(@cap, if count * word_bytes <= max_share { max_share } else { max_reserved })
+    room = min(@cap, if count * word_bytes <= max_quota { max_quota } else { max_reserved })
     @words.reserve(max(room / word_bytes - @words.size, 0))
     @words.grow_to(count, 0)
   }

@@ -7,12 +7,12 @@ test "it grows only as far as it's asked to" {
   expect workspace.words.size == 10
 }
 
-test "the cores share what it hasn't taken" {
+test "the cores' quotas divide what it hasn't taken" {
   var workspace = Workspace.new(1000, 4)
   workspace.lend(25, (edit _) => {})
-  shares = workspace.shares()
-  expect shares.size == 4 and not workspace.is_share()
-  for share in shares {
-    expect share.capacity() == 25 and share.whole_capacity() == 125 and share.is_share()
+  quotas = workspace.quotas()
+  expect quotas.size == 4 and not workspace.is_quota()
+  for quota in quotas {
+    expect quota.capacity() == 25 and quota.whole_capacity() == 125 and quota.is_quota()
   }
 }

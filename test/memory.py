@@ -9,7 +9,7 @@ for cap_mb, lengths, candidates in [(16, LONGEST, [ECMA, ISO]), (24, LONGEST, [I
     peak = peak_kb(["--memory", f"{cap_mb}M", "--lengths", lengths, *candidates])
     assert peak <= cap_mb * 1024 + OVERHEAD_KB, f"{candidates} took {peak} KB under a cap of {cap_mb} MB"
 
-# With many candidates, each core has a share of the cap, and those that need all of it come in
+# With many candidates, each core has a quota of the cap, and those that need all of it come in
 # between.
 narrow = [f"32:{0x04C11DB7 + 0x01010100 * i:#x}" for i in range(150)]
 for lengths in ["9000B", "40000B", LONGEST]:
