@@ -10,7 +10,7 @@ import ./ranking { Field }
 import ./report
 import ./survey { survey }
 import ./traffic { Messages }
-import ./workspace { Workspace }
+import ./workspace { OverQuota, Workspace }
 
 // A batch is long enough to keep the cores busy, and its text is all that's held unprinted.
 const jobs_per_batch = 128
@@ -72,7 +72,7 @@ fn on_all_cores(jobs: [[Polynomial]], lengths: [Length], workspace: Workspace) -
       Job { number: plan.started - 1, quota }
     },
     run: (take job) => {
-      job.sheet = Sheet.of(jobs[job.number], lengths, edit job.quota) catch _ { none }
+      job.sheet = Sheet.of(jobs[job.number], lengths, edit job.quota) catch OverQuota(_) { none }
       job
     },
     finish: (edit plan, take job) => {
@@ -93,7 +93,7 @@ fn one_by_one(
   print: fn(Str),
 ) {
   for job in candidates.chunks(1) {
-    sheet = Sheet.of(job, lengths, edit workspace) catch _ {
+    sheet = Sheet.of(job, lengths, edit workspace) catch OverQuota(_) {
       panic("only a quota can be too small")
     }
 

@@ -14,7 +14,7 @@ import ./protection { catches, is_clear }
 import ./quick { Powers, Unsuited, are_alike, are_shortest, span }
 import ./three_flips
 import ./ties
-import ./workspace { Workspace }
+import ./workspace { OverQuota, Workspace }
 
 // With two halves to a word, about one high half in 200 passes the filter by chance.
 const halves_per_word = 2.0
@@ -61,15 +61,14 @@ spec fn is_shortest(polynomial: Polynomial, flips: Int, reach: Int, found: Examp
 }
 
 // Examines the messages that are longer than `cleared` bits, up to `longest` or as far as the
-// workspace allows. There mustn't be an example of this many flips within `cleared`. It only
-// fails in a quota.
+// workspace allows. There mustn't be an example of this many flips within `cleared`.
 pub fn search(
   polynomial: Polynomial,
   flips: Int,
   cleared: Length,
   longest: Length,
   edit workspace: Workspace,
-) -> Finding {
+) -> Finding fails OverQuota {
   require 3 <= flips <= polynomial.term_count()
   claim if succeeds and catches(polynomial, flips, cleared) and tested_searches_missed_nothing() {
     catches(polynomial, flips, result.cleared)
@@ -96,14 +95,15 @@ pub fn search(
     }
 
     found = if is_quick {
-      quick_example(polynomial, flips, done, reach, edit workspace) catch e {
-        if workspace.is_quota() { fail e }
+      quick_example(polynomial, flips, done, reach, edit workspace) catch Unsuited(_) {
         is_quick = false
         continue
       }
     } else {
-      round = affordable_round(flips, done, reach, max_words) else panic("a round doesn't fit")
-      if round.words() > workspace.capacity() { fail Unsuited {} }
+      // A quota is never spent on the plain meeting, since the whole cap may suit a quick search.
+      if workspace.is_quota() { fail OverQuota {} }
+      round =
+        affordable_round(flips, done, reach, workspace.capacity()) else panic("a round doesn't fit")
       meeting.shortest(polynomial, round, edit workspace)
     }
 

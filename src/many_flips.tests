@@ -30,6 +30,15 @@ test "with no memory, nothing more is examined" {
   expect search_within(ethernet, each(3, 4, 15), 5, 1000, 0) == Finding { cleared: 5 }
 }
 
+// The polynomial's own terms are more flips than a quick search takes.
+test "what a quick search leaves is done with the whole cap, and never in a quota" {
+  all_ones = Polynomial { width: 4, taps: 0xF }
+  var whole = Workspace.new(1 << 20, 2), quotas = whole.quotas()
+  expect quick_example(all_ones, 5, 4, 9, edit whole) fails Unsuited {}
+  expect search(all_ones, 5, 1, 6, edit quotas[0]) fails OverQuota {}
+  expect search(all_ones, 5, 1, 6, edit whole).example?.flips() == 5
+}
+
 test "more memory reaches further" {
   set_time_limit(120s)
   flips = each(3..=8)

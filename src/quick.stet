@@ -8,7 +8,7 @@ import ./workspace { Workspace }
 // A set of flips, as rising powers of x that start at 0.
 pub type Powers = List<Int>
 
-// The search needs more memory than it has, or the plain meeting would be quicker.
+// A quick search leaves its job to the plain meeting, which may be quicker or need less memory.
 pub data Unsuited {}
 
 // A slice has more halves than a worker has room for, as it may if the polynomial is regular.

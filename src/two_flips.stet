@@ -7,9 +7,8 @@ import ./key_table
 import ./polynomial { Polynomial }
 import ./profile { Finding, Length }
 import ./protection { catches, is_clear }
-import ./quick { Unsuited }
 import ./remainders { fits, product, ticked, times_x }
-import ./workspace { Workspace }
+import ./workspace { OverQuota, Workspace }
 
 // At least half of the table's slots stay empty.
 const words_per_step = 2 * key_table.words_per_slot
@@ -20,9 +19,9 @@ const cached_words = 4096
 // This many steps take too little memory to try fewer first.
 const few_steps = 4096
 
-// Examines messages of up to `longest` bits, or as far as the workspace allows. It only
-// fails in a quota.
-pub fn search(polynomial: Polynomial, longest: Length, edit workspace: Workspace) -> Finding {
+// Examines messages of up to `longest` bits, or as far as the workspace allows.
+pub fn search(polynomial: Polynomial, longest: Length, edit workspace: Workspace) -> Finding
+    fails OverQuota {
   claim if succeeds and result.cleared > 0 { catches(polynomial, 2, result.cleared) }
 
   // With n steps of each kind, it covers the periods up to n * n. A period is below 2^width.
@@ -40,7 +39,7 @@ fn search_by_steps(polynomial: Polynomial, steps: Size, edit workspace: Workspac
     if nearer.example is not none { return nearer }
   }
 
-  if steps * words_per_step > workspace.capacity() { fail Unsuited {} }
+  if steps * words_per_step > workspace.capacity() { fail OverQuota {} }
 
   roomy = min(4 * steps, min(cached_words, workspace.capacity()) / words_per_step)
   words = max(steps, roomy) * words_per_step

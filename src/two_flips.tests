@@ -48,3 +48,8 @@ test "a period is found in whichever round reaches it" {
   found = search_within(Polynomial.parse(text), profile.max_length, 1 << 20)
   expect found.example?.positions == [0, period]
 }
+
+test "a quota that's too small is refused, and doesn't shorten its reach" {
+  var quotas = Workspace.new(3200, 2).quotas()
+  expect search(ethernet, profile.max_length, edit quotas[0]) fails OverQuota {}
+}

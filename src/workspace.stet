@@ -16,6 +16,9 @@ const max_quota = 512 << 10
 
 const max_reserved = 64 << 20
 
+// A search can't finish in a core's quota, so it has to be run again with the whole cap.
+pub data OverQuota {}
+
 // `cap` is in bytes, and so is `whole_cap`, which is the user's. They only differ in a quota. A
 // search may divide its work among `cores`, which never changes its answer. A copy would double the
 // memory, so there can't be one.
