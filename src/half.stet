@@ -70,7 +70,8 @@ pub inline fn end_of(choice: Choice) -> u64 { choice & 0xffff_ffff }
 
 // - An entry is two words, an offset's key and the offset. Group g is the words from starts[g] to
 //   starts[g + 1], with the highest offset first.
-// - A stem is two words, its key and its Choice. Those from `first_full` on lack just one flip.
+// - A stem is two words, its key and its Choice. The halves' stems are those from `first_full` on.
+//   Before them come their own stems, and so on, from which a half's offsets are read back.
 pub type Half {
   starts: [u64],
   entries: [u64],

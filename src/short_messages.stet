@@ -48,14 +48,16 @@ pub simd fn drops(polynomial: Polynomial, longest: ShortLength) -> List<Example>
   claim are_all_drops(polynomial, longest, result)
 
   changes = changes_of(polynomial, longest - 1)
-  var tails = [u64(0); 1 << table_bits]
+  var trailers = [u64(0); 1 << table_bits]
   proof no_bits_change_nothing(changes, max_bits)
   for bit in 0..min(table_bits, longest - 1) {
-    invariant every head in 0..1 << bit { tails[head] == change_of(changes, u64(head), max_bits) }
+    invariant every head in 0..1 << bit {
+      trailers[head] == change_of(changes, u64(head), max_bits)
+    }
 
     proof next_bit_adds_its_change(changes, bit)
-    tails.edit_split(1 << bit, (edit lower, edit upper) => {
-      for i, tail in lower { upper[i] = tail ^ changes[bit] }
+    trailers.edit_split(1 << bit, (edit lower, edit upper) => {
+      for i, trailer in lower { upper[i] = trailer ^ changes[bit] }
     })
   }
 
@@ -70,7 +72,7 @@ pub simd fn drops(polynomial: Polynomial, longest: ShortLength) -> List<Example>
     // Every head so far has at least as many flips as the last drop.
     invariant are_heavy(polynomial, changes, 0, 1 << top, fewest)
 
-    best = best_with_top(polynomial, changes, tails, top)
+    best = best_with_top(polynomial, changes, trailers, top)
     if Int(best >> 32) + 1 < fewest {
       fewest = Int(best >> 32) + 1
       order = best & 0xffff_ffff
@@ -85,8 +87,8 @@ pub simd fn drops(polynomial: Polynomial, longest: ShortLength) -> List<Example>
   found
 }
 
-// A head's tail is its check, with the message's last bit in place of the final 1. That's the taps
-// for the head 0, and each bit of the head changes it by a fixed amount.
+// A head's trailer is its check, with the message's last bit in place of the final 1. That's the
+// taps for the head 0, and each bit of the head changes it by a fixed amount.
 inline fn changes_of(polynomial: Polynomial, bits: Int) -> Changes {
   claim are_changes(polynomial, result, bits)
 
@@ -109,23 +111,23 @@ type Changes = [u64; max_bits]
 inline fn best_with_top(
   polynomial: Polynomial,
   changes: Changes,
-  tails: [u64; 1 << table_bits],
+  trailers: [u64; 1 << table_bits],
   top: Int,
 ) -> u64 {
   proved require 0 <= top < max_bits - 1
   proved require every head in 0..1 << min(top + 1, table_bits) {
-    tails[head] == change_of(changes, u64(head), max_bits)
+    trailers[head] == change_of(changes, u64(head), max_bits)
   }
 
   claim are_heavy(polynomial, changes, 1 << top, 2 << top, Int(result >> 32) + 1)
 
   proof scores_count_flips()
   if top < table_bits {
-    least = best_score(tails[1 << top..2 << top], scores[1 << top..2 << top], polynomial.taps, 0)
+    least = best_score(trailers[1 << top..2 << top], scores[1 << top..2 << top], polynomial.taps, 0)
     prove every head in 1 << top..2 << top {
       weight(polynomial, changes, u64(head)) > least >> 32
     } by {
-      prove tails[1 << top..2 << top][head - (1 << top)] == tails[head]
+      prove trailers[1 << top..2 << top][head - (1 << top)] == trailers[head]
       prove scores[1 << top..2 << top][head - (1 << top)] == scores[head]
     }
 
@@ -133,18 +135,18 @@ inline fn best_with_top(
   }
 
   // The high bits go in Gray code too, so that each is one change from the last.
-  var best = u64.max_value(), head = u64(1) << top, tail = polynomial.taps ^ changes[top]
+  var best = u64.max_value(), head = u64(1) << top, trailer = polynomial.taps ^ changes[top]
   proof no_bits_change_nothing(changes, max_bits)
   proof one_bit_adds_its_change(changes, 0, top, max_bits)
   for step in 0..1 << (top - table_bits) {
     invariant head == head_at(top, step)
-      and tail == polynomial.taps ^ change_of(changes, head, max_bits)
+      and trailer == polynomial.taps ^ change_of(changes, head, max_bits)
     invariant every done in 0..step {
       is_heavy_block(polynomial, changes, head_at(top, done), Int(best >> 32) + 1)
     }
 
     proof next_head(top, step)
-    score = best_score(tails, scores, tail, score_of(head))
+    score = best_score(trailers, scores, trailer, score_of(head))
     prove every low in 0..1 << table_bits {
       weight(polynomial, changes, head ^ u64(low)) > score >> 32
     } by {
@@ -155,7 +157,7 @@ inline fn best_with_top(
     bit = table_bits + u64(step + 1).trailing_zeros()
     proof one_bit_adds_its_change(changes, head, bit, max_bits)
     head ^= u64(1) << bit
-    tail ^= changes[bit]
+    trailer ^= changes[bit]
   }
 
   proof blocks_cover_heads(polynomial, changes, top, Int(best >> 32) + 1)
@@ -173,18 +175,25 @@ inline fn score_of(head: u64) -> u64 {
 
 const scores: List<u64> = List.filled_by(1 << table_bits, head => score_of(u64(head)))
 
-// Returns the least score of a head that has these high bits, with its tail's flips counted in.
-inline fn best_score(tails: [u64], low_scores: [u64], high_tail: u64, high_score: u64) -> u64 {
-  require tails.size == low_scores.size
-  claim every i, tail in tails {
-    result >> 32 <= (low_scores[i] >> 32) + (high_score >> 32) + (tail ^ high_tail).count_ones()
+// Returns the least score of a head that has these high bits, with its trailer's flips counted in.
+inline fn best_score(
+  trailers: [u64],
+  low_scores: [u64],
+  high_trailer: u64,
+  high_score: u64,
+) -> u64 {
+  require trailers.size == low_scores.size
+  claim every i, trailer in trailers {
+    result >> 32
+      <= (low_scores[i] >> 32) + (high_score >> 32) + (trailer ^ high_trailer).count_ones()
   }
 
   high_order = high_score & 0xffff_ffff
   var best = u64.max_value()
-  for i, tail in tails {
+  for i, trailer in trailers {
     proof halves_stay_apart(low_scores[i], high_score)
-    best = min(best, (low_scores[i] ^ high_order) + (u64((tail ^ high_tail).count_ones()) << 32))
+    best =
+      min(best, (low_scores[i] ^ high_order) + (u64((trailer ^ high_trailer).count_ones()) << 32))
   }
 
   best + (high_score ^ high_order)
@@ -193,15 +202,15 @@ inline fn best_score(tails: [u64], low_scores: [u64], high_tail: u64, high_score
 fn example_of(polynomial: Polynomial, head: u64, changes: [u64], flips: Int) -> Example {
   claim result.polynomial == polynomial and result.flips() == flips
 
-  var tail = polynomial.taps
+  var trailer = polynomial.taps
   for bit in 0..head.bit_width() {
-    tail ^= if (head >> bit) & 1 == 1 { changes[bit] } else { 0 }
+    trailer ^= if (head >> bit) & 1 == 1 { changes[bit] } else { 0 }
   }
 
   var powers = List<Int>()
-  powers.reserve(head.count_ones() + tail.count_ones() + 1)
-  add_powers(edit powers, tail | 1, 0)
-  add_powers(edit powers, (head << 1) | (tail & 1), polynomial.width)
+  powers.reserve(head.count_ones() + trailer.count_ones() + 1)
+  add_powers(edit powers, trailer | 1, 0)
+  add_powers(edit powers, (head << 1) | (trailer & 1), polynomial.width)
   if powers.size != flips {
     panic("a head doesn't have the flips that it was scored for")
   }

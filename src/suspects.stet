@@ -8,7 +8,7 @@ import ./half { slice_of }
 import ./meeting { Round, place_in_filter }
 import ./polynomial { Polynomial }
 import ./quick { Unsuited }
-import ./tails { Split, Stem }
+import ./tails { Split, Prefix }
 import ./workspace { Workspace }
 
 // This holds any filter that the default cap allows.
@@ -93,8 +93,8 @@ fn Piece.count_suspects(
 simd fn Piece.fill(self, low: Split, keys: [u64], edit table: [u64], edit filter: [u64]) {
   low.build(edit table, keys)
   filter.fill(0)
-  var stem = low.first_stem()
-  @each_half_until([], low, keys, table, edit stem, key => {
+  var prefix = low.first_prefix()
+  @each_half_until([], low, keys, table, edit prefix, key => {
     (word, bits) = @place(key)
     filter[word] |= bits
   })
@@ -109,21 +109,21 @@ simd fn Piece.count_before(
   filter: [u64],
 ) -> List<Int> {
   high.build(edit table, keys)
-  var stem = high.first_stem(), suspects = 0, counts = List<Int>()
+  var prefix = high.first_prefix(), suspects = 0, counts = List<Int>()
   for offsets in highs {
-    @each_half_until(offsets, high, keys, table, edit stem, key => {
+    @each_half_until(offsets, high, keys, table, edit prefix, key => {
       suspects += Int(@passes(filter, key))
     })
 
-    if not offsets.starts_with(stem.offsets) { panic("a set's high half isn't in its round") }
-    counts.push(suspects + @count_in_stem(offsets, stem, keys[..high.shape.room], filter))
+    if not offsets.starts_with(prefix.offsets) { panic("a set's high half isn't in its round") }
+    counts.push(suspects + @count_in_prefix(offsets, prefix, keys[..high.shape.room], filter))
   }
 
   counts
 }
 
-// Calls visit with the key of each half in the piece, and moves the stem on until it's the one that
-// `end` begins with, or the last. Keys are gathered first, so that the filter's cache misses
+// Calls visit with the key of each half in the piece, and moves the prefix on until it's the one
+// that `end` begins with, or the last. Keys are gathered first, so that the filter's cache misses
 // overlap.
 inline fn Piece.each_half_until(
   self,
@@ -131,12 +131,12 @@ inline fn Piece.each_half_until(
   split: Split,
   keys: [u64],
   table: [u64],
-  edit stem: Stem,
+  edit prefix: Prefix,
   visit: fn(u64),
 ) {
   var gathered = [u64(0); 128], count = 0
-  while not end.starts_with(stem.offsets) {
-    split.each_half(table, keys, stem, @slice, key => {
+  while not end.starts_with(prefix.offsets) {
+    split.each_half(table, keys, prefix, @slice, key => {
       gathered[count] = key
       count += Int(@has(key))
       if count == gathered.size {
@@ -145,16 +145,16 @@ inline fn Piece.each_half_until(
       }
     })
 
-    if not stem.advance() { break }
+    if not prefix.advance() { break }
   }
 
   for own in gathered[..count] { visit(own) }
 }
 
-// The tails aren't in the meeting's order, so this steps through a half's own stem without them.
+// The tails aren't in the meeting's order, so this steps through a half's own prefix without them.
 // The meeting takes a last flip from the highest offset down.
-fn Piece.count_in_stem(self, offsets: [Int], stem: Stem, keys: [u64], filter: [u64]) -> Int {
-  var longer = stem.extended(offsets.size - 1), suspects = 0
+fn Piece.count_in_prefix(self, offsets: [Int], prefix: Prefix, keys: [u64], filter: [u64]) -> Int {
+  var longer = prefix.extended(offsets.size - 1), suspects = 0
   loop {
     is_own = offsets.starts_with(longer.offsets)
     key = longer.key(keys)

@@ -1,31 +1,34 @@
 // Lists the halves in one slice, without the table of stems that `half` needs.
 //
-// A half is split into a *stem*, which is its first few flips, and a *tail*, which is the rest.
+// A half is split into a *prefix*, which is its first few flips, and a *tail*, which is the rest.
 // Only the tails are stored. They're grouped by slice, so no time goes on halves from other slices.
 import ./half { Shape, SliceBits, slice_of }
 
 // Steps through the first few flips of a shape's halves, in the order that `half` lists them.
-pub type Stem { shape: Shape, pub readonly offsets: List<Int> }
+pub type Prefix { shape: Shape, pub readonly offsets: List<Int> }
 
-fn Stem.first(shape: Shape, flips: Int) -> Stem {
-  Stem { shape, offsets: List.filled_by(flips, i => i) }
+fn Prefix.first(shape: Shape, flips: Int) -> Prefix {
+  Prefix { shape, offsets: List.filled_by(flips, i => i) }
 }
 
-// Returns the first stem of this many flips that begins with this one.
-pub fn Stem.extended(self, flips: Int) -> Stem {
-  Stem { shape: @shape, offsets: @offsets + List.filled_by(flips - @offsets.size, i => @end() + i) }
+// Returns the first prefix of this many flips that begins with this one.
+pub fn Prefix.extended(self, flips: Int) -> Prefix {
+  Prefix {
+    shape: @shape,
+    offsets: @offsets + List.filled_by(flips - @offsets.size, i => @end() + i),
+  }
 }
 
-pub inline fn Stem.end(self) -> Int { @offsets[@offsets.size - 1] + 1 }
+pub inline fn Prefix.end(self) -> Int { @offsets[@offsets.size - 1] + 1 }
 
-pub inline fn Stem.key(self, keys: [u64]) -> u64 {
+pub inline fn Prefix.key(self, keys: [u64]) -> u64 {
   var key: u64 = 0
   for offset in @offsets { key ^= keys[offset] }
   key
 }
 
-// Returns false after the last stem.
-pub inline fn Stem.advance(edit self) -> Bool {
+// Returns false after the last prefix.
+pub inline fn Prefix.advance(edit self) -> Bool {
   for i in reverse 0..@offsets.size {
     next = @offsets[i] + (if i == 0 { @shape.spacing } else { 1 })
     if next < @shape.room_for(i + 1) and (i > 0 or next < @shape.anchors * @shape.spacing) {
@@ -41,7 +44,7 @@ pub inline fn Stem.advance(edit self) -> Bool {
 // then two words for each tail: its key and its first offset. The highest offsets come first.
 pub type Split { pub readonly shape: Shape, tails: Shape, slice_bits: SliceBits }
 
-// Longer tails leave fewer stems to step through. Those of one flip are taken however many there
+// Longer tails leave fewer prefixes to step through. Those of one flip are taken however many there
 // are.
 pub fn Split.of(shape: Shape, slice_bits: SliceBits, max_tails: Size) -> Split {
   require shape.flips >= 2
@@ -77,25 +80,25 @@ pub fn Split.build(self, edit table: [u64], keys: [u64]) {
 }
 
 inline fn Split.each_tail(self, keys: [u64], visit: fn(u64, Int)) {
-  var tail = Stem.first(@tails, @tails.flips)
+  var tail = Prefix.first(@tails, @tails.flips)
   loop {
     visit(tail.key(keys), tail.offsets[0])
     if not tail.advance() { return }
   }
 }
 
-pub fn Split.first_stem(self) -> Stem { Stem.first(@shape, @shape.flips - @tails.flips) }
+pub fn Split.first_prefix(self) -> Prefix { Prefix.first(@shape, @shape.flips - @tails.flips) }
 
-// Calls visit with the key of each half in the slice that begins with the stem.
+// Calls visit with the key of each half in the slice that begins with the prefix.
 pub inline fn Split.each_half(
   self,
   table: [u64],
   keys: [u64],
-  stem: Stem,
+  prefix: Prefix,
   slice: Int,
   visit: fn(u64),
 ) {
-  (key, free) = (stem.key(keys), u64(stem.end()))
+  (key, free) = (prefix.key(keys), u64(prefix.end()))
   group = slice_of(key, @slice_bits) ^ slice
   entries = table[Int(table[group])..Int(table[group + 1])]
   for at in 0..entries.size - 1 by 2 {

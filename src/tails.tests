@@ -20,11 +20,11 @@ test "it lists the halves that `half` does, however long the tails are" (
   var table = List.filled(split.words(), u64.max_value())
   split.build(edit table, keys)
   for slice in 0..1 << slice_bits {
-    var expected = List<u64>(), listed = List<u64>(), stem = split.first_stem()
+    var expected = List<u64>(), listed = List<u64>(), prefix = split.first_prefix()
     Half.view(words, shape, slice_bits).each_in(slice, (key, _) => expected.push(key))
     loop {
-      split.each_half(table, keys, stem, slice, key => listed.push(key))
-      if not stem.advance() { break }
+      split.each_half(table, keys, prefix, slice, key => listed.push(key))
+      if not prefix.advance() { break }
     }
 
     expect listed.sorted() == expected.sorted()

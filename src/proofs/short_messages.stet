@@ -12,7 +12,7 @@ spec fn are_changes(polynomial: Polynomial, changes: Changes, bits: Int) -> Bool
   }
 }
 
-// How the head's lowest bits change its tail.
+// How the head's lowest bits change its trailer.
 spec fn change_of(changes: Changes, head: u64, bits: Int) -> u64 {
   opaque
 
@@ -99,17 +99,17 @@ proof fn counts_add_up(high: u64, low: u64) {
 }
 
 proof fn weights_add_up(polynomial: Polynomial, changes: Changes, high: u64, low: u64) {
-  spec tail =
+  spec trailer =
     change_of(changes, low, max_bits) ^ (polynomial.taps ^ change_of(changes, high, max_bits))
 
   require high & 255 == 0, low < 256, high >> 32 == 0
 
   claim weight(polynomial, changes, high ^ low)
-    == high.count_ones() + low.count_ones() + tail.count_ones() + 1
+    == high.count_ones() + low.count_ones() + trailer.count_ones() + 1
 
   changes_are_linear(changes, high, low, max_bits)
   counts_add_up(high, low)
-  prove change_of(changes, high ^ low, max_bits) ^ polynomial.taps == tail
+  prove change_of(changes, high ^ low, max_bits) ^ polynomial.taps == trailer
 }
 
 proof fn scores_count_flips() {
@@ -186,7 +186,7 @@ proof fn top_term_leaves_taps(polynomial: Polynomial) {
   remainders.low_powers_are_bits(polynomial, polynomial.width - 1)
 }
 
-// These are the head and the tail of some flips, which are all above the power 0.
+// These are the head and the trailer of some flips, which are all above the power 0.
 spec fn are_parts(
   polynomial: Polynomial,
   changes: Changes,
@@ -194,11 +194,11 @@ spec fn are_parts(
   change: u64,
   flips: Int,
   head: u64,
-  tail: u64,
+  trailer: u64,
 ) -> Bool {
   head < 1 << (length - 1)
-    and head.count_ones() + tail.count_ones() <= flips
-    and folded(polynomial, change) == change_of(changes, head, max_bits) ^ tail
+    and head.count_ones() + trailer.count_ones() <= flips
+    and folded(polynomial, change) == change_of(changes, head, max_bits) ^ trailer
 }
 
 spec fn parts_of(polynomial: Polynomial, positions: [Int], end: Int) -> (u64, u64) {
@@ -232,11 +232,11 @@ proof fn flip_in_head(
   change: u64,
   flips: Int,
   head: u64,
-  tail: u64,
+  trailer: u64,
   bit: Int,
   effect: u64,
 ) {
-  require are_parts(polynomial, changes, length, change, flips, head, tail)
+  require are_parts(polynomial, changes, length, change, flips, head, trailer)
   require 0 <= bit < length - 1, folded(polynomial, effect) == changes[bit]
   claim are_parts(
     polynomial,
@@ -245,27 +245,27 @@ proof fn flip_in_head(
     change ^ effect,
     flips + 1,
     head ^ (u64(1) << bit),
-    tail,
+    trailer,
   )
 
   folds_add_up(polynomial, change, effect)
   one_bit_adds_its_change(changes, head, bit, max_bits)
   stays_below(head, bit, length - 1)
-  terms_regroup(change_of(changes, head, max_bits), tail, changes[bit])
+  terms_regroup(change_of(changes, head, max_bits), trailer, changes[bit])
 }
 
-proof fn flip_in_tail(
+proof fn flip_in_trailer(
   polynomial: Polynomial,
   changes: Changes,
   length: ShortLength,
   change: u64,
   flips: Int,
   head: u64,
-  tail: u64,
+  trailer: u64,
   bit: Int,
   effect: u64,
 ) {
-  require are_parts(polynomial, changes, length, change, flips, head, tail)
+  require are_parts(polynomial, changes, length, change, flips, head, trailer)
   require 0 <= bit < 64, folded(polynomial, effect) == u64(1) << bit
   claim are_parts(
     polynomial,
@@ -274,11 +274,11 @@ proof fn flip_in_tail(
     change ^ effect,
     flips + 1,
     head,
-    tail ^ (u64(1) << bit),
+    trailer ^ (u64(1) << bit),
   )
 
   folds_add_up(polynomial, change, effect)
-  terms_regroup(change_of(changes, head, max_bits), tail, u64(1) << bit)
+  terms_regroup(change_of(changes, head, max_bits), trailer, u64(1) << bit)
 }
 
 proof fn terms_regroup(a: u64, b: u64, c: u64) {
@@ -342,7 +342,7 @@ proof fn parts_add_up(
       )
     } else {
       low_powers_fold(polynomial, power)
-      flip_in_tail(
+      flip_in_trailer(
         polynomial,
         changes,
         length,
@@ -371,13 +371,13 @@ proof fn set_has_a_head(
 
   end = positions[positions.size - 1]
   earlier = positions[..positions.size - 1]
-  (head, tail) = parts_of(polynomial, earlier, end)
+  (head, trailer) = parts_of(polynomial, earlier, end)
 
   protection.ends_cancel(polynomial, positions, length + polynomial.width)
   prove example.change_by(polynomial, earlier, end + 1) == 1
   parts_add_up(polynomial, changes, length, earlier, end)
   prove folded(polynomial, 1) == polynomial.taps by bits
-  prove change_of(changes, head, max_bits) ^ polynomial.taps == tail
+  prove change_of(changes, head, max_bits) ^ polynomial.taps == trailer
 }
 
 proof fn heavy_is_caught(
