@@ -143,7 +143,8 @@ pub proof fn keys_add_like_remainders(a: u64, b: u64) {
   claim scramble(a ^ b) == scramble(a) ^ scramble(b) by bits
 }
 
-// The powers are in rising order.
+// This is the same as `quick.span`, but the quick searches are tested against this module, so it
+// has its own.
 fn span(powers: [Int]) -> Int { powers[powers.size - 1] - powers[0] }
 
 type Halves { low: Half, high: Half, reach: Size }
@@ -170,7 +171,7 @@ fn Halves.search(
   suspects.fill(0)
   var count = 0
   @high.each_in(slice, (key, high) => {
-    (word, bits) = place_in_filter(key, filter.size)
+    (word, bits) = mask_in_filter(key, filter.size)
     if filter[word] & bits == bits {
       if count == suspects.size / words_per_suspect {
         @try_suspects(slice, suspects, edit best)
@@ -202,13 +203,13 @@ fn keep_shorter(edit best: List<Int>?, take powers: List<Int>) {
 fn fill_filter(edit filter: [u64], low: Half, slice: Int) {
   filter.fill(0)
   low.each_in(slice, (key, _) => {
-    (word, bits) = place_in_filter(key, filter.size)
+    (word, bits) = mask_in_filter(key, filter.size)
     filter[word] |= bits
   })
 }
 
-// Returns a word of the filter, and two bits in it.
-pub inline fn place_in_filter(key: u64, words: Size) -> (Int, u64) {
+// Returns a word of the filter, and a mask of two bits in it.
+pub inline fn mask_in_filter(key: u64, words: Size) -> (Int, u64) {
   hashed = hash(key)
   (
     slot_of(hashed, words),

@@ -33,7 +33,8 @@ pub inline fn Patience.spend(edit self, work: Size) {
   if @left < 0 { fail Unsuited {} }
 }
 
-pub fn span(powers: [Int]) -> Int { powers[powers.size - 1] }
+// The powers are in rising order.
+pub fn span(powers: [Int]) -> Int { powers[powers.size - 1] - powers[0] }
 
 // No set is shorter than these. If there are none, there's no set within `reach`.
 pub spec fn are_shortest(polynomial: Polynomial, flips: Int, reach: Int, sets: [Powers]) -> Bool {
@@ -95,7 +96,7 @@ pub fn Shortest.keep(edit self, take powers: List<Int>) {
   }
 
   bottom = powers[0]
-  its_span = powers[powers.size - 1] - bottom
+  its_span = span(powers)
   if its_span > @limit { return }
   if its_span < @limit {
     @sets.clear()

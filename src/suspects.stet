@@ -5,7 +5,7 @@
 // pieces, and the first one nearly always leaves no doubt about the batches. The rest are only
 // counted while a half could be near the end of its batch.
 import ./half { slice_of }
-import ./meeting { Round, place_in_filter }
+import ./meeting { Round, mask_in_filter }
 import ./polynomial { Polynomial }
 import ./quick { Unsuited }
 import ./tails { Split, Prefix }
@@ -171,7 +171,7 @@ fn Piece.count_in_prefix(self, offsets: [Int], prefix: Prefix, keys: [u64], filt
 
 // Returns a word, counted from the piece's first, and two bits in it.
 inline fn Piece.place(self, key: u64) -> (Int, u64) {
-  (word, bits) = place_in_filter(key, @round.filter_words)
+  (word, bits) = mask_in_filter(key, @round.filter_words)
   (word - @first, bits)
 }
 

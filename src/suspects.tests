@@ -14,14 +14,14 @@ fn plain_listing(polynomial: Polynomial, round: Round, slice: Int, step: Int) ->
   half.build(edit low, round.low(), round.slice_bits, offset => keys[offset])
   half.build(edit high, round.high(), round.slice_bits, offset => keys[round.reach - offset])
   Half.view(low, round.low(), round.slice_bits).each_in(slice, (key, _) => {
-    (word, bits) = place_in_filter(key, filter.size)
+    (word, bits) = mask_in_filter(key, filter.size)
     filter[word] |= bits
   })
 
   highs = Half.view(high, round.high(), round.slice_bits)
   var listed = List<Listed>(), before = 0, number = 0
   highs.each_in(slice, (key, choice) => {
-    (word, bits) = place_in_filter(key, filter.size)
+    (word, bits) = mask_in_filter(key, filter.size)
     is_suspect = filter[word] & bits == bits
     if number % step == 0 or (is_suspect and (before + 1) % round.max_suspects <= 1) {
       listed.push(Listed { offsets: highs.offsets_of(choice).reversed(), before })

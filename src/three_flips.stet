@@ -101,7 +101,7 @@ simd fn walk_up(
 
       at_mark = times_x(polynomial, at_mark)
       remainders[i] = at_mark
-      (top_word, top_bit) = place_in_filter(at_mark >> window, filter.size)
+      (top_word, top_bit) = bit_in_filter(at_mark >> window, filter.size)
       proof one_more_bit(passed, (filter[top_word] >> top_bit) & 1)
       passed = (passed <<% 1) | ((filter[top_word] >> top_bit) & 1)
     }
@@ -184,7 +184,7 @@ inline fn add_mark(
     are_chained(polynomial, window, filter, heads, marks, mark + 1)
   }
 
-  (word, bit) = place_in_filter(remainder >> window, filter.size)
+  (word, bit) = bit_in_filter(remainder >> window, filter.size)
   bits = filter[word]
   proof bits_stay_set(bits, bit)
   filter[word] = bits | (u64(1) << bit)
@@ -213,7 +213,7 @@ inline fn try_top(
   }
 
   spec is_chained = are_chained(polynomial, window, filter, heads, marks, next_mark)
-  word = place_in_filter(remainder >> window, heads.size).0
+  word = bit_in_filter(remainder >> window, heads.size).0
   var middle = Int(heads[word])
   while middle != 0 {
     invariant shortest.follows(old shortest)
@@ -247,7 +247,7 @@ inline fn try_top(
 }
 
 // Returns a word of the filter, and a bit's position in it.
-inline fn place_in_filter(key: u64, words: Size) -> (Int, Int) {
+inline fn bit_in_filter(key: u64, words: Size) -> (Int, Int) {
   place = slot_of(hash(key), 64 * words)
   (place >> 6, place & 63)
 }

@@ -38,12 +38,12 @@ spec fn key_of(polynomial: Polynomial, window: Window, mark: Int) -> u64 {
 }
 
 spec fn word_of(polynomial: Polynomial, window: Window, words: Size, mark: Int) -> Int {
-  place_in_filter(key_of(polynomial, window, mark), words).0
+  bit_in_filter(key_of(polynomial, window, mark), words).0
 }
 
 spec fn passes(filter: [u64], key: u64) -> Bool {
   if filter.size > 1 << 48 { return false }
-  (word, bit) = place_in_filter(key, filter.size)
+  (word, bit) = bit_in_filter(key, filter.size)
   0 <= word < filter.size and has_bit(filter[word], bit)
 }
 
