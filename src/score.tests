@@ -92,6 +92,13 @@ test "a cap is only too small for the lengths whose tables don't fit" {
   expect score.cells.map(cell => cell.is_worked_out) == [true, false, true]
 }
 
+// These are 49 counts and 128 words of rows, though the listing only uses the counts.
+test "a short message is charged for rows, as a longer one is" {
+  (capacity, is_worked_out) = each((176, false), (177, true))
+  expect scored(drawn(32, 1), conditions("1e-6", "2B", capacity)).total.is_worked_out
+    == is_worked_out
+}
+
 test "a chance may be far below the least float" {
   // Only flipping all 65 bits goes unnoticed.
   all_ones = Polynomial { width: 64, taps: u64.max_value() }

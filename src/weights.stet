@@ -4,11 +4,11 @@
 // remainders have an odd number of ones under the mask, and its weight is how many bits that is.
 // (These are the words of the dual code.)
 //
-// There are 2^width masks, so they're weighed a block at a time by a Walsh-Hadamard transform. A
-// mask's top bits choose its block, the middle ones its row, and the low three its lane in the row.
-//
-// A message that's no longer than its check has no more unnoticed changes than there are masks. So
-// those are counted instead, and the tests' counts follow from theirs.
+// There are two ways to count them:
+// - There are 2^width masks, so they're weighed a block at a time by a Walsh-Hadamard transform. A
+//   mask's top bits choose its block, the middle ones its row, and the low three its lane.
+// - A message that's no longer than its check has no more unnoticed changes than there are masks.
+//   So those are listed instead, and the tests' counts follow from theirs.
 import parallel
 import ./polynomial { Polynomial }
 import ./remainders { times_x }
@@ -40,7 +40,10 @@ fn row_bits(polynomial: Polynomial, frame_size: FrameSize) -> Int {
   min(min(mask_bits(polynomial) - lane_bits, u64(frame_size).bit_width() - 1), max_row_bits)
 }
 
-// Returns how many words one worker needs, for its counts and its block.
+// Returns how many words one worker needs, for its counts and a block's rows.
+//
+// The listing has no rows, but is charged for them on purpose. This figure decides which chances
+// read `at most` under a small cap, and that mustn't depend on the way that they're counted.
 pub fn words_needed(polynomial: Polynomial, frame_size: FrameSize) -> Size {
   frame_size + 1 + (row_words << row_bits(polynomial, frame_size))
 }
@@ -50,59 +53,62 @@ pub fn words_needed(polynomial: Polynomial, frame_size: FrameSize) -> Size {
 pub fn count(polynomial: Polynomial, frame_size: FrameSize, edit words: [u64]) {
   require polynomial.width <= max_width, words.size >= words_needed(polynomial, frame_size)
 
-  length = frame_size - polynomial.width
-  if length <= polynomial.width {
-    low_bits = min(length, message_block_bits)
-    tally_blocks(
-      polynomial,
-      frame_size,
-      1 << (length - low_bits),
-      edit words,
-      (block, edit counts, edit _rows) => {
-        tally_changes(polynomial, block, low_bits, edit counts)
-      },
-    )
-
-    return changes_to_tests(
-      edit words[..frame_size + 1],
-      length,
-      mask_bits(polynomial) - polynomial.width,
-    )
+  is_quick = polynomial.width <= max_quick_width
+  team = if is_quick { 1 } else { words.size / words_needed(polynomial, frame_size) }
+  if frame_size - polynomial.width <= polynomial.width {
+    count_by_listing(polynomial, frame_size, team, edit words)
+  } else {
+    count_by_transform(polynomial, frame_size, team, edit words)
   }
+}
 
+fn count_by_transform(polynomial: Polynomial, frame_size: FrameSize, team: Int, edit words: [u64]) {
   blocks = 1 << (mask_bits(polynomial) - lane_bits - row_bits(polynomial, frame_size))
-  tally_blocks(polynomial, frame_size, blocks, edit words, (block, edit counts, edit rows) => {
-    fill(polynomial, frame_size, block, edit rows)
-    transform(edit rows)
-    tally(rows, edit counts)
+  own = words_needed(polynomial, frame_size)
+  tally_blocks(blocks, team, frame_size, own, edit words, (block, edit part) => {
+    part.edit_split(frame_size + 1, (edit counts, edit rows) => {
+      fill(polynomial, frame_size, block, edit rows)
+      transform(edit rows)
+      tally(rows, edit counts)
+    })
   })
 }
 
-// Shares the blocks among workers, who each have counts and rows, and then adds up their counts.
+// A block of changes is long enough to be worth handing to another core.
+const message_block_bits = 16
+
+fn count_by_listing(polynomial: Polynomial, frame_size: FrameSize, team: Int, edit words: [u64]) {
+  length = frame_size - polynomial.width
+  low_bits = min(length, message_block_bits)
+  (blocks, own) = (1 << (length - low_bits), frame_size + 1)
+  tally_blocks(blocks, team, frame_size, own, edit words, (block, edit counts) => {
+    tally_changes(polynomial, block, low_bits, edit counts)
+  })
+
+  changes_to_tests(edit words[..own], length, mask_bits(polynomial) - polynomial.width)
+}
+
+// Divides the blocks among up to `team` workers, and then adds up their counts. Each has `own`
+// words, which begin with a count for each weight from 0 to `frame_size`.
 inline fn tally_blocks(
-  polynomial: Polynomial,
-  frame_size: FrameSize,
   blocks: Int,
+  team: Int,
+  frame_size: FrameSize,
+  own: Size,
   edit words: [u64],
-  tally_block: pure fn(u64, edit [u64], edit [u64]),
+  tally_block: pure fn(u64, edit [u64]),
 ) {
-  own = words_needed(polynomial, frame_size)
-  workers = if polynomial.width <= max_quick_width { 1 } else { min(words.size / own, blocks) }
+  workers = min(team, blocks)
   bounds = List.filled_by(workers + 1, worker => worker * own)
   parallel.parts(edit words, bounds, (worker, edit part) => {
     part[..frame_size + 1].fill(0)
-    for block in worker..blocks by workers {
-      tally_block(u64(block), edit part[..frame_size + 1], edit part[frame_size + 1..])
-    }
+    for block in worker..blocks by workers { tally_block(u64(block), edit part) }
   })
 
   for worker in 1..workers {
     for weight in 0..=frame_size { words[weight] += words[worker * own + weight] }
   }
 }
-
-// A block of changes is long enough to be worth handing to another core.
-const message_block_bits = 16
 
 // The unnoticed changes are the polynomial's multiples. This counts them by their flips, for the
 // multipliers that have `block` above their low bits, in Gray code.
