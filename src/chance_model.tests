@@ -1,4 +1,4 @@
-// Slow, exact chances, from the ticket's words. It shares no code with the real ones.
+// Slow, exact chances, straight from their definitions. It shares no code with the real ones.
 import big { Integer }
 import ./polynomial { Polynomial }
 import ./rate { Rate }

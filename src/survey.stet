@@ -1,5 +1,4 @@
 // Examines a polynomial one flip count at a time, from the fewest up.
-import ./example { Example }
 import ./many_flips { tested_searches_missed_nothing }
 import ./polynomial { Polynomial }
 import ./profile { Finding, Length, Profile }
@@ -63,15 +62,8 @@ fn further(take finding: Finding, tried: Int) -> Finding {
 }
 
 // Some counts need no search. A polynomial with an even number of terms includes a parity check.
-pub fn is_always_caught(polynomial: Polynomial, flips: Int) -> Bool {
+fn is_always_caught(polynomial: Polynomial, flips: Int) -> Bool {
   flips == 1 or (flips % 2 == 1 and polynomial.term_count() % 2 == 0)
-}
-
-pub proof fn skipped_counts_have_no_example(found: Example) {
-  claim not is_always_caught(found.polynomial, found.flips())
-
-  example.needs_two_flips(found)
-  example.keeps_parity(found)
 }
 
 proof fn skipped_counts_are_caught(polynomial: Polynomial, flips: Int, length: Int) {

@@ -1,5 +1,5 @@
 #!/usr/bin/env python3
-# Cuts the built program's whole reports down as the ticket says, and compares what --top prints.
+# Cuts the built program's whole reports down as README.md describes, and compares what --top prints.
 import random
 import re
 

@@ -65,25 +65,6 @@ pub proof fn still_cancels(polynomial: Polynomial, positions: [Int], shorter: In
   }
 }
 
-pub proof fn needs_two_flips(example: Example) {
-  claim example.flips() >= 2
-
-  frame_size = example.length + example.polynomial.width
-  remainders.powers_are_not_zero(example.polynomial, frame_size - 1 - example.positions[0])
-}
-
-pub proof fn keeps_parity(example: Example) {
-  claim if example.polynomial.term_count() % 2 == 0 { example.flips() % 2 == 0 }
-
-  if example.polynomial.term_count() % 2 == 0 {
-    parity_of_change(
-      example.polynomial,
-      example.positions,
-      example.length + example.polynomial.width,
-    )
-  }
-}
-
 pub proof fn parity_of_change(polynomial: Polynomial, positions: [Int], frame_size: Int) {
   require remainders.is_odd(polynomial.taps)
   claim remainders.is_odd(change_by(polynomial, positions, frame_size)) == (positions.size % 2 == 1)
