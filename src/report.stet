@@ -124,9 +124,13 @@ inline fn Columns.widen(edit self, column: Size, size: Size) {
   @widths[column] = max(@widths[column], size)
 }
 
+// This much is enough for the cells of a few lengths.
+const usual_line_bytes = 128
+
 // Returns a row's cells, with no spaces after the last.
 inline fn Columns.line(self, add_content: fn(Size, edit Text)) -> Text {
   var line = ""
+  line.reserve(usual_line_bytes)
   for column in @printed {
     add_cell(edit line, @widths[column], (edit cell) => add_content(column, edit cell))
   }
@@ -197,7 +201,7 @@ const spaces = "                                          "
 inline fn add_cell(edit text: Text, width: Size, add_content: fn(edit Text)) {
   end = text.size + width + 2
   add_content(edit text)
-  text.add(spaces.first_bytes(end - text.size))
+  text.add(spaces[..end - text.size])
 }
 
 inline fn add_rank(edit text: Text, place: Place) {

@@ -199,7 +199,8 @@ inline fn mix(edit low: [u64], edit high: [u64]) {
   for i in 0..low.size { (low[i], high[i]) = (low[i] +% high[i], low[i] -% high[i]) }
 }
 
-fn tally(rows: [u64], edit counts: [u64]) {
+// As a `simd fn` it's compiled on its own, which gives it a tighter loop than when it's inlined.
+simd fn tally(rows: [u64], edit counts: [u64]) {
   for lanes in rows {
     counts[Int(u32.wrap(lanes) >> 1)] += 1
     counts[Int(lanes >> 33)] += 1
